@@ -1,0 +1,21 @@
+// Travel times. They're exact decimals, so rounding can never turn a tie into a gain.
+
+pub type Minutes = Decimal(9)
+
+type Hundredths = Decimal(2)
+
+// Writes a time to two decimal places, as in 65.00.
+pub fn rounded(time: Minutes) -> Text {
+  hundredths = Hundredths.from_decimal(time, :half_up) else panic("fewer places always fit")
+  hundredths.text().with_commas()
+}
+
+// Writes the size of a difference that isn't zero, without ever calling it 0.00.
+pub fn difference(time: Minutes) -> Text {
+  if time.abs() < 0.005 { "under 0.01" } else { rounded(time.abs()) }
+}
+
+expect rounded(65) == "65.00"
+expect rounded(1234.565) == "1,234.57"
+expect difference(-0.005) == "0.01"
+expect difference(0.004999999) == "under 0.01"
