@@ -1,0 +1,51 @@
+// The map that the teacher supplies. Places, roads, lanes and groups are known by their indexes.
+import ./curve { Curve }
+import ./minutes { Minutes }
+
+// Where a place is drawn. x grows to the right, and y grows upward.
+pub data Place { name: Text, x: F64, y: F64 }
+
+pub data Road { name: Text, curve: Curve }
+
+// One direction of a road. A two-way road has two lanes, each with its own traffic.
+pub data Lane { road: Size, from: Size, to: Size }
+
+// Commuters who make the same journey.
+pub data Group { home: Size, work: Size, size: Size } where home != work, size > 0
+
+pub data Town {
+  title: Text,
+  places: List<Place>,
+  roads: List<Road>,
+  lanes: List<Lane>,
+  groups: List<Group>,
+}
+  where groups.size > 0,
+    every lane in lanes {
+      lane.road < roads.size and lane.from < places.size and lane.to < places.size
+    },
+    every group in groups { group.home < places.size and group.work < places.size }
+
+pub fn Town.commuters(self) -> Int { @groups.sum(group => group.size) }
+
+// What a lane takes with this many cars on it, by the teacher's formula.
+pub spec fn Town.exact_time(self, lane: Int, cars: Int) -> Minutes {
+  if 0 <= lane < @lanes.size { @roads[@lanes[lane].road].curve.exact_time(cars) } else { 0 }
+}
+
+pub fn Town.lane_time(self, lane: Size, cars: Size) -> Minutes {
+  claim result == @exact_time(lane, cars) and result >= 0
+
+  @roads[@lanes[lane].road].curve.checked_time(cars)
+    else panic("a map is only accepted if its times fit with everyone on the road")
+}
+
+// Names a group's journey, as in "Home → Work".
+pub fn Town.journey(self, group: Size) -> Text {
+  "{@places[@groups[group].home].name} → {@places[@groups[group].work].name}"
+}
+
+// Names a list of lanes by their roads.
+pub fn Town.road_names(self, lanes: [Size]) -> Text {
+  lanes.map(lane => @roads[@lanes[lane].road].name).join(", ")
+}
