@@ -1,4 +1,5 @@
 // Who takes which route on one morning.
+import random
 import ./minutes { Minutes }
 import ./routing { Network, Route }
 
@@ -114,3 +115,173 @@ pub fn Traffic.total(self) -> i128 {
 }
 
 pub fn Traffic.average(self) -> Minutes { Minutes.units(Int(@total() / @network.town.commuters())) }
+
+// One driver's change of route, with their trip before and after it.
+pub data Switch { group: Size, left: Route, joined: Route, before: Minutes, after: Minutes }
+
+// What a driver's trip would take if they alone moved to another route. They'd be one more car on
+// each lane that they don't use already.
+pub spec fn Traffic.trip_if_moved(self, route: [Size], other: [Size]) -> Minutes {
+  other.sum(lane => @exact_lane_time(lane, if route.has(lane) { 0 } else { 1 }))
+}
+
+pub spec fn Traffic.is_content(self, flow: Flow) -> Bool {
+  every other: Route {
+    if serves(@network, flow.group, other) {
+      @exact_trip(flow.route) <= @trip_if_moved(flow.route, other)
+    }
+  }
+}
+
+// No driver can gain by switching alone.
+pub spec fn Traffic.is_settled(self) -> Bool {
+  every flow in @flows { flow.drivers == 0 or @is_content(flow) }
+}
+
+pub spec fn drivers_on(flows: [Flow], group: Int, route: [Size]) -> Int {
+  flows.sum(flow => if flow.group == group and flow.route == route { flow.drivers } else { 0 })
+}
+
+// Moves one driver, drawn from all those who can gain, to their quickest route. Returns none if
+// there's no such driver.
+pub fn Traffic.switch_one(edit self, edit rng: random.Rng) -> Switch? {
+  claim identical(@network, old @network)
+  claim if result is none { @is_settled() and identical(self, old self) }
+
+  // The switcher's trip is strictly shorter, in the traffic as it is after the switch.
+  claim if result is some(switch) {
+    switch.before == (old self).exact_trip(switch.left)
+      and switch.after == @exact_trip(switch.joined)
+      and switch.after < switch.before
+  }
+
+  // Nobody else moves.
+  claim if result is some(switch) {
+    every group: Size {
+      every route: Route {
+        left = one_if(group == switch.group and route == switch.left)
+        joined = one_if(group == switch.group and route == switch.joined)
+        drivers_on(@flows, group, route) == drivers_on(old @flows, group, route) - left + joined
+      }
+    }
+  }
+
+  (index, switch) = try @find_switch(edit rng)
+  spec earlier = self
+  @move_driver(index, switch.joined)
+  prove every lane in switch.joined {
+    @exact_lane_time(lane, 0)
+      == earlier.exact_lane_time(lane, if switch.left.has(lane) { 0 } else { 1 })
+  }
+
+  switch
+}
+
+// Asks drivers at random until one can gain, and returns their flow's index too. One driver answers
+// for a whole flow.
+fn Traffic.find_switch(self, edit rng: random.Rng) -> (Size, Switch)? {
+  claim if result is none { @is_settled() }
+  claim if result is some((index, switch)) {
+    index < @flows.size and @flows[index].drivers > 0 and @is_gain(@flows[index], switch)
+  }
+
+  var unasked = @flows.map(flow => flow.drivers)
+  while draw(unasked, edit rng) is some(index) {
+    invariant unasked.size == @flows.size
+    invariant every at, flow in @flows {
+      unasked[at] == flow.drivers or (unasked[at] == 0 and @is_content(flow))
+    }
+
+    if @best_switch(@flows[index]) is some(switch) { return (index, switch) }
+    unasked[index] = 0
+  }
+
+  none
+}
+
+// Draws an index with odds in proportion to its count, or none if every count is 0.
+fn draw(counts: [Size], edit rng: random.Rng) -> Size? {
+  claim if result is some(index) { index < counts.size and counts[index] > 0 }
+  claim if result is none {
+    every count in counts { count == 0 }
+  }
+
+  if counts.all(count => count == 0) { return none }
+  var ticket = rng.below(counts.sum())
+  for index, count in counts {
+    invariant ticket >= 0
+
+    if ticket < count { return index }
+    ticket -= count
+  }
+
+  panic("the ticket is below the sum of the counts")
+}
+
+spec fn Traffic.is_gain(self, flow: Flow, switch: Switch) -> Bool {
+  switch.group == flow.group
+    and switch.left == flow.route
+    and serves(@network, flow.group, switch.joined)
+    and switch.before == @exact_trip(flow.route)
+    and switch.after == @trip_if_moved(flow.route, switch.joined)
+    and switch.after < switch.before
+}
+
+// The best that one driver of this flow can do alone, or none if no route is strictly quicker.
+fn Traffic.best_switch(self, flow: Flow) -> Switch? {
+  proved require serves(@network, flow.group, flow.route)
+  claim if result is some(switch) { @is_gain(flow, switch) } else { @is_content(flow) }
+
+  town = @network.town
+  times = List.filled_by(@cars.size, lane => {
+    town.lane_time(lane, if flow.route.has(lane) { @cars[lane] } else { @cars[lane] + 1 })
+  })
+
+  prove every other: Route {
+    if serves(@network, flow.group, other) {
+      routing.length(other, times) == @trip_if_moved(flow.route, other)
+    }
+  }
+
+  group = town.groups[flow.group]
+  way = @network.quickest(group.home, group.work, times) else panic("the driver has a route")
+  before = @trip(flow.route)
+  if way.time >= before { return none }
+  Switch { group: flow.group, left: flow.route, joined: way.route, before, after: way.time }
+}
+
+fn Traffic.move_driver(edit self, from: Size, route: [Size]) {
+  proved require from < @flows.size and @flows[from].drivers > 0
+  proved require serves(@network, @flows[from].group, route)
+  spec mover = (old @flows)[from]
+  claim identical(@network, old @network)
+  claim every lane, cars in @cars {
+    cars == (old @cars)[lane] - one_if(mover.route.has(lane)) + one_if(route.has(lane))
+  }
+
+  claim every group: Size {
+    every other: Route {
+      drivers_on(@flows, group, other)
+        == drivers_on(old @flows, group, other)
+          - one_if(group == mover.group and other == mover.route)
+          + one_if(group == mover.group and other == route)
+    }
+  }
+
+  for lane, edit cars in @cars {
+    if @flows[from].route.has(lane) { cars -= 1 }
+    if route.has(lane) { cars += 1 }
+  }
+
+  group = @flows[from].group
+  @flows[from].drivers -= 1
+  if @flows.find_where(flow => flow.group == group and flow.route == route) is some(to) {
+    @flows[to].drivers += 1
+  } else {
+    @flows.push(Flow { group, route, drivers: 1 })
+  }
+}
+
+spec fn one_if(condition: Bool) -> Int {
+  if condition { 1 } else { 0 }
+}
