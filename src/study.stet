@@ -1,0 +1,138 @@
+// Closes each road in turn, and finds the one that does most harm by being open.
+import ./mornings { Habits, Run }
+import ./routing { Network, Route }
+import ./town { Town }
+import ./traffic { CutOff, Traffic }
+
+// What closing a road leads to. `in_use` is whether anybody takes the road in settled traffic while
+// it's open.
+pub data Closure { in_use: Bool, outcome: Outcome }
+
+pub type Outcome = cuts_off(group: Size) | settles(traffic: Traffic, morning: Size)
+
+// Which road is worth showing, and why.
+pub type Verdict = harmful(road: Size) | least_missed(road: Size) | none_can_close
+
+// `closures` has an item for each road.
+pub data Study { open: Run, closures: List<Closure>, verdict: Verdict }
+
+pub fn Study.of(town: Frozen<Town>, habits: Habits) -> Study {
+  claim if succeeds {
+    identical(result.open.settled().network, Network { town })
+      and result.closures.size == town.roads.size
+      and every road, closure in result.closures {
+        is_outcome(closure.outcome, town, road)
+          and closure.in_use == is_in_use(result.open.settled(), road)
+      }
+      and is_fair(result.verdict, result.open.settled(), result.closures)
+  }
+
+  open = Run.until_settled(Network { town }, habits)
+  var closures = List<Closure>()
+  for road in 0..town.roads.size {
+    invariant closures.size == road
+    invariant every done, closure in closures {
+      is_outcome(closure.outcome, town, done) and closure.in_use == is_in_use(open.settled(), done)
+    }
+
+    closures.push(Closure {
+      in_use: is_in_use(open.settled(), road),
+      outcome: close(town, road, habits),
+    })
+  }
+
+  verdict = judge(open.settled(), closures)
+  Study { open, closures, verdict }
+}
+
+// A closure has a trip time only if everyone got to work without the road, in settled traffic. It's
+// ruled out only if somebody really has no route.
+pub spec fn is_outcome(outcome: Outcome, town: Frozen<Town>, road: Size) -> Bool {
+  network = Network { town, closed: road }
+  match outcome {
+    :cuts_off(group) => every route: Route { not traffic.serves(network, group, route) }
+    :settles(settled, _) => identical(settled.network, network) and settled.is_settled()
+  }
+}
+
+fn close(town: Frozen<Town>, road: Size, habits: Habits) -> Outcome {
+  claim is_outcome(result, town, road)
+
+  run = Run.until_settled(Network { town, closed: road }, habits) catch cut_off {
+    return :cuts_off(cut_off.group)
+  }
+
+  :settles(run.settled(), run.mornings.size)
+}
+
+fn is_in_use(open: Traffic, road: Int) -> Bool {
+  claim result
+    == any lane, cars in open.cars { cars > 0 and open.network.town.lanes[lane].road == road }
+
+  for lane, cars in open.cars {
+    if cars > 0 and open.network.town.lanes[lane].road == road { return true }
+  }
+
+  false
+}
+
+// The total of all trips without a road, if that road could be blamed. One that nobody uses can't
+// be: its closure may settle differently, but the traffic with it open has settled without it too.
+spec fn rival_total(closures: [Closure], road: Int) -> Int? {
+  if not (0 <= road < closures.size and closures[road].in_use) { return none }
+  if closures[road].outcome is :settles(settled, _) { settled.exact_total() } else { none }
+}
+
+pub spec fn is_fair(verdict: Verdict, open: Traffic, closures: [Closure]) -> Bool {
+  match verdict {
+    :harmful(road) => best_total(closures, road) is some(total) and total < open.exact_total()
+    :least_missed(road) => best_total(closures, road) is some(total) and total >= open.exact_total()
+    :none_can_close => every road in 0..closures.size { rival_total(closures, road) is none }
+  }
+}
+
+// The total without this road, unless another closure beats it.
+spec fn best_total(closures: [Closure], road: Int) -> Int? {
+  total = try rival_total(closures, road)
+  is_beaten = any other in 0..closures.size {
+    rival_total(closures, other) is some(rival) and rival < total
+  }
+
+  if is_beaten { none } else { total }
+}
+
+// Of roads that tie, the first in the map is chosen.
+fn judge(open: Traffic, closures: [Closure]) -> Verdict {
+  claim is_fair(result, open, closures)
+
+  var best: (Size, i128)? = none
+  for road, closure in closures {
+    invariant if best is some((chosen, least)) {
+      rival_total(closures, chosen) is some(total) and total == least
+    }
+
+    invariant every done in 0..road {
+      if rival_total(closures, done) is some(total) { best is some((_, least)) and least <= total }
+    }
+
+    if closure.in_use and closure.outcome is :settles(settled, _) {
+      total = settled.total()
+      if best is some((_, least)) and least <= total { continue }
+      best = (road, total)
+    }
+  }
+
+  (road, total) = best else return :none_can_close
+  if total < open.total() { :harmful(road) } else { :least_missed(road) }
+}
+
+// Whether every single commuter's trip is longer in `open` than in `closed`. A group's drivers are
+// interchangeable, so its luckiest in the one has to lose to its unluckiest in the other.
+pub fn slows_everyone(open: Traffic, closed: Traffic) -> Bool {
+  open.flows.all(with_road => closed.flows.all(without => {
+    with_road.group != without.group
+      or with_road.drivers == 0
+      or without.drivers == 0
+      or open.trip(with_road.route) > closed.trip(without.route)
+  }))
+}

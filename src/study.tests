@@ -1,0 +1,59 @@
+import ./samples { Sketch }
+
+const habits = Habits { pace: 80, seed: 1 }
+
+fn study_of(map: Str) -> Study { Study.of(samples.read(map), habits) }
+
+fn Study.without(self, road: Size) -> Traffic? {
+  if @closures[road].outcome is :settles(settled, _) { settled } else { none }
+}
+
+fn Study.is_everyone_slowed_by(self, road: Size) -> Bool {
+  slows_everyone(@open.settled(), @without(road) else panic("that road can't be closed"))
+}
+
+test "the shortcut is blamed, and it slows everyone" {
+  found = study_of(samples.shortcut_map)
+  expect found.verdict == :harmful(4)
+  expect [0, 1, 2, 3, 4].map(road => found.without(road)?.average()) == [85, 80, 80, 85, 65]
+  expect found.is_everyone_slowed_by(4)
+}
+
+test "in light traffic the same shortcut helps" {
+  found = study_of(samples.shortcut_map.replace("4000", "1000"))
+  expect found.verdict == :least_missed(4)
+  expect found.open.settled().average() == 20 and found.without(4)?.average() == 50
+}
+
+test "a road can raise the average and still help somebody" {
+  found = study_of(samples.shortcut_map + "road Track: Mill -> Farm: 30\ncommuters Mill -> Farm: 1")
+  expect found.verdict == :harmful(4)
+  expect not found.is_everyone_slowed_by(4)
+}
+
+test "a road that somebody can't do without is never blamed" {
+  found = study_of(samples.shortcut_map + "commuters Mill -> Farm: 1")
+  expect found.closures[4].outcome is :cuts_off(1)
+  expect found.verdict is :least_missed(_)
+}
+
+test "a road whose closure changes nothing isn't harmful" {
+  found = study_of(samples.four_places("road R: A -> B: 5\nroad S: A -> B: 5\ncommuters A -> B: 2"))
+  expect found.verdict == :least_missed(0)
+  expect not found.is_everyone_slowed_by(0)
+}
+
+test "a town with one road has nothing to compare, and one with none is refused" {
+  expect study_of(samples.four_places("road R: A -> B: 5\ncommuters A -> B: 2")).verdict
+    == :none_can_close
+  expect study_of(samples.four_places("commuters A -> B: 2")) fails CutOff { group: 0 }
+}
+
+test "a closure is ruled out just when a model finds no route for somebody" (sketch: Sketch) {
+  found = study_of(sketch.text())
+  for road, closure in found.closures {
+    is_cut_off =
+      sketch.groups().any(group => sketch.routes(Int(group.home), Int(group.work), road).is_empty())
+    expect (closure.outcome is :cuts_off(_)) == is_cut_off
+  }
+}
