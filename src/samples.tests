@@ -12,7 +12,12 @@ pub fn four_places(lines: Str) -> Text {
   "place A: 0, 0\nplace B: 1, 1\nplace C: 1, -1\nplace D: 2, 0\n{lines}"
 }
 
-pub table Spot | letter: Str { a | "A"; b | "B"; c | "C"; d | "D" }
+pub table Spot | letter: Str {
+  a            | "A"
+  b            | "B"
+  c            | "C"
+  d            | "D"
+}
 
 // Small numbers, so that ties and roads that take no time are common.
 pub type Small = Int where 0 <= it <= 3
@@ -61,7 +66,14 @@ pub fn Sketch.text(self) -> Text {
 pub fn Sketch.links(self) -> List<Link> {
   var links = List<Link>()
   for index, road in @all_roads() {
-    link = Link { road: index, from: Int(road.from), to: Int(road.to), fixed: road.fixed, per_car: road.per_car }
+    link = Link {
+      road: index,
+      from: Int(road.from),
+      to: Int(road.to),
+      fixed: road.fixed,
+      per_car: road.per_car,
+    }
+
     links.push(link)
     if road.is_two_way { links.push(Link { ..link, from: link.to, to: link.from }) }
   }
@@ -75,7 +87,11 @@ pub fn Sketch.routes(self, from: Int, to: Int, closed: Size?) -> List<List<Size>
   var found = List<List<Size>>(), partial: List<(List<Int>, List<Size>)> = [([from], [])]
   while partial.pop() is some((places, route)) {
     here = places[places.size - 1]
-    if here == to { found.push(route); continue }
+    if here == to {
+      found.push(route)
+      continue
+    }
+
     for index, link in links {
       if link.from != here or places.has(link.to) { continue }
       if closed is some(road) and road == link.road { continue }

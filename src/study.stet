@@ -45,6 +45,13 @@ pub fn Study.of(town: Frozen<Town>, habits: Habits) -> Study {
   Study { open, closures, verdict }
 }
 
+// The road that the verdict names, and the settled traffic without it.
+pub fn Study.compared(self) -> (Size, Traffic)? {
+  :harmful(road) | :least_missed(road) = @verdict else return none
+  :settles(closed, _) = @closures[road].outcome else panic("a verdict's road can be closed")
+  (road, closed)
+}
+
 // A closure has a trip time only if everyone got to work without the road, in settled traffic. It's
 // ruled out only if somebody really has no route.
 pub spec fn is_outcome(outcome: Outcome, town: Frozen<Town>, road: Size) -> Bool {

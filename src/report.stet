@@ -1,0 +1,96 @@
+// The study's findings, in words and tables.
+import unicode
+import ./minutes { difference, rounded }
+import ./mornings { Habits }
+import ./study { Closure, Study }
+import ./traffic { Traffic }
+
+pub fn text(found: Study, habits: Habits) -> Text {
+  open = found.open.settled()
+  town = open.network.town
+  var sections: List<Text> = [
+    "{town.title}\n{town.commuters().with_noun("commuter", "commuters")}, with up to {habits.pace.with_noun("switch", "switches")} a morning. Times are in minutes.\n",
+    "With every road open, traffic settles on morning {found.open.mornings.size.with_commas()}:\n{routes_table(open)}",
+    "With each road closed in turn:\n{closures_table(found)}",
+  ]
+
+  if found.compared() is some((road, closed)) {
+    sections.push("With {town.roads[road].name} closed:\n{routes_table(closed)}")
+  }
+
+  sections.push("{finding(found)}\n")
+  sections.join("\n")
+}
+
+// The study's conclusion in a sentence, for the report and the picture.
+pub fn finding(found: Study) -> Text {
+  (road, closed) = found.compared()
+    else return "No road is to blame: each one in use is somebody's only way to work."
+
+  open = found.open.settled()
+  name = open.network.town.roads[road].name
+  gap = difference(closed.average() - open.average())
+  if found.verdict is :harmful(_) {
+    who = if study.slows_everyone(open, closed) {
+      "slows everyone"
+    } else {
+      "does more harm than good"
+    }
+
+    "{name} {who}: the average trip is {gap} minutes longer while it's open."
+  } else if closed.total() == open.total() {
+    "No road is to blame. {name} is missed least: closing it leaves the average trip the same."
+  } else {
+    "No road is to blame. {name} is missed least: closing it adds {gap} minutes to the average trip."
+  }
+}
+
+fn routes_table(traffic: Traffic) -> Text {
+  town = traffic.network.town
+  var rows: List<List<Text>> = [["Journey", "Drivers", "Trip", "Route"]]
+  for flow in traffic.flows.sorted_by(flow => (flow.group, -flow.drivers)) {
+    if flow.drivers == 0 { continue }
+    trip = rounded(traffic.trip(flow.route))
+    rows.push([
+      town.journey(flow.group),
+      flow.drivers.with_commas(),
+      trip,
+      town.road_names(flow.route),
+    ])
+  }
+
+  rows.push(["Average", "", rounded(traffic.average())])
+  indented_table(rows, [:left, :right, :right])
+}
+
+fn closures_table(found: Study) -> Text {
+  open = found.open.settled()
+  var rows: List<List<Text>> = [["Road", "Average", "Change", "Settled on"]]
+  for road, closure in found.closures {
+    rows.push([open.network.town.roads[road].name] + closure_cells(closure, open))
+  }
+
+  indented_table(rows, [:left, :right, :right])
+}
+
+fn closure_cells(closure: Closure, open: Traffic) -> List<Text> {
+  match closure.outcome {
+    :cuts_off(group) => ["-", "-", "-", "cuts off {open.network.town.journey(group)}"]
+    :settles(closed, morning) => [
+      rounded(closed.average()),
+      change(open, closed),
+      "morning {morning.with_commas()}",
+      if closure.in_use { "" } else { "unused when open" },
+    ]
+  }
+}
+
+fn change(open: Traffic, closed: Traffic) -> Text {
+  if closed.total() == open.total() { return "none" }
+  direction = if closed.total() < open.total() { "shorter" } else { "longer" }
+  "{difference(closed.average() - open.average())} {direction}"
+}
+
+fn indented_table(rows: [List<Text>], alignments: [unicode.Align]) -> Text {
+  unicode.format_table(rows, alignments).lines().map(line => "  {line.trim_end()}\n").join("")
+}
