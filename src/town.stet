@@ -49,3 +49,13 @@ pub fn Town.journey(self, group: Size) -> Text {
 pub fn Town.road_names(self, lanes: [Size]) -> Text {
   lanes.map(lane => @roads[@lanes[lane].road].name).join(", ")
 }
+
+// The one or two lanes of a road.
+pub fn Town.lanes_of(self, road: Size) -> List<Size> {
+  var found = List<Size>()
+  for index, lane in @lanes {
+    if lane.road == road { found.push(index) }
+  }
+
+  found
+}
