@@ -51,7 +51,7 @@ pub fn Layout.of(town: Town, space: Point) -> Layout {
   road_points = layout.roads.flat_map(arc => arc.samples(24))
   for index, road in town.roads {
     lines = 1 + town.lanes_of(index).size
-    label_size = vec2(max(text_width(short_name(road.name)), 108.0), F64(lines) * line_height)
+    label_size = vec2(max(text_width(short_name(road.name)), 126.0), F64(lines) * line_height)
     layout.labels.push(layout.clearest_label(layout.roads[index], label_size, road_points))
   }
 
@@ -115,7 +115,7 @@ fn Layout.crowding(self, arc: Arc) -> F64 {
 // Tries both sides of the road, from its middle outward, for the spot that hides least.
 fn Layout.clearest_label(self, road: Arc, size: Point, road_points: [Point]) -> Rect {
   right = road.right()
-  reach = right.abs().dot(size) * 0.5 + 15.0
+  reach = right.abs().dot(size) * 0.5 + 18.0
   spots = [0.5, 0.42, 0.58, 0.34, 0.66, 0.26, 0.74].flat_map(along => {
     [-reach, reach].map(side => Rect { center: road.at(along) + right * side, size })
   })

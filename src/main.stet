@@ -1,23 +1,26 @@
-// slowroad MAP
+// slowroad MAP PICTURE
 //
-// Reads a road map, and reports which road makes the average trip worse by being open.
+// Reads a road map, and reports which road makes the average trip worse by being open. It also
+// saves a picture of the town with and without that road.
 import cli
 import io
 import system
 import ./map_file
 import ./mornings { Habits, Pace }
+import ./picture
 import ./report
 import ./study { Study }
 
 // Finds the road that makes the average trip worse by being open.
 data Options {
   map: cli.File,       // the places, roads and commuters
+  picture: cli.File,   // the SVG file to write
   per_morning: Pace?,  // how many drivers may switch each morning (1 in 50, and at least 3)
   seed: Int = 1,       // changes which drivers switch first
 }
 
 Options is cli.Cli {
-  map as "MAP", per_morning as "--per-morning N", seed as "--seed N"
+  map as "MAP", picture as "PICTURE", per_morning as "--per-morning N", seed as "--seed N"
 }
 
 // The ways that a run can fail. Each one holds the message for the user.
@@ -25,6 +28,7 @@ type Failure = bad_map(Text) | cannot_start(Text) | write_failed(Text)
 
 fn run(options: Options) {
   text = io.read_text(options.map.path()) catch e { fail Failure.cannot_start("{e}") }
+  refuse_to_replace(options.map.path(), options.picture.path())
   town = Frozen.of(map_file.parse(text)) catch e {
     fail Failure.bad_map(if e.line is some(line) { "line {line}: {e.message}" } else { e.message })
   }
@@ -35,8 +39,20 @@ fn run(options: Options) {
     fail Failure.bad_map("there's no route for the commuters {town.journey(cut_off.group)}")
   }
 
+  drawing = picture.draw(found, habits)
+  io.save_or_print(options.picture.path(), add => add(drawing)) catch e {
+    fail Failure.write_failed("{e}")
+  }
+
   io.with_stdout(printer => printer(report.text(found, habits))) catch e {
     fail Failure.write_failed("the report is incomplete: {e.text()}")
+  }
+}
+
+fn refuse_to_replace(map: Path, out: Path) {
+  is_same = io.is_same_file(map, out) catch e { fail Failure.cannot_start("{e}") }
+  if is_same {
+    fail Failure.cannot_start("the picture would replace the map")
   }
 }
 

@@ -1,5 +1,5 @@
 // These tests run the real main on a simulated machine.
-import server/scenarios { CommandResult, run_command }
+import server/scenarios { CommandResult, read_file, run_command }
 import ./samples { four_places, shortcut_map }
 
 const shortcut_report: Str = embed "../test/shortcut.out"
@@ -11,20 +11,20 @@ fn with_map(map: Str, scene: fn()) {
 
 test "the textbook map's whole report" with scenarios {
   with_map(shortcut_map, () => {
-    expect run_command("town.map") == CommandResult { stdout: shortcut_report }
+    expect run_command("town.map out.svg") == CommandResult { stdout: shortcut_report }
   })
 }
 
 test "the pace changes how many mornings it takes" with scenarios {
   with_map(shortcut_map, () => {
-    expect run_command("town.map --per-morning 1000 --seed 7").stdout
+    expect run_command("town.map out.svg --per-morning 1000 --seed 7").stdout
       .contains("settles on morning 5:")
   })
 }
 
 test "a closure that strands somebody has no trip time" with scenarios {
   with_map(shortcut_map + "commuters Mill -> Farm: 1", () => {
-    expect run_command("town.map").stdout.contains("cuts off Mill → Farm")
+    expect run_command("town.map out.svg").stdout.contains("cuts off Mill → Farm")
   })
 }
 
@@ -38,15 +38,33 @@ test "a wrong map exits with 1" with scenarios {
     (four_places(""), "the map has no commuters"),
   )
   with_map(map, () => {
-    expect run_command("town.map")
+    expect run_command("town.map out.svg")
       == CommandResult { exit_code: 1, stderr: "slowroad: {message}\n" }
   })
 }
 
 test "a missing map or a wrong option exits with 2" with scenarios {
   with_map(shortcut_map, () => {
-    expect run_command("x")
+    expect run_command("x out.svg")
       == CommandResult { exit_code: 2, stderr: "slowroad: \"x\": no such file or folder\n" }
-    expect run_command("town.map --per-morning 0").exit_code == 2
+    expect run_command("town.map out.svg --per-morning 0").exit_code == 2
+  })
+}
+
+test "the picture is saved, but never over the map" with scenarios {
+  with_map(shortcut_map, () => {
+    expect run_command("town.map out.svg").exit_code == 0
+    expect read_file("out.svg") is some(svg)
+      and svg.starts_with("<svg")
+      and svg.ends_with("</svg>\n")
+    expect run_command("town.map ./town.map")
+      == CommandResult { exit_code: 2, stderr: "slowroad: the picture would replace the map\n" }
+    expect read_file("town.map") == shortcut_map
+  })
+}
+
+test "a picture that can't be saved exits with 3" with scenarios {
+  with_map(shortcut_map, () => {
+    expect run_command("town.map nowhere/out.svg").exit_code == 3
   })
 }

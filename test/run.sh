@@ -19,10 +19,11 @@ expect_text() {
 }
 
 here=$(dirname "$0")
-expect_exit 0 "$PROGRAM" "$here/../maps/shortcut.map"
+expect_exit 0 "$PROGRAM" "$here/../maps/shortcut.map" picture.svg
 diff "$here/shortcut.out" out
+expect_text picture.svg 'The Shortcut closed'
 
-expect_exit 2 "$PROGRAM" missing
+expect_exit 2 "$PROGRAM" missing picture.svg
 expect_text err 'no such file or folder'
 
 expect_exit 0 "$PROGRAM" --help

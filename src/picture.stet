@@ -1,0 +1,111 @@
+// The picture: the town with every road open, beside the town without the road that was chosen.
+import markup
+import unicode
+import vectors { vec2 }
+import ./layout { Layout, short_name }
+import ./minutes { rounded }
+import ./mornings { Habits, Run }
+import ./report
+import ./street_map { Peaks }
+import ./study { Study }
+import ./svg { Font }
+
+const margin = 24.0
+const panel_width = 604.0
+const width = 2.0 * panel_width + 3.0 * margin
+const panels_top = 96.0
+const map_top = 72.0
+const map_height = 350.0
+
+data Panel { heading: Text, color: Text, run: Run }
+
+// What both panels share.
+data Stage { plan: Layout, peaks: Peaks, chosen: Size? }
+
+pub fn draw(found: Study, habits: Habits) -> Text {
+  town = found.open.settled().network.town
+  panels = panels_for(found, habits)
+  var peaks = Peaks {}
+  for panel in panels { peaks.include(panel.run.settled()) }
+  stage = Stage {
+    plan: Layout.of(town, vec2(panel_width, map_height)),
+    peaks,
+    chosen: found.compared().map(pair => pair.0),
+  }
+
+  finding = report.finding(found)
+  var parts: List<Html> = [
+    svg.text(
+      vec2(margin, 44.0),
+      Font { size: 26, is_bold: true },
+      unicode.truncate(town.title, 80, "…"),
+    ),
+    svg.text(vec2(margin, 74.0), Font { size: 17 }, finding),
+  ]
+
+  // A panel that has no partner goes in the middle.
+  left = if panels.size == 1 { (width - panel_width) / 2.0 } else { margin }
+  for index, panel in panels {
+    parts.push(
+      svg.placed(vec2(left + F64(index) * (panel_width + margin), panels_top), panel.draw(stage))
+    )
+  }
+
+  height = panels_top + stage.panel_height() + margin
+  document: Html = """
+    <svg xmlns="http://www.w3.org/2000/svg" viewBox="0 0 {width} {height}" font-family="Helvetica, Arial, sans-serif" stroke-linejoin="round" role="img">
+    <title>{town.title}</title><desc>{finding}</desc>
+    {svg.rect(vec2(0.0, 0.0), vec2(width, height), 0, "#f5f4f0")}{parts}
+    </svg>
+
+    """
+  document.xml()
+}
+
+// A study only keeps the end of each closure's run, so the chosen one is run again. The same habits
+// give the same run.
+fn panels_for(found: Study, habits: Habits) -> List<Panel> {
+  (road, closed) = found.compared()
+    else return [Panel { heading: "Every road open", color: svg.warm, run: found.open }]
+
+  name = short_name(closed.network.town.roads[road].name)
+  run = Run.until_settled(closed.network, habits) catch _ { panic("this run has settled once") }
+  [
+    Panel { heading: "{name} open", color: svg.warm, run: found.open },
+    Panel { heading: "{name} closed", color: svg.cool, run },
+  ]
+}
+
+fn Stage.panel_height(self) -> F64 { map_top + map_height + 10.0 }
+
+fn Panel.draw(self, stage: Stage) -> List<Html> {
+  traffic = @run.settled()
+  glow: Html = if stage.chosen is some(road) { street_map.highlight(stage.plan, road) } else { "" }
+  map = [
+    glow,
+    street_map.roads(traffic, stage.plan, stage.peaks),
+    street_map.places(traffic.network.town, stage.plan),
+  ]
+  right = panel_width - 18.0
+  [
+    svg.rect(
+      vec2(0.0, 0.0),
+      vec2(panel_width, stage.panel_height()),
+      12,
+      "white",
+      stroke: svg.rule,
+    ),
+    svg.text(vec2(18.0, 34.0), Font { size: 20, color: @color, is_bold: true }, @heading),
+    svg.text(
+      vec2(right, 38.0),
+      Font { size: 30, color: @color, is_bold: true, anchor: :end },
+      "{rounded(traffic.average())} min",
+    ),
+    svg.text(
+      vec2(right, 56.0),
+      Font { size: 13, color: svg.faint_ink, anchor: :end },
+      "average trip",
+    ),
+    svg.placed(vec2(0.0, map_top), map, scale: 1.0 / stage.plan.zoom),
+  ]
+}
