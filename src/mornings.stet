@@ -54,3 +54,5 @@ pub fn Run.settled(self) -> read Traffic {
 
   @mornings[@mornings.size - 1].traffic
 }
+
+pub fn Run.last_morning(self) -> Size { @mornings.size - 1 }

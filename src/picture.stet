@@ -3,14 +3,16 @@ import markup
 import unicode
 import vectors { vec2 }
 import ./layout { Layout, short_name }
-import ./minutes { rounded }
+import ./minutes { difference, rounded }
 import ./mornings { Habits, Run }
+import ./reel { Reel }
 import ./report
 import ./street_map { Peaks }
 import ./study { Study }
 import ./svg { Font }
 
 const margin = 24.0
+const padding = 18.0
 const panel_width = 604.0
 const width = 2.0 * panel_width + 3.0 * margin
 const panels_top = 96.0
@@ -20,14 +22,21 @@ const map_height = 350.0
 data Panel { heading: Text, color: Text, run: Run }
 
 // What both panels share.
-data Stage { plan: Layout, peaks: Peaks, chosen: Size? }
+data Stage { reel: Reel, plan: Layout, peaks: Peaks, chosen: Size? }
 
 pub fn draw(found: Study, habits: Habits) -> Text {
   town = found.open.settled().network.town
   panels = panels_for(found, habits)
+  film = Reel.of(panels.map(panel => panel.run.last_morning()))
   var peaks = Peaks {}
-  for panel in panels { peaks.include(panel.run.settled()) }
+  for panel in panels {
+    for morning in film.mornings_through(panel.run.last_morning()) {
+      peaks.include(panel.run.mornings[morning].traffic)
+    }
+  }
+
   stage = Stage {
+    reel: film,
     plan: Layout.of(town, vec2(panel_width, map_height)),
     peaks,
     chosen: found.compared().map(pair => pair.0),
@@ -79,14 +88,13 @@ fn panels_for(found: Study, habits: Habits) -> List<Panel> {
 fn Stage.panel_height(self) -> F64 { map_top + map_height + 10.0 }
 
 fn Panel.draw(self, stage: Stage) -> List<Html> {
-  traffic = @run.settled()
+  last = @run.last_morning()
   glow: Html = if stage.chosen is some(road) { street_map.highlight(stage.plan, road) } else { "" }
-  map = [
-    glow,
-    street_map.roads(traffic, stage.plan, stage.peaks),
-    street_map.places(traffic.network.town, stage.plan),
-  ]
-  right = panel_width - 18.0
+  roads = stage.reel.flipbook(
+    last,
+    morning => street_map.roads(@run.mornings[morning].traffic, stage.plan, stage.peaks),
+  )
+  places = street_map.places(@run.settled().network.town, stage.plan)
   [
     svg.rect(
       vec2(0.0, 0.0),
@@ -95,17 +103,38 @@ fn Panel.draw(self, stage: Stage) -> List<Html> {
       "white",
       stroke: svg.rule,
     ),
-    svg.text(vec2(18.0, 34.0), Font { size: 20, color: @color, is_bold: true }, @heading),
+    svg.text(vec2(padding, 34.0), Font { size: 20, color: @color, is_bold: true }, @heading),
+    svg.placed(vec2(0.0, map_top), [glow, roads, places], scale: 1.0 / stage.plan.zoom),
+    stage.reel.flipbook(last, morning => @readout(morning)),
+  ]
+}
+
+// What happened on a morning, and its average trip.
+fn Panel.readout(self, morning: Size) -> Html {
+  average = "{rounded(@run.mornings[morning].traffic.average())} min"
+  right = panel_width - padding
+  small = Font { size: 14, color: svg.faint_ink }
+  Html.join([
+    svg.text(vec2(padding, 57.0), small, caption(@run, morning)),
     svg.text(
       vec2(right, 38.0),
       Font { size: 30, color: @color, is_bold: true, anchor: :end },
-      "{rounded(traffic.average())} min",
+      average,
     ),
-    svg.text(
-      vec2(right, 56.0),
-      Font { size: 13, color: svg.faint_ink, anchor: :end },
-      "average trip",
-    ),
-    svg.placed(vec2(0.0, map_top), map, scale: 1.0 / stage.plan.zoom),
-  ]
+    svg.text(vec2(right, 57.0), Font { ..small, anchor: :end }, "average trip"),
+  ])
+}
+
+fn caption(run: Run, morning: Size) -> Text {
+  day = (morning + 1).with_commas()
+  if morning == run.last_morning() { return "Settled on morning {day}: no driver can gain alone." }
+  today = run.mornings[morning]
+  switch =
+    today.last_switch else return "Morning {day}: everyone takes a route with the fewest roads."
+  saving = difference(switch.before - switch.after)
+  if today.switches == 1 {
+    return "Morning {day}: one driver switches, and saves {saving} min."
+  }
+
+  "Morning {day}: {today.switches.with_commas()} drivers switch, and the last saves {saving} min."
 }

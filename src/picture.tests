@@ -11,6 +11,25 @@ test "the textbook picture has both panels, with their averages and road counts"
   expect closed.contains(">65.00 min<") and closed.contains(">2,000 cars · 20.00 min<")
 }
 
+test "each morning has a caption, and only a run's last is called settled" {
+  drawing = picture_of(shortcut_map)
+  expect drawing.count(">Morning 1: everyone takes a route with the fewest roads.<") == 2
+  expect drawing.contains(">Morning 2: 80 drivers switch, and the last saves 44.20 min.<")
+  expect drawing.count(">Morning ") == 50 + 25 and drawing.count(">Settled on ") == 2
+  expect drawing.contains(">Settled on morning 51:") and drawing.contains(">Settled on morning 26:")
+}
+
+// Rule 7 in NOTES.md. The page that says "Settled" is the one that stays.
+test "the film ends on the report's averages" (sketch: Sketch) {
+  found = Study.of(samples.read(sketch.text()), habits)
+  var expected: List<Text> = [rounded(found.open.settled().average())]
+  if found.compared() is some((_, closed)) { expected.push(rounded(closed.average())) }
+  drawing = draw(found, habits)
+  last_pages = drawing.lines().filter(page => page.contains(">Settled on "))
+  expect last_pages.size == expected.size
+  for index, page in last_pages { expect page.contains(">{expected[index]} min</text><text") }
+}
+
 test "a town with nothing to close has one panel" {
   drawing = picture_of(four_places("road R: A -> B: 0\ncommuters A -> B: 1"))
   expect drawing.contains(">Every road open<") and not drawing.contains("closed<")

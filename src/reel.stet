@@ -1,0 +1,78 @@
+// The film's timing: which mornings it shows, and when. Mornings are counted from 0 here.
+import markup
+import ./smil
+
+// Times are in seconds.
+pub data Frame { morning: Size, start: F64 }
+
+pub data Reel { frames: List<Frame>, duration: F64 } where frames.size > 0
+
+// A long run is sampled, to keep the film short and its file small.
+const most_steps = 60
+
+// The first and last mornings stay up long enough to read.
+const first_seconds = 3.5
+const last_seconds = 9.0
+const changing_seconds = 20.0
+const longest_step_seconds = 1.5
+
+// Makes one reel for several runs, given the morning on which each settles. It shows all of those.
+pub fn Reel.of(last_mornings: [Size]) -> Reel {
+  last = last_mornings.max() else panic("there's a run to show")
+  var mornings = List<Size>.filled_by(most_steps + 1, step => step * last / most_steps)
+  mornings.extend(last_mornings)
+  mornings.sort()
+  mornings.dedup()
+
+  step_seconds = min(changing_seconds / F64(mornings.size), longest_step_seconds)
+  frames = List.filled_by(mornings.size, index => {
+    start = if index == 0 { 0.0 } else { first_seconds + F64(index - 1) * step_seconds }
+    Frame { morning: mornings[index], start }
+  })
+
+  Reel { frames, duration: frames[frames.size - 1].start + last_seconds }
+}
+
+// The mornings that are shown of a run that settles on `last`.
+pub fn Reel.mornings_through(self, last: Size) -> List<Size> {
+  @frames.map(frame => frame.morning).filter(morning => morning <= last)
+}
+
+// Shows each of a run's mornings in turn, and its last until the film ends. A viewer that can't
+// animate shows just the last.
+pub fn Reel.flipbook(self, last: Size, draw: fn(Size) -> Html) -> Html {
+  var pages = List<Html>()
+  for index, morning in @mornings_through(last) {
+    end = if morning == last { @duration } else { @frames[index + 1].start }
+    page = [smil.shown_between(@frames[index].start, end, @duration), draw(morning)]
+    pages.push(if morning == last { "<g>{page}</g>\n" } else { "<g display=\"none\">{page}</g>\n" })
+  }
+
+  Html.join(pages)
+}
+
+test "a short run shows every morning, and a long one a sample" {
+  expect Reel.of([3, 1]).mornings_through(3) == [0, 1, 2, 3]
+  expect Reel.of([0]).frames == [Frame { morning: 0, start: 0.0 }]
+  expect Reel.of([1_000_000, 7]).frames.size == 62
+}
+
+test "a film goes forward, and shows how each run starts and settles" (open: u16, closed: u16) {
+  reel = Reel.of([open, closed])
+  for last in [Size(open), Size(closed)] {
+    expect reel.mornings_through(last).first() == 0 and reel.mornings_through(last).last() == last
+  }
+
+  for index in 1..reel.frames.size {
+    expect reel.frames[index - 1].morning < reel.frames[index].morning
+    expect reel.frames[index - 1].start < reel.frames[index].start < reel.duration
+  }
+}
+
+test "each page of a flipbook gives way to the next, and the last stays" {
+  reel = Reel { frames: [0, 1, 2].map(at => Frame { morning: at, start: F64(at) }), duration: 10.0 }
+  pages = reel.flipbook(1, morning => "page {morning}").text().lines().map(line => Text(line))
+  expect pages.size == 2
+  expect pages[0].starts_with(`<g display="none">`) and pages[0].contains(`keyTimes="0;0;0.1"`)
+  expect pages[1].starts_with("<g>") and pages[1].contains(`keyTimes="0;0.1;1"`)
+}
