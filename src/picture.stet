@@ -7,6 +7,7 @@ import ./minutes { difference, rounded }
 import ./mornings { Habits, Run }
 import ./reel { Reel }
 import ./report
+import ./route_board { Board }
 import ./street_map { Peaks }
 import ./study { Study }
 import ./svg { Font }
@@ -18,30 +19,17 @@ const width = 2.0 * panel_width + 3.0 * margin
 const panels_top = 96.0
 const map_top = 72.0
 const map_height = 350.0
+const board_top = map_top + map_height + 4.0
 
 data Panel { heading: Text, color: Text, run: Run }
 
 // What both panels share.
-data Stage { reel: Reel, plan: Layout, peaks: Peaks, chosen: Size? }
+data Stage { reel: Reel, plan: Layout, peaks: Peaks, board: Board, chosen: Size? }
 
 pub fn draw(found: Study, habits: Habits) -> Text {
   town = found.open.settled().network.town
   panels = panels_for(found, habits)
-  film = Reel.of(panels.map(panel => panel.run.last_morning()))
-  var peaks = Peaks {}
-  for panel in panels {
-    for morning in film.mornings_through(panel.run.last_morning()) {
-      peaks.include(panel.run.mornings[morning].traffic)
-    }
-  }
-
-  stage = Stage {
-    reel: film,
-    plan: Layout.of(town, vec2(panel_width, map_height)),
-    peaks,
-    chosen: found.compared().map(pair => pair.0),
-  }
-
+  stage = Stage.of(panels, chosen: found.compared().map(pair => pair.0))
   finding = report.finding(found)
   var parts: List<Html> = [
     svg.text(
@@ -85,7 +73,24 @@ fn panels_for(found: Study, habits: Habits) -> List<Panel> {
   ]
 }
 
-fn Stage.panel_height(self) -> F64 { map_top + map_height + 10.0 }
+fn Stage.of(panels: [Panel], chosen: Size?) -> Stage {
+  film = Reel.of(panels.map(panel => panel.run.last_morning()))
+  settled = panels.map(panel => copy panel.run.settled())
+  shown = panels.flat_map(panel => {
+    film.mornings_through(panel.run.last_morning())
+      .map(morning => panel.run.mornings[morning].traffic)
+  })
+
+  Stage {
+    reel: film,
+    plan: Layout.of(settled[0].network.town, vec2(panel_width, map_height)),
+    peaks: Peaks.of(shown),
+    board: Board.of(settled, shown),
+    chosen,
+  }
+}
+
+fn Stage.panel_height(self) -> F64 { board_top + @board.height() + 14.0 }
 
 fn Panel.draw(self, stage: Stage) -> List<Html> {
   last = @run.last_morning()
@@ -93,6 +98,10 @@ fn Panel.draw(self, stage: Stage) -> List<Html> {
   roads = stage.reel.flipbook(
     last,
     morning => street_map.roads(@run.mornings[morning].traffic, stage.plan, stage.peaks),
+  )
+  board = stage.reel.flipbook(
+    last,
+    morning => stage.board.draw(@run.mornings[morning].traffic, panel_width - 2.0 * padding),
   )
   places = street_map.places(@run.settled().network.town, stage.plan)
   [
@@ -106,6 +115,7 @@ fn Panel.draw(self, stage: Stage) -> List<Html> {
     svg.text(vec2(padding, 34.0), Font { size: 20, color: @color, is_bold: true }, @heading),
     svg.placed(vec2(0.0, map_top), [glow, roads, places], scale: 1.0 / stage.plan.zoom),
     stage.reel.flipbook(last, morning => @readout(morning)),
+    svg.placed(vec2(padding, board_top), [board]),
   ]
 }
 

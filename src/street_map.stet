@@ -10,13 +10,17 @@ import ./traffic { Traffic }
 
 // The most cars and the worst delay on any lane that's shown, so that a width or a color means the
 // same on every morning and in both panels.
-pub data Peaks { cars: Size = 1, delay: Minutes = 0 }
+pub data Peaks { cars: Size, delay: Minutes }
 
-pub fn Peaks.include(edit self, traffic: Traffic) {
-  for lane, cars in traffic.cars {
-    @cars = max(@cars, cars)
-    @delay = max(@delay, delay(traffic, lane))
+pub fn Peaks.of(shown: [Traffic]) -> Peaks {
+  var peaks = Peaks { cars: 0, delay: 0 }
+  for traffic in shown {
+    for lane, cars in traffic.cars {
+      peaks = Peaks { cars: max(peaks.cars, cars), delay: max(peaks.delay, delay(traffic, lane)) }
+    }
   }
+
+  peaks
 }
 
 // How much longer a lane takes than it would empty.
