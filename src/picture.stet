@@ -2,8 +2,9 @@
 import markup
 import unicode
 import vectors { vec2 }
+import ./cars
 import ./layout { Layout, short_name }
-import ./minutes { difference, rounded }
+import ./minutes { Minutes, difference, rounded }
 import ./mornings { Habits, Run }
 import ./reel { Reel }
 import ./report
@@ -24,7 +25,14 @@ const board_top = map_top + map_height + 4.0
 data Panel { heading: Text, color: Text, run: Run }
 
 // What both panels share.
-data Stage { reel: Reel, plan: Layout, peaks: Peaks, board: Board, chosen: Size? }
+data Stage {
+  reel: Reel,
+  plan: Layout,
+  peaks: Peaks,
+  board: Board,
+  typical_trip: Minutes,
+  chosen: Size?,
+}
 
 pub fn draw(found: Study, habits: Habits) -> Text {
   town = found.open.settled().network.town
@@ -86,6 +94,7 @@ fn Stage.of(panels: [Panel], chosen: Size?) -> Stage {
     plan: Layout.of(settled[0].network.town, vec2(panel_width, map_height)),
     peaks: Peaks.of(shown),
     board: Board.of(settled, shown),
+    typical_trip: settled[0].average(),
     chosen,
   }
 }
@@ -103,6 +112,7 @@ fn Panel.draw(self, stage: Stage) -> List<Html> {
     last,
     morning => stage.board.draw(@run.mornings[morning].traffic, panel_width - 2.0 * padding),
   )
+  dots = cars.draw(@run, stage.reel, stage.plan, stage.board, stage.typical_trip)
   places = street_map.places(@run.settled().network.town, stage.plan)
   [
     svg.rect(
@@ -113,7 +123,7 @@ fn Panel.draw(self, stage: Stage) -> List<Html> {
       stroke: svg.rule,
     ),
     svg.text(vec2(padding, 34.0), Font { size: 20, color: @color, is_bold: true }, @heading),
-    svg.placed(vec2(0.0, map_top), [glow, roads, places], scale: 1.0 / stage.plan.zoom),
+    svg.placed(vec2(0.0, map_top), [glow, roads, dots, places], scale: 1.0 / stage.plan.zoom),
     stage.reel.flipbook(last, morning => @readout(morning)),
     svg.placed(vec2(padding, board_top), [board]),
   ]

@@ -33,6 +33,11 @@ pub fn Reel.of(last_mornings: [Size]) -> Reel {
   Reel { frames, duration: frames[frames.size - 1].start + last_seconds }
 }
 
+pub fn Reel.morning_at(self, seconds: F64) -> Size {
+  @frames.last_where(frame => frame.start <= seconds)?.morning
+    else panic("the first frame starts at 0")
+}
+
 // The mornings that are shown of a run that settles on `last`.
 pub fn Reel.mornings_through(self, last: Size) -> List<Size> {
   @frames.map(frame => frame.morning).filter(morning => morning <= last)
@@ -71,6 +76,7 @@ test "a film goes forward, and shows how each run starts and settles" (open: u16
 
 test "each page of a flipbook gives way to the next, and the last stays" {
   reel = Reel { frames: [0, 1, 2].map(at => Frame { morning: at, start: F64(at) }), duration: 10.0 }
+  expect reel.morning_at(0.99) == 0 and reel.morning_at(1.0) == 1
   pages = reel.flipbook(1, morning => "page {morning}").text().lines().map(line => Text(line))
   expect pages.size == 2
   expect pages[0].starts_with(`<g display="none">`) and pages[0].contains(`keyTimes="0;0;0.1"`)
