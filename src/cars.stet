@@ -27,7 +27,7 @@ const golden_step = 0.6180339887498949
 pub fn draw(run: Run, film: Reel, plan: Layout, board: Board, typical_trip: Minutes) -> Html {
   var dots = List<Html>(), start = 0.0, share = 0.0
   while start < film.duration {
-    traffic = run.mornings[min(film.morning_at(start), run.last_morning())].traffic
+    traffic = run.traffic_on(film.morning_at(start))
     route = route_at(traffic, share)
     trip = waypoints(route, plan, start, seconds_on_lanes(traffic, route, typical_trip))
     end = trip[trip.size - 1].seconds

@@ -3,6 +3,7 @@ import markup
 import unicode
 import vectors { vec2 }
 import ./cars
+import ./chart { Series }
 import ./layout { Layout, short_name }
 import ./minutes { Minutes, difference, rounded }
 import ./mornings { Habits, Run }
@@ -56,7 +57,13 @@ pub fn draw(found: Study, habits: Habits) -> Text {
     )
   }
 
-  height = panels_top + stage.panel_height() + margin
+  chart_top = panels_top + stage.panel_height() + 16.0
+  series = panels.map(panel => Series { run: panel.run, color: panel.color })
+  parts.push(
+    svg.placed(vec2(margin, chart_top), chart.draw(series, stage.reel, width - 2.0 * margin))
+  )
+
+  height = chart_top + chart.height + margin
   document: Html = """
     <svg xmlns="http://www.w3.org/2000/svg" viewBox="0 0 {width} {height}" font-family="Helvetica, Arial, sans-serif" stroke-linejoin="round" role="img">
     <title>{town.title}</title><desc>{finding}</desc>
@@ -86,7 +93,7 @@ fn Stage.of(panels: [Panel], chosen: Size?) -> Stage {
   settled = panels.map(panel => copy panel.run.settled())
   shown = panels.flat_map(panel => {
     film.mornings_through(panel.run.last_morning())
-      .map(morning => panel.run.mornings[morning].traffic)
+      .map(morning => copy panel.run.traffic_on(morning))
   })
 
   Stage {
@@ -106,11 +113,11 @@ fn Panel.draw(self, stage: Stage) -> List<Html> {
   glow: Html = if stage.chosen is some(road) { street_map.highlight(stage.plan, road) } else { "" }
   roads = stage.reel.flipbook(
     last,
-    morning => street_map.roads(@run.mornings[morning].traffic, stage.plan, stage.peaks),
+    morning => street_map.roads(@run.traffic_on(morning), stage.plan, stage.peaks),
   )
   board = stage.reel.flipbook(
     last,
-    morning => stage.board.draw(@run.mornings[morning].traffic, panel_width - 2.0 * padding),
+    morning => stage.board.draw(@run.traffic_on(morning), panel_width - 2.0 * padding),
   )
   dots = cars.draw(@run, stage.reel, stage.plan, stage.board, stage.typical_trip)
   places = street_map.places(@run.settled().network.town, stage.plan)
@@ -131,7 +138,7 @@ fn Panel.draw(self, stage: Stage) -> List<Html> {
 
 // What happened on a morning, and its average trip.
 fn Panel.readout(self, morning: Size) -> Html {
-  average = "{rounded(@run.mornings[morning].traffic.average())} min"
+  average = "{rounded(@run.traffic_on(morning).average())} min"
   right = panel_width - padding
   small = Font { size: 14, color: svg.faint_ink }
   Html.join([
