@@ -35,12 +35,14 @@ pub fn draw(series: [Series], film: Reel, width: F64) -> List<Html> {
     axes.draw(),
   ]
 
-  for one in series {
+  for index, one in series {
+    // The lower line is thicker, so that it still shows where the two agree.
+    thickness = if index == 0 { 5.0 } else { 2.5 }
     parts.push(film.flipbook(last, today => {
       points =
         film.mornings_through(today).map(morning => axes.point(morning, one.average_on(morning)))
       tip = svg.rect(points[points.size - 1] - vec2(5.0, 5.0), vec2(10.0, 10.0), 5, one.color)
-      Html.join([svg.line(points, one.color, 3.0), tip])
+      Html.join([svg.line(points, one.color, thickness), tip])
     }))
   }
 

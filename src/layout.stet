@@ -86,12 +86,14 @@ fn fit_places(town: Town, size: Point) -> List<Rect> {
 // Bends a road as little as will keep it off other places, and off roads with the same ends.
 fn Layout.clearest_arc(self, from: Size, to: Size) -> Arc {
   straight = Arc { from: @places[from].center, to: @places[to].center }
+  if @crowding(straight) == 0.0 { return straight }
   arcs = [0.0, -1.0, 1.0, -2.0, 2.0, -3.0, 3.0, -0.5, 0.5, -1.5, 1.5, -2.5, 2.5].map(steps => Arc {
     ..straight,
     bend: steps * 56.0,
   })
 
-  arcs.min_by(arc => @crowding(arc)) else panic("there are arcs to choose from")
+  arcs.min_by(arc => 10.0 * @crowding(arc) + @brushing(arc) + arc.bend.abs() / 4.0)
+    else panic("there are arcs to choose from")
 }
 
 fn Layout.crowding(self, arc: Arc) -> F64 {
@@ -112,12 +114,23 @@ fn Layout.crowding(self, arc: Arc) -> F64 {
   crowding
 }
 
-// Tries both sides of the road, from its middle outward, for the spot that hides least.
+// How closely an arc's middle part runs by the roads so far. Roads may cross, but a bend shouldn't
+// add a crossing if the other side is free.
+fn Layout.brushing(self, arc: Arc) -> F64 {
+  others = @roads.flat_map(other => other.samples(24))
+  arc.samples(24)[5..20].sum(point => {
+    others.sum(other => max(clearance - (other - point).length(), 0.0))
+  })
+}
+
+// Finds the spot beside a road that hides least. It prefers the road's middle, and the side that
+// faces away from the center of town.
 fn Layout.clearest_label(self, road: Arc, size: Point, road_points: [Point]) -> Rect {
   right = road.right()
   reach = right.abs().dot(size) * 0.5 + 18.0
+  outward = if right.dot(road.at(0.5) - @size * 0.5) > 1.0 { reach } else { -reach }
   spots = [0.5, 0.42, 0.58, 0.34, 0.66, 0.26, 0.74].flat_map(along => {
-    [-reach, reach].map(side => Rect { center: road.at(along) + right * side, size })
+    [outward, -outward].map(side => Rect { center: road.at(along) + right * side, size })
   })
 
   spots.min_by(spot => @hidden_by(spot, road_points).round())

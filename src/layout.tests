@@ -25,6 +25,7 @@ test "roads along one line bend around each other, and around the place between"
     """)
   expect (layout.roads[0].at(0.5) - layout.roads[1].at(0.5)).length() >= clearance
   expect layout.places[1].distance_to(layout.roads[2].at(0.5)) >= clearance
+  expect (layout.roads[1].at(0.5) - layout.roads[2].at(0.25)).length() >= clearance
 }
 
 test "each lane joins its own two places, inside the picture" (sketch: Sketch) {

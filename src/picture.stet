@@ -65,7 +65,7 @@ pub fn draw(found: Study, habits: Habits) -> Text {
 
   height = chart_top + chart.height + margin
   document: Html = """
-    <svg xmlns="http://www.w3.org/2000/svg" viewBox="0 0 {width} {height}" font-family="Helvetica, Arial, sans-serif" stroke-linejoin="round" role="img">
+    <svg xmlns="http://www.w3.org/2000/svg" viewBox="0 0 {width} {height}" font-family="Helvetica, Arial, sans-serif" stroke-linejoin="round" stroke-linecap="round" role="img">
     <title>{town.title}</title><desc>{finding}</desc>
     {svg.rect(vec2(0.0, 0.0), vec2(width, height), 0, "#f5f4f0")}{parts}
     </svg>

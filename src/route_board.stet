@@ -2,6 +2,7 @@
 import markup
 import unicode
 import vectors { vec2 }
+import ./layout { short_name }
 import ./minutes { rounded }
 import ./routing { Route }
 import ./svg { Font }
@@ -10,7 +11,7 @@ import ./traffic { Traffic }
 
 // None of these is a red or an amber, which are for delays.
 const colors: List<Text> = [
-  "#2563eb", "#059669", "#9333ea", "#0891b2", "#db2777", "#4d7c0f", "#1e1b4b",
+  "#2563eb", "#059669", "#9333ea", "#0f172a", "#ec4899", "#22b8e6", "#84b316",
 ]
 
 const other_color = "#78716c"
@@ -92,10 +93,10 @@ fn Row.draw(self, width: F64, commuters: Int) -> List<Html> {
 
 // Names a route by its places, and by a road only where there's a choice of them.
 fn route_name(town: Town, route: Route) -> Text {
-  var name = town.places[town.lanes[route[0]].from].name
+  var name = short_name(town.places[town.lanes[route[0]].from].name)
   for id in route {
     lane = town.lanes[id]
-    name.add(" → {town.places[lane.to].name}")
+    name.add(" → {short_name(town.places[lane.to].name)}")
     if town.lanes.count(other => other.from == lane.from and other.to == lane.to) > 1 {
       name.add(" by {town.roads[lane.road].name}")
     }

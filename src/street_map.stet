@@ -107,7 +107,7 @@ fn arrow_toward(arc: Arc) -> Str {
 
 // A glow to go under the road that the picture is about.
 pub fn highlight(plan: Layout, road: Size) -> Html {
-  svg.line(plan.roads[road].outline(), "#fef3c7", 36.0)
+  svg.line(plan.roads[road].outline(), "#fef3c7", 30.0)
 }
 
 // The places where journeys begin or end are dark.
