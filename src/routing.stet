@@ -9,6 +9,11 @@ pub type Route = List<Size>
 pub data Network { town: Frozen<Town>, closed: Size? = none }
 
 pub fn Network.is_open(self, lane: Int) -> Bool {
+  // Only the closed road's lanes are ever shut, so no way to gain is hidden from a driver.
+  claim if 0 <= lane < @town.lanes.size and not result {
+    @closed is some(road) and @town.lanes[lane].road == road
+  }
+
   0 <= lane < @town.lanes.size and @closed != @town.lanes[lane].road
 }
 
@@ -144,5 +149,22 @@ proof fn nothing_is_quicker(
       from,
       network.town.lanes[last].from,
     )
+  }
+}
+
+// What `leads` means, lane by lane.
+pub proof fn lanes_join(network: Network, route: [Size], from: Int, to: Int) {
+  require network.leads(route, from, to)
+
+  spec lanes = network.town.lanes
+  claim every lane in route { network.is_open(lane) }
+  claim if route.size > 0 {
+    lanes[route[0]].from == from and lanes[route[route.size - 1]].to == to
+  }
+
+  claim every at in 1..route.size { lanes[route[at - 1]].to == lanes[route[at]].from }
+
+  if route.last() is some(last) {
+    lanes_join(network, route[..route.size - 1], from, lanes[last].from)
   }
 }

@@ -35,6 +35,25 @@ pub spec fn users(flows: [Flow], lane: Int) -> Int {
   flows.sum(flow => if flow.route.has(lane) { flow.drivers } else { 0 })
 }
 
+// What a class would notice, said without the helpers that define a route: nobody starts in the
+// wrong place, jumps between roads, stops short of work or drives on a closed road.
+pub proof fn every_trip_can_be_driven(traffic: Traffic, index: Size) {
+  require index < traffic.flows.size
+
+  spec town = traffic.network.town
+  spec route = traffic.flows[index].route
+  spec group = town.groups[traffic.flows[index].group]
+  claim route.size > 0 and every lane in route { lane < town.lanes.size }
+  claim town.lanes[route[0]].from == group.home
+  claim town.lanes[route[route.size - 1]].to == group.work
+  claim every at in 1..route.size { town.lanes[route[at - 1]].to == town.lanes[route[at]].from }
+  claim if traffic.network.closed is some(road) {
+    every lane in route { town.lanes[lane].road != road }
+  }
+
+  routing.lanes_join(traffic.network, route, group.home, group.work)
+}
+
 // Nobody knows the traffic yet, so each group takes a route with the fewest roads.
 pub fn Traffic.first_morning(take network: Network) -> Traffic {
   claim if succeeds { identical(result.network, old network) }
@@ -114,7 +133,11 @@ pub fn Traffic.total(self) -> i128 {
   total
 }
 
-pub fn Traffic.average(self) -> Minutes { Minutes.units(Int(@total() / @network.town.commuters())) }
+pub fn Traffic.average(self) -> Minutes {
+  claim result.units == @exact_total() / @network.town.groups.sum(group => group.size)
+
+  Minutes.units(Int(@total() / @network.town.commuters()))
+}
 
 // One driver's change of route, with their trip before and after it.
 pub data Switch { group: Size, left: Route, joined: Route, before: Minutes, after: Minutes }
