@@ -1,0 +1,89 @@
+#!/usr/bin/env python3
+# Runs the built program on a city of 40 two-way roads and 6,000 commuters. It checks the printed
+# routes against the map with a search of its own, and that the picture is XML that can be played.
+import os
+import random
+import re
+import subprocess
+from collections import Counter
+from fractions import Fraction
+from xml.etree import ElementTree
+
+SIDE = 5
+GROUPS = {("P00", "P44"): 3000, ("P04", "P40"): 2000, ("P42", "P02"): 1000}
+
+rng = random.Random(1)
+places = {f"P{x}{y}": (x, y) for x in range(SIDE) for y in range(SIDE)}
+roads = {
+    f"{a}-{b}": (a, b, rng.randint(0, 12), rng.randint(0, 20))
+    for a, (x, y) in places.items()
+    for b in (f"P{x + 1}{y}", f"P{x}{y + 1}")
+    if b in places
+}
+
+with open("city.map", "w") as file:
+    for name, (x, y) in places.items():
+        print(f"place {name}: {x}, {y}", file=file)
+    for name, (a, b, fixed, growth) in roads.items():
+        print(f"road {name}: {a} <-> {b}: {fixed} + {growth} n/2000", file=file)
+    for (home, work), size in GROUPS.items():
+        print(f"commuters {home} -> {work}: {size}", file=file)
+
+command = [os.environ["PROGRAM"], "city.map", "city.svg"]
+report = subprocess.run(command, check=True, capture_output=True, encoding="utf-8").stdout
+
+
+def time(lane, cars):
+    _, _, fixed, growth = roads[lane[0]]
+    return fixed + Fraction(growth * cars, 2000)
+
+
+def far_end(road, here):
+    a, b, _, _ = roads[road]
+    return {a: b, b: a}[here]
+
+
+def quickest(home, work, cost, closed):
+    best = {home: 0}
+    for _ in places:
+        for road in roads.keys() - {closed}:
+            for here in set(roads[road][:2]) & best.keys():
+                arrival = best[here] + cost((road, here))
+                there = far_end(road, here)
+                best[there] = min(arrival, best.get(there, arrival))
+    return best[work]
+
+
+def check_routes(table, closed):
+    flows, cars, members = [], Counter(), Counter()
+    rows = re.findall(r"(\w+) → (\w+) +([\d,]+) +([\d.]+)  (.+)", table)
+    for home, work, count, trip, names in rows:
+        drivers, here, lanes = int(count.replace(",", "")), home, []
+        for road in names.split(", "):
+            assert road != closed
+            lanes.append((road, here))
+            cars[road, here] += drivers
+            here = far_end(road, here)
+        assert here == work
+        members[home, work] += drivers
+        flows.append((home, work, lanes, Fraction(trip)))
+
+    assert members == GROUPS
+    for home, work, lanes, printed in flows:
+        trip = sum(time(lane, cars[lane]) for lane in lanes)
+        assert abs(trip - printed) <= Fraction(1, 200)
+        if_moved = lambda lane: time(lane, cars[lane] + (lane not in lanes))
+        assert quickest(home, work, if_moved, closed) == trip
+
+
+_, open_table, _, closed_table, _ = report.split("\n\n")
+check_routes(open_table, None)
+check_routes(closed_table, re.match(r"With (\S+) closed", closed_table)[1])
+
+# A browser ignores an animation whose times go backward, or don't pair up with its values.
+animations = [part for part in ElementTree.parse("city.svg").iter() if part.get("keyTimes")]
+assert len(animations) > 100
+for animation in animations:
+    times = [float(share) for share in animation.get("keyTimes").split(";")]
+    assert times == sorted(times) and times[0] == 0 and times[-1] <= 1
+    assert len(times) == len(animation.get("values").split(";"))
