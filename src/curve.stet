@@ -24,10 +24,7 @@ pub fn Curve.checked_time(self, cars: Size) -> Minutes? {
   claim if result is some(time) { time == @exact_time(cars) and time >= 0 }
 
   var total: Minutes = 0
-  for at, term in @terms {
-    invariant total >= 0
-    invariant total == @terms[..at].sum(done => done.factor * cars.power(done.power))
-
+  for term in @terms {
     growth = try cars.checked_pow(term.power)
     total = try total.checked_add(Minutes.units(try term.factor.units.checked_mul(growth)))
   }

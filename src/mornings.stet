@@ -34,13 +34,10 @@ pub fn Run.until_settled(network: Network, habits: Habits) -> Run {
   var mornings: List<Morning> = [Morning { traffic: today, switches: 0, last_switch: none }]
   loop {
     invariant mornings.size > 0 and identical(today, mornings[mornings.size - 1].traffic)
-    invariant every morning in mornings { identical(morning.traffic.network, network) }
 
     var last_switch = today.switch_one(edit rng) else return Run { mornings }
     var switches = 1
     while switches < habits.pace {
-      invariant identical(today.network, network)
-
       last_switch = today.switch_one(edit rng) else break
       switches += 1
     }

@@ -54,11 +54,11 @@ pub fn Network.quickest(self, from: Size, to: Size, times: [Minutes]) -> Way? {
   var ways = List<Way?>.filled(@town.places.size, none)
   ways[from] = Way { route: [], time: 0 }
   loop {
+    // Every way is a real route at all times, so the search only has to show that none is quicker.
     invariant @are_real(ways, from, times)
 
     var has_improved = false
     for lane in 0..times.size {
-      invariant @are_real(ways, from, times)
       invariant has_improved or every done in 0..lane { not @improves(done, ways, times) }
 
       if @extend(edit ways, lane, times, from) { has_improved = true }

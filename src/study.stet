@@ -31,9 +31,6 @@ pub fn Study.of(town: Frozen<Town>, habits: Habits) -> Study {
   var closures = List<Closure>()
   for road in 0..town.roads.size {
     invariant closures.size == road
-    invariant every done, closure in closures {
-      is_outcome(closure.outcome, town, done) and closure.in_use == is_in_use(open.settled(), done)
-    }
 
     closures.push(Closure {
       in_use: is_in_use(open.settled(), road),

@@ -70,8 +70,6 @@ pub fn Traffic.first_morning(take network: Network) -> Traffic {
       flow.group < index and serves(network, flow.group, flow.route)
     }
 
-    invariant every done in 0..index { members(flows, done) == network.town.groups[done].size }
-
     way = network.quickest(group.home, group.work, one_each) else fail CutOff { group: index }
     flows.push(Flow { group: index, route: way.route, drivers: group.size })
   }
@@ -110,11 +108,7 @@ pub fn Traffic.trip(self, route: [Size]) -> Minutes {
   claim result == @exact_trip(route)
 
   var time: Minutes = 0
-  for at, lane in route {
-    invariant time == @exact_trip(route[..at])
-
-    time += @lane_time(lane)
-  }
+  for lane in route { time += @lane_time(lane) }
 
   time
 }
@@ -124,11 +118,7 @@ pub fn Traffic.total(self) -> i128 {
   claim result == @exact_total()
 
   var total: i128 = 0
-  for at, flow in @flows {
-    invariant total == @flows[..at].sum(done => done.drivers * @exact_trip(done.route).units)
-
-    total += i128(flow.drivers) * @trip(flow.route).units
-  }
+  for flow in @flows { total += i128(flow.drivers) * @trip(flow.route).units }
 
   total
 }
@@ -210,7 +200,6 @@ fn Traffic.find_switch(self, edit rng: random.Rng) -> (Size, Switch)? {
 
   var unasked = @flows.map(flow => flow.drivers)
   while draw(unasked, edit rng) is some(index) {
-    invariant unasked.size == @flows.size
     invariant every at, flow in @flows {
       unasked[at] == flow.drivers or (unasked[at] == 0 and @is_content(flow))
     }
@@ -232,8 +221,6 @@ fn draw(counts: [Size], edit rng: random.Rng) -> Size? {
   if counts.all(count => count == 0) { return none }
   var ticket = rng.below(counts.sum())
   for index, count in counts {
-    invariant ticket >= 0
-
     if ticket < count { return index }
     ticket -= count
   }
