@@ -2,7 +2,7 @@
 import ./mornings { Habits, Run }
 import ./routing { Network, Route }
 import ./town { Town }
-import ./traffic { CutOff, Traffic }
+import ./traffic { CutOff, Flow, Traffic, drivers_on, members }
 
 // What closing a road leads to. `in_use` is whether anybody takes the road in settled traffic while
 // it's open.
@@ -130,13 +130,88 @@ fn judge(open: Traffic, closures: [Closure]) -> Verdict {
   if total < open.total() { :harmful(road) } else { :least_missed(road) }
 }
 
-// Whether every single commuter's trip is longer in `open` than in `closed`. A group's drivers are
-// interchangeable, so its luckiest in the one has to lose to its unluckiest in the other.
+// Whichever route a driver of a group has in `open`, and whichever they'd have in `closed`, the
+// first takes longer. A group's drivers are interchangeable, so its luckiest in the one has to lose
+// to its unluckiest in the other.
+pub spec fn is_everyone_slower(open: Traffic, closed: Traffic) -> Bool {
+  every group: Size {
+    every with_road: Route {
+      every without: Route {
+        if drivers_on(open.flows, group, with_road) > 0
+            and drivers_on(closed.flows, group, without) > 0 {
+          open.exact_trip(with_road) > closed.exact_trip(without)
+        }
+      }
+    }
+  }
+}
+
+// Whether every single commuter's trip is longer in `open` than in `closed`.
 pub fn slows_everyone(open: Traffic, closed: Traffic) -> Bool {
+  claim result == is_everyone_slower(open, closed)
+
   open.flows.all(with_road => closed.flows.all(without => {
     with_road.group != without.group
       or with_road.drivers == 0
       or without.drivers == 0
       or open.trip(with_road.route) > closed.trip(without.route)
   }))
+}
+
+// The time that one group's drivers spend on their trips between them, in the units of Minutes.
+pub spec fn group_total(traffic: Traffic, flows: [Flow], group: Int) -> Int {
+  flows.sum(flow => {
+    if flow.group == group { flow.drivers * traffic.exact_trip(flow.route).units } else { 0 }
+  })
+}
+
+// The harm would be to tell a class that a road slows everyone, while some group is no worse off.
+pub proof fn every_group_loses(open: Traffic, closed: Traffic, group: Size) {
+  require identical(open.network.town, closed.network.town), group < open.network.town.groups.size
+  require is_everyone_slower(open, closed)
+  claim group_total(open, open.flows, group) > group_total(closed, closed.flows, group)
+
+  // Each trip without the road is below all of those with it, and so it's below their average.
+  size = open.network.town.groups[group].size
+  average = group_total(open, open.flows, group) / size
+  prove every without in closed.flows {
+    if without.group == group and without.drivers > 0 {
+      closed.exact_trip(without.route).units < average
+    }
+  } by {
+    trip = closed.exact_trip(without.route).units
+    prove drivers_on(closed.flows, group, without.route) > 0
+    prove every flow in open.flows {
+      if flow.group == group and flow.drivers > 0 { open.exact_trip(flow.route).units > trip }
+    } by {
+      prove drivers_on(open.flows, group, flow.route) > 0
+    }
+
+    group_total_is_bounded(open, open.flows, group, trip + 1)
+  }
+
+  group_total_is_bounded(closed, closed.flows, group, average - 1)
+}
+
+// A bound on each of a group's trips is a bound on their total.
+proof fn group_total_is_bounded(traffic: Traffic, flows: [Flow], group: Int, bound: Int) {
+  spec is_floor = every flow in flows {
+    if flow.group == group and flow.drivers > 0 { traffic.exact_trip(flow.route).units >= bound }
+  }
+
+  spec is_ceiling = every flow in flows {
+    if flow.group == group and flow.drivers > 0 { traffic.exact_trip(flow.route).units <= bound }
+  }
+
+  claim if is_floor {
+    group_total(traffic, flows, group) >= bound * members(flows, group)
+  }
+
+  claim if is_ceiling {
+    group_total(traffic, flows, group) <= bound * members(flows, group)
+  }
+
+  if flows.size > 0 {
+    group_total_is_bounded(traffic, flows[..flows.size - 1], group, bound)
+  }
 }

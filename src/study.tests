@@ -1,3 +1,4 @@
+import ./minutes { Minutes }
 import ./samples { Sketch }
 
 const habits = Habits { pace: 80, seed: 1 }
@@ -29,6 +30,53 @@ test "a road can raise the average and still help somebody" {
   found = study_of(samples.shortcut_map + "road Track: Mill -> Farm: 30\ncommuters Mill -> Farm: 1")
   expect found.verdict == :harmful(4)
   expect not found.is_everyone_slowed_by(4)
+}
+
+// The textbook map with so few commuters that they settle on routes of different lengths. Its
+// shortcut is road 4.
+fn village(commuters: Int, highway: Minutes, shortcut: Minutes) -> Text {
+  samples.four_places("""
+    road AB: A -> B: n
+    road BD: B -> D: {highway}
+    road AC: A -> C: {highway}
+    road CD: C -> D: n
+    road BC: B -> C: {shortcut}
+    commuters A -> D: {commuters}
+
+    """)
+}
+
+// Each driver's trip, from the quickest to the slowest.
+fn trips(traffic: Traffic) -> List<Minutes> {
+  traffic.flows.flat_map(flow => List.filled(flow.drivers, traffic.trip(flow.route))).sorted()
+}
+
+test "everyone is slowed if the luckiest with the road loses to the unluckiest without it" {
+  found = study_of(village(5, highway: 5, shortcut: 0.000000001))
+  expect trips(found.open.settled()) == [8.000000001, 8.000000001, 8.000000001, 9, 9]
+  expect found.without(4).map(closed => trips(closed)) == [7, 7, 8, 8, 8]
+  expect found.verdict == :harmful(4) and found.is_everyone_slowed_by(4)
+}
+
+test "not everyone is slowed if those two tie" {
+  found = study_of(village(5, highway: 5, shortcut: 0))
+  expect trips(found.open.settled()) == [8, 8, 8, 9, 9]
+  expect found.without(4).map(closed => trips(closed)) == [7, 7, 8, 8, 8]
+  expect found.verdict == :harmful(4) and not found.is_everyone_slowed_by(4)
+}
+
+test "not everyone is slowed if just one driver may do better with the road" {
+  found = study_of(village(5, highway: 4.5, shortcut: 0.5))
+  expect trips(found.open.settled()) == [6.5, 7.5, 7.5, 7.5, 7.5]
+  expect found.without(4).map(closed => trips(closed)) == [6.5, 6.5, 7.5, 7.5, 7.5]
+  expect found.verdict == :harmful(4) and not found.is_everyone_slowed_by(4)
+}
+
+test "a driver is only compared with their own group" {
+  found = study_of(samples.shortcut_map + "commuters Home -> Mill: 1")
+  expect trips(found.open.settled()).first() == 40.01
+  expect found.without(4).map(closed => trips(closed).last() else 0) == 65.01
+  expect found.verdict == :harmful(4) and found.is_everyone_slowed_by(4)
 }
 
 test "a road that somebody can't do without is never blamed" {
