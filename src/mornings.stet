@@ -26,8 +26,8 @@ pub fn Run.until_settled(network: Network, habits: Habits) -> Run {
     every morning in result.mornings { identical(morning.traffic.network, network) }
   }
 
-  claim if fails traffic.CutOff(cut_off) {
-    every route: routing.Route { not traffic.serves(network, cut_off.group, route) }
+  claim if fails {
+    fails traffic.CutOff(cut_off) and traffic.is_cut_off(network, cut_off.group)
   }
 
   var today = Traffic.first_morning(network), rng = random.new(habits.seed)

@@ -2,7 +2,7 @@
 import ./mornings { Habits, Run }
 import ./routing { Network, Route }
 import ./town { Town }
-import ./traffic { CutOff, Flow, Traffic, drivers_on, members }
+import ./traffic { CutOff, Flow, Traffic, drivers_on, is_cut_off, members }
 
 // What closing a road leads to. `in_use` is whether anybody takes the road in settled traffic while
 // it's open.
@@ -17,6 +17,13 @@ pub type Verdict = harmful(road: Size) | least_missed(road: Size) | none_can_clo
 pub data Study { open: Run, closures: List<Closure>, verdict: Verdict }
 
 pub fn Study.of(town: Frozen<Town>, habits: Habits) -> Study {
+  // A map is refused just when some group has no route with every road open, and that group is
+  // named.
+  claim fails == any group in 0..town.groups.size { is_cut_off(Network { town }, group) }
+  claim if fails {
+    fails CutOff(cut_off) and is_cut_off(Network { town }, cut_off.group)
+  }
+
   claim if succeeds {
     identical(result.open.settled().network, Network { town })
       and result.closures.size == town.roads.size
@@ -54,7 +61,7 @@ pub fn Study.compared(self) -> (Size, Traffic)? {
 pub spec fn is_outcome(outcome: Outcome, town: Frozen<Town>, road: Size) -> Bool {
   network = Network { town, closed: road }
   match outcome {
-    :cuts_off(group) => every route: Route { not traffic.serves(network, group, route) }
+    :cuts_off(group) => is_cut_off(network, group)
     :settles(settled, _) => identical(settled.network, network) and settled.is_settled()
   }
 }

@@ -97,6 +97,14 @@ test "a town with one road has nothing to compare, and one with none is refused"
   expect study_of(samples.four_places("commuters A -> B: 2")) fails CutOff { group: 0 }
 }
 
+test "a map is refused for the first group that has no route, wherever it's listed" {
+  roads = "road R: A -> B: 5\nroad S: B <-> C: 5\ncommuters A -> C: 2\ncommuters C -> B: 1\n"
+  expect study_of(samples.four_places(roads)) succeeds
+  expect study_of(
+    samples.four_places(roads + "commuters C -> A: 1\ncommuters A -> D: 1")
+  ) fails CutOff { group: 2 }
+}
+
 test "a closure is ruled out just when a model finds no route for somebody" (sketch: Sketch) {
   found = study_of(sketch.text())
   for road, closure in found.closures {

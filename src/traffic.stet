@@ -27,6 +27,11 @@ pub spec fn serves(network: Network, group: Int, route: [Size]) -> Bool {
   0 <= group < groups.size and network.is_route(route, groups[group].home, groups[group].work)
 }
 
+// This is one of the town's groups, and no route serves it.
+pub spec fn is_cut_off(network: Network, group: Int) -> Bool {
+  0 <= group < network.town.groups.size and every route: Route { not serves(network, group, route) }
+}
+
 pub spec fn members(flows: [Flow], group: Int) -> Int {
   flows.sum(flow => if flow.group == group { flow.drivers } else { 0 })
 }
@@ -59,8 +64,8 @@ pub fn Traffic.first_morning(take network: Network) -> Traffic {
   claim if succeeds { identical(result.network, old network) }
 
   // It only fails for a group that really has no route.
-  claim if fails CutOff(cut_off) {
-    every route: Route { not serves(old network, cut_off.group, route) }
+  claim if fails {
+    fails CutOff(cut_off) and is_cut_off(old network, cut_off.group)
   }
 
   one_each = List<Minutes>.filled(network.town.lanes.size, 1)
