@@ -1,7 +1,7 @@
 // Runs a town morning after morning, until its traffic settles.
 import random
 import ./routing { Network }
-import ./traffic { Switch, Traffic }
+import ./traffic { Switch, Traffic, is_switch, is_within }
 
 pub type Pace = Int where it >= 1, "must be at least 1"
 
@@ -11,9 +11,35 @@ pub data Habits { pace: Pace, seed: Int }
 // The traffic after a morning's switches. The first morning has none.
 pub data Morning { traffic: Traffic, switches: Size, last_switch: Switch? }
 
-pub type Run { pub readonly mornings: List<Morning> } where mornings.size > 0
+pub type Run { pub readonly mornings: List<Morning>, pub readonly pace: Pace }
+  where mornings.size > 0
+  claim @mornings[0].switches == 0 and @mornings[0].last_switch is none
+  // Each later morning is the one before it, changed by its switches and by nothing else.
+  claim every day in 1..@mornings.size { follows(@mornings[day - 1], @mornings[day]) }
+  // A morning has as many switches as the pace allows, and only the last may have fewer.
+  claim every day in 1..@mornings.size { 1 <= @mornings[day].switches <= @pace }
+  claim every day in 1..@mornings.size - 1 { @mornings[day].switches == @pace }
+  // What a class would notice if the pace were broken: a road filling or emptying all at once.
+  claim every day in 1..@mornings.size {
+    is_within(@mornings[day - 1].traffic, @pace, @mornings[day].traffic)
+  }
   // A run only ends when no driver can gain alone.
   claim @mornings[@mornings.size - 1].traffic.is_settled()
+
+// Whether this many switches, made one after another, lead from `start` to `end`.
+pub spec fn leads_to(start: Traffic, switches: Int, end: Traffic) -> Bool {
+  if switches <= 0 { return identical(start, end) }
+  any before: Traffic {
+    leads_to(start, switches - 1, before) and any switch: Switch { is_switch(before, switch, end) }
+  }
+}
+
+pub spec fn follows(yesterday: Morning, today: Morning) -> Bool {
+  today.last_switch is some(last) and any before: Traffic {
+    leads_to(yesterday.traffic, today.switches - 1, before)
+      and is_switch(before, last, today.traffic)
+  }
+}
 
 // "A few" is one commuter in 50, so that a large town settles in about as many mornings as a small.
 pub fn usual_pace(commuters: Int) -> Pace { max(commuters / 50, 3) }
@@ -23,7 +49,8 @@ pub fn usual_pace(commuters: Int) -> Pace { max(commuters / 50, 3) }
 // gain.
 pub fn Run.until_settled(network: Network, habits: Habits) -> Run {
   claim if succeeds {
-    every morning in result.mornings { identical(morning.traffic.network, network) }
+    result.pace == habits.pace
+      and every morning in result.mornings { identical(morning.traffic.network, network) }
   }
 
   claim if fails {
@@ -34,11 +61,28 @@ pub fn Run.until_settled(network: Network, habits: Habits) -> Run {
   var mornings: List<Morning> = [Morning { traffic: today, switches: 0, last_switch: none }]
   loop {
     invariant mornings.size > 0 and identical(today, mornings[mornings.size - 1].traffic)
+    invariant every day in 1..mornings.size { follows(mornings[day - 1], mornings[day]) }
+    invariant every day in 1..mornings.size { 1 <= mornings[day].switches <= habits.pace }
+    invariant every day in 1..mornings.size {
+      is_within(mornings[day - 1].traffic, habits.pace, mornings[day].traffic)
+    }
 
-    var last_switch = today.switch_one(edit rng) else return Run { mornings }
+    invariant every day in 1..mornings.size - 1 { mornings[day].switches == habits.pace }
+    invariant mornings.size == 1
+      or mornings[mornings.size - 1].switches == habits.pace
+      or today.is_settled()
+
+    spec yesterday = today
+    spec var before = today
+    var last_switch = today.switch_one(edit rng) else return Run { mornings, pace: habits.pace }
     var switches = 1
     while switches < habits.pace {
+      invariant leads_to(yesterday, switches - 1, before) and is_switch(before, last_switch, today)
+      invariant is_within(yesterday, switches, today)
+
+      spec now = today
       last_switch = today.switch_one(edit rng) else break
+      spec before = now
       switches += 1
     }
 

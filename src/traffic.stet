@@ -160,29 +160,47 @@ pub spec fn drivers_on(flows: [Flow], group: Int, route: [Size]) -> Int {
   flows.sum(flow => if flow.group == group and flow.route == route { flow.drivers } else { 0 })
 }
 
+// The one change from `before` to `after` is this switch.
+pub spec fn is_switch(before: Traffic, switch: Switch, after: Traffic) -> Bool {
+  // The switcher's trip is strictly shorter, in the traffic as it is after the switch.
+  gains = switch.before == before.exact_trip(switch.left)
+    and switch.after == after.exact_trip(switch.joined)
+    and switch.after < switch.before
+
+  // No other route would have been quicker for them.
+  is_quickest = every other: Route {
+    if serves(before.network, switch.group, other) {
+      switch.after <= before.trip_if_moved(switch.left, other)
+    }
+  }
+
+  // Nobody else moves.
+  is_alone = every group: Size {
+    every route: Route {
+      left = one_if(group == switch.group and route == switch.left)
+      joined = one_if(group == switch.group and route == switch.joined)
+      drivers_on(after.flows, group, route)
+        == drivers_on(before.flows, group, route) - left + joined
+    }
+  }
+
+  identical(after.network, before.network) and gains and is_quickest and is_alone
+}
+
+// No lane has gained or lost more than this many cars.
+pub spec fn is_within(before: Traffic, most: Int, after: Traffic) -> Bool {
+  after.cars.size == before.cars.size
+    and every lane, cars in after.cars { -most <= cars - before.cars[lane] <= most }
+}
+
 // Moves one driver, drawn from all those who can gain, to their quickest route. Returns none if
 // there's no such driver.
 pub fn Traffic.switch_one(edit self, edit rng: random.Rng) -> Switch? {
   claim identical(@network, old @network)
-  claim if result is none { @is_settled() and identical(self, old self) }
-
-  // The switcher's trip is strictly shorter, in the traffic as it is after the switch.
-  claim if result is some(switch) {
-    switch.before == (old self).exact_trip(switch.left)
-      and switch.after == @exact_trip(switch.joined)
-      and switch.after < switch.before
-  }
-
-  // Nobody else moves.
-  claim if result is some(switch) {
-    every group: Size {
-      every route: Route {
-        left = one_if(group == switch.group and route == switch.left)
-        joined = one_if(group == switch.group and route == switch.joined)
-        drivers_on(@flows, group, route) == drivers_on(old @flows, group, route) - left + joined
-      }
-    }
-  }
+  claim (result is none) == (old self).is_settled()
+  claim if result is none { identical(self, old self) }
+  claim if result is some(switch) { is_switch(old self, switch, self) }
+  claim is_within(old self, 1, self)
 
   (index, switch) = try @find_switch(edit rng)
   spec earlier = self
@@ -240,6 +258,9 @@ spec fn Traffic.is_gain(self, flow: Flow, switch: Switch) -> Bool {
     and switch.before == @exact_trip(flow.route)
     and switch.after == @trip_if_moved(flow.route, switch.joined)
     and switch.after < switch.before
+    and every other: Route {
+      if serves(@network, flow.group, other) { switch.after <= @trip_if_moved(flow.route, other) }
+    }
 }
 
 // The best that one driver of this flow can do alone, or none if no route is strictly quicker.
