@@ -14,6 +14,7 @@ pub data Morning { traffic: Traffic, switches: Size, last_switch: Switch? }
 pub type Run { pub readonly mornings: List<Morning>, pub readonly pace: Pace }
   where mornings.size > 0
   claim @mornings[0].switches == 0 and @mornings[0].last_switch is none
+  claim @mornings[0].traffic.takes_fewest_roads()
   // Each later morning is the one before it, changed by its switches and by nothing else.
   claim every day in 1..@mornings.size { follows(@mornings[day - 1], @mornings[day]) }
   // A morning has as many switches as the pace allows, and only the last may have fewer.

@@ -26,9 +26,10 @@ pub fn Study.of(town: Frozen<Town>, habits: Habits) -> Study {
 
   claim if succeeds {
     identical(result.open.settled().network, Network { town })
+      and result.open.pace == habits.pace
       and result.closures.size == town.roads.size
       and every road, closure in result.closures {
-        is_outcome(closure.outcome, town, road)
+        is_outcome(closure.outcome, town, road, habits)
           and closure.in_use == is_in_use(result.open.settled(), road)
       }
       and is_fair(result.verdict, result.open.settled(), result.closures)
@@ -56,18 +57,25 @@ pub fn Study.compared(self) -> (Size, Traffic)? {
   (road, closed)
 }
 
-// A closure has a trip time only if everyone got to work without the road, in settled traffic. It's
-// ruled out only if somebody really has no route.
-pub spec fn is_outcome(outcome: Outcome, town: Frozen<Town>, road: Size) -> Bool {
+// A closure has a trip time only if everyone got to work without the road, in the settled traffic
+// that a whole run ended with. It's ruled out only if somebody really has no route.
+pub spec fn is_outcome(outcome: Outcome, town: Frozen<Town>, road: Size, habits: Habits) -> Bool {
   network = Network { town, closed: road }
   match outcome {
     :cuts_off(group) => is_cut_off(network, group)
-    :settles(settled, _) => identical(settled.network, network) and settled.is_settled()
+    :settles(settled, morning) => identical(settled.network, network)
+      and settled.is_settled()
+      and any run: Run { run.pace == habits.pace and ends_with(run, settled, morning) }
   }
 }
 
+// A run's mornings are counted from 1 here, as the report counts them.
+spec fn ends_with(run: Run, traffic: Traffic, morning: Int) -> Bool {
+  run.mornings.size == morning and identical(run.mornings[morning - 1].traffic, traffic)
+}
+
 fn close(town: Frozen<Town>, road: Size, habits: Habits) -> Outcome {
-  claim is_outcome(result, town, road)
+  claim is_outcome(result, town, road, habits)
 
   run = Run.until_settled(Network { town, closed: road }, habits) catch cut_off {
     return :cuts_off(cut_off.group)
@@ -102,11 +110,12 @@ pub spec fn is_fair(verdict: Verdict, open: Traffic, closures: [Closure]) -> Boo
   }
 }
 
-// The total without this road, unless another closure beats it.
+// The total without this road, unless another closure beats it, or an earlier one ties.
 spec fn best_total(closures: [Closure], road: Int) -> Int? {
   total = try rival_total(closures, road)
   is_beaten = any other in 0..closures.size {
-    rival_total(closures, other) is some(rival) and rival < total
+    rival_total(closures, other) is some(rival)
+      and (rival < total or (rival == total and other < road))
   }
 
   if is_beaten { none } else { total }
@@ -119,11 +128,13 @@ fn judge(open: Traffic, closures: [Closure]) -> Verdict {
   var best: (Size, i128)? = none
   for road, closure in closures {
     invariant if best is some((chosen, least)) {
-      rival_total(closures, chosen) is some(total) and total == least
+      rival_total(closures, chosen) is some(total) and total == least and chosen < road
     }
 
     invariant every done in 0..road {
-      if rival_total(closures, done) is some(total) { best is some((_, least)) and least <= total }
+      if rival_total(closures, done) is some(total) {
+        best is some((chosen, least)) and (least < total or (least == total and chosen <= done))
+      }
     }
 
     if closure.in_use and closure.outcome is :settles(settled, _) {

@@ -59,9 +59,22 @@ pub proof fn every_trip_can_be_driven(traffic: Traffic, index: Size) {
   routing.lanes_join(traffic.network, route, group.home, group.work)
 }
 
+// No commuter could get to work by fewer roads.
+pub spec fn Traffic.takes_fewest_roads(self) -> Bool {
+  every flow in @flows { has_fewest_roads(@network, flow) }
+}
+
+spec fn has_fewest_roads(network: Network, flow: Flow) -> Bool {
+  every other: Route {
+    if serves(network, flow.group, other) { flow.route.size <= other.size }
+  }
+}
+
 // Nobody knows the traffic yet, so each group takes a route with the fewest roads.
 pub fn Traffic.first_morning(take network: Network) -> Traffic {
-  claim if succeeds { identical(result.network, old network) }
+  claim if succeeds {
+    identical(result.network, old network) and result.takes_fewest_roads()
+  }
 
   // It only fails for a group that really has no route.
   claim if fails {
@@ -72,10 +85,20 @@ pub fn Traffic.first_morning(take network: Network) -> Traffic {
   var flows = List<Flow>()
   for index, group in network.town.groups {
     invariant every flow in flows {
-      flow.group < index and serves(network, flow.group, flow.route)
+      flow.group < index
+        and serves(network, flow.group, flow.route)
+        and has_fewest_roads(network, flow)
     }
 
     way = network.quickest(group.home, group.work, one_each) else fail CutOff { group: index }
+    prove every other: Route {
+      if serves(network, index, other) {
+        routing.length(other, one_each).units == 1_000_000_000 * other.size
+      }
+    } by {
+      routing.lanes_join(network, other, group.home, group.work)
+    }
+
     flows.push(Flow { group: index, route: way.route, drivers: group.size })
   }
 
