@@ -1,6 +1,7 @@
 // These tests run the real main on a simulated machine.
 import server/scenarios { CommandResult, read_file, run_command }
-import ./samples { four_places, shortcut_map }
+import ./model { four_places }
+import ./samples { shortcut_map }
 
 const shortcut_report: Str = embed "../test/shortcut.out"
 

@@ -1,3 +1,4 @@
+import ./model { four_places }
 import ./samples { Sketch, Small }
 
 fn textbook(closed: Size?) -> Run {
@@ -13,7 +14,7 @@ test "the textbook town settles at 80 minutes with the shortcut, and 65 without"
 }
 
 test "a town with no choice of route is settled on its first morning" {
-  town = samples.read(samples.four_places("road R: A -> B: n\ncommuters A -> B: 9"))
+  town = samples.read(four_places("road R: A -> B: n\ncommuters A -> B: 9"))
   expect Run.until_settled(Network { town }, Habits { pace: 1, seed: 1 }).mornings.size == 1
 }
 

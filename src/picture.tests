@@ -1,4 +1,5 @@
-import ./samples { Sketch, four_places, shortcut_map }
+import ./model { four_places }
+import ./samples { Sketch, shortcut_map }
 
 const habits = Habits { pace: 80, seed: 1 }
 

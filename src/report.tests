@@ -1,4 +1,5 @@
-import ./samples { four_places, shortcut_map }
+import ./model { four_places }
+import ./samples { shortcut_map }
 
 fn finding_for(map: Str) -> Text {
   finding(Study.of(samples.read(map), Habits { pace: 80, seed: 1 }))

@@ -1,3 +1,4 @@
+import ./model { four_places }
 import ./mornings { Habits, Run }
 import ./routing { Network }
 import ./samples
@@ -30,7 +31,7 @@ test "the route that wins comes first, and is marked closed in the other panel" 
 test "routes beyond the colors are counted together, and parallel roads are told apart" {
   var lines = "commuters A -> B: 30\n"
   for road in 0..10 { lines.add("road R{road}: A -> B: n\n") }
-  run = run_of(samples.four_places(lines))
+  run = run_of(four_places(lines))
   drawing = board_for(run).draw(run.settled(), 500.0).into_text()
   expect drawing.count(">3 drivers<") == 7 and drawing.count(">9 drivers<") == 1
   expect drawing.contains(">A → B by R0<") and drawing.contains(">Other routes<")

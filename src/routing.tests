@@ -1,4 +1,5 @@
-import ./samples { Sketch, Small, Spot }
+import ./model { Spot }
+import ./samples { Sketch, Small }
 
 test "the quickest route avoids a closed road" {
   map = samples.read(samples.shortcut_map)
@@ -16,8 +17,8 @@ test "the search agrees with trying every route" (
   cars: Small,
 ) {
   closed_road = closed.map(road => Size(road))
-  times = sketch.links().map(link => link.time(cars))
-  routes = sketch.routes(Int(from), Int(to), closed_road)
+  times = sketch.model().links().map(link => link.time(cars))
+  routes = sketch.model().routes(from, to, closed_road)
   network = Network { town: samples.read(sketch.text()), closed: closed_road }
   found = network.quickest(Int(from), Int(to), times)
   expect found?.time == routes.map(route => route.sum(lane => times[lane])).min()

@@ -1,4 +1,5 @@
 import ./minutes { Minutes }
+import ./model { four_places }
 import ./samples { Sketch }
 
 const habits = Habits { pace: 80, seed: 1 }
@@ -35,7 +36,7 @@ test "a road can raise the average and still help somebody" {
 // The textbook map with so few commuters that they settle on routes of different lengths. Its
 // shortcut is road 4.
 fn village(commuters: Int, highway: Minutes, shortcut: Minutes) -> Text {
-  samples.four_places("""
+  four_places("""
     road AB: A -> B: n
     road BD: B -> D: {highway}
     road AC: A -> C: {highway}
@@ -86,30 +87,38 @@ test "a road that somebody can't do without is never blamed" {
 }
 
 test "a road whose closure changes nothing isn't harmful" {
-  found = study_of(samples.four_places("road R: A -> B: 5\nroad S: A -> B: 5\ncommuters A -> B: 2"))
+  found = study_of(four_places("road R: A -> B: 5\nroad S: A -> B: 5\ncommuters A -> B: 2"))
   expect found.verdict == :least_missed(0)
   expect not found.is_everyone_slowed_by(0)
 }
 
 test "a town with one road has nothing to compare, and one with none is refused" {
-  expect study_of(samples.four_places("road R: A -> B: 5\ncommuters A -> B: 2")).verdict
-    == :none_can_close
-  expect study_of(samples.four_places("commuters A -> B: 2")) fails CutOff { group: 0 }
+  expect study_of(four_places("road R: A -> B: 5\ncommuters A -> B: 2")).verdict == :none_can_close
+  expect study_of(four_places("commuters A -> B: 2")) fails CutOff { group: 0 }
 }
 
 test "a map is refused for the first group that has no route, wherever it's listed" {
   roads = "road R: A -> B: 5\nroad S: B <-> C: 5\ncommuters A -> C: 2\ncommuters C -> B: 1\n"
-  expect study_of(samples.four_places(roads)) succeeds
-  expect study_of(
-    samples.four_places(roads + "commuters C -> A: 1\ncommuters A -> D: 1")
-  ) fails CutOff { group: 2 }
+  expect study_of(four_places(roads)) succeeds
+  expect study_of(four_places(roads + "commuters C -> A: 1\ncommuters A -> D: 1")) fails CutOff {
+    group: 2,
+  }
+}
+
+test "a map is refused just when a model finds no route for somebody" (sketch: Sketch) {
+  plain = sketch.bare_model()
+  _ = study_of(plain.text()) catch CutOff(cut_off) {
+    expect plain.cut_off(none) == cut_off.group
+    return
+  }
+
+  expect plain.cut_off(none) is none
 }
 
 test "a closure is ruled out just when a model finds no route for somebody" (sketch: Sketch) {
   found = study_of(sketch.text())
   for road, closure in found.closures {
-    is_cut_off =
-      sketch.groups().any(group => sketch.routes(Int(group.home), Int(group.work), road).is_empty())
-    expect (closure.outcome is :cuts_off(_)) == is_cut_off
+    cut_off: Size? = if closure.outcome is :cuts_off(group) { group } else { none }
+    expect cut_off == sketch.model().cut_off(road)
   }
 }

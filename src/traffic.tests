@@ -1,4 +1,5 @@
-import ./samples { Link, Sketch }
+import ./model { Link, four_places }
+import ./samples { Sketch }
 
 fn textbook(closed: Size? = none) -> Traffic {
   Traffic.first_morning(Network { town: samples.read(samples.shortcut_map), closed })
@@ -13,7 +14,7 @@ test "on the first morning, everyone takes a route with the fewest roads" {
 }
 
 test "groups share a road, and the average counts each commuter once" {
-  map = samples.read(samples.four_places("""
+  map = samples.read(four_places("""
     road R: A -> B: n
     road S: B -> C: 10
     commuters A -> B: 3
@@ -27,7 +28,7 @@ test "groups share a road, and the average counts each commuter once" {
 
 fn parallel_roads(first: Str, second: Str, commuters: Int) -> Traffic {
   lines = "road R: A -> B: {first}\nroad S: A -> B: {second}\ncommuters A -> B: {commuters}"
-  Traffic.first_morning(Network { town: samples.read(samples.four_places(lines)) })
+  Traffic.first_morning(Network { town: samples.read(four_places(lines)) })
 }
 
 test "a switcher isn't counted twice on the road that they stay on" {
@@ -58,10 +59,11 @@ fn each_drivers_route(traffic: Traffic) -> List<Route> {
 }
 
 test "every switch, and the end of switching, agree with a model" (sketch: Sketch, seed: u8) {
-  links = sketch.links()
+  plain = sketch.model()
+  links = plain.links()
   var traffic = Traffic.first_morning(Network { town: samples.read(sketch.text()) })
   var rng = random.new(seed), drivers = each_drivers_route(traffic)
-  expect drivers.size == sketch.groups().sum(group => group.size())
+  expect drivers.size == plain.commuters.sum(line => line.size)
 
   while traffic.switch_one(edit rng) is some(switch) {
     driver = drivers.find(switch.left) else panic("nobody was on that route")
@@ -76,7 +78,7 @@ test "every switch, and the end of switching, agree with a model" (sketch: Sketc
   for driver, route in drivers {
     trip = model_trip(links, drivers, driver)
     total += trip
-    for other in sketch.routes(links[route[0]].from, links[route[route.size - 1]].to, none) {
+    for other in plain.routes(links[route[0]].from, links[route[route.size - 1]].to, none) {
       var moved = copy drivers
       moved[driver] = other
       expect model_trip(links, moved, driver) >= trip
