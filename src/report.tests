@@ -1,5 +1,6 @@
-import ./model { four_places }
-import ./samples { shortcut_map }
+import ./figures { Day }
+import ./model { Journey, Model, ModelRoad, four_places }
+import ./samples { Paradox, Sketch, SmallHabits, shortcut_map }
 
 fn finding_for(map: Str) -> Text {
   finding(Study.of(samples.read(map), Habits { pace: 80, seed: 1 }))
@@ -23,4 +24,123 @@ test "each way for no road to be to blame" {
   expect finding_for(two_roads("5", "5")).ends_with("closing it leaves the average trip the same.")
   expect finding_for(four_places("road R: A -> B: 5\ncommuters A -> B: 2"))
     == "No road is to blame: each one in use is somebody's only way to work."
+}
+
+// A report's lines, with " | " between the cells of a table.
+fn cells(report: Str) -> List<Text> {
+  report.lines().map(line => {
+    line.split_text("  ").map(cell => cell.trim()).filter(cell => not cell.is_empty()).join(" | ")
+  })
+}
+
+fn journey(plain: Model, group: Size) -> Text {
+  ends = plain.groups()[group]
+  "{ends.home.letter} → {ends.work.letter}"
+}
+
+fn expected_routes(day: Day) -> List<Text> {
+  links = day.plain.links()
+  var lines: List<Text> = ["Journey | Drivers | Trip | Route"]
+  for flow in day.flows.sorted_by(flow => (flow.group, -flow.drivers)) {
+    roads = flow.route.map(lane => "R{links[lane].road}").join(", ")
+    trip = figures.shown(day.trip(flow.route))
+    lines.push("{journey(day.plain, flow.group)} | {flow.drivers.with_commas()} | {trip} | {roads}")
+  }
+
+  lines + ["Average | {day.average()}", ""]
+}
+
+fn expected_closure(open: Day, road: Size, habits: Habits) -> Text {
+  if open.plain.cut_off(road) is some(group) {
+    return "R{road} | - | - | - | cuts off {journey(open.plain, group)}"
+  }
+
+  days = figures.days(open.plain, road, habits)
+  closed = days[days.size - 1]
+  gap = figures.shown_gap(open.total(), closed.total(), open.commuters())
+  effect = if closed.total() < open.total() {
+    "{gap} shorter"
+  } else if closed.total() > open.total() {
+    "{gap} longer"
+  } else {
+    "none"
+  }
+
+  note = if open.uses(road) { "" } else { " | unused when open" }
+  "R{road} | {closed.average()} | {effect} | morning {days.size.with_commas()}{note}"
+}
+
+fn expected_report(plain: Model, habits: Habits) -> List<Text> {
+  days = figures.days(plain, none, habits)
+  open = days[days.size - 1]
+  commuters = open.commuters().with_noun("commuter", "commuters")
+  var lines: List<Text> = [
+    "The Road That Slows Everyone",
+    "{commuters}, with up to {habits.pace.with_noun("switch", "switches")} a morning. Times are in minutes.",
+    "",
+    "With every road open, traffic settles on morning {days.size.with_commas()}:",
+  ]
+
+  lines += expected_routes(open)
+  lines += ["With each road closed in turn:", "Road | Average | Change | Settled on"]
+  for road in 0..plain.roads.size { lines.push(expected_closure(open, road, habits)) }
+  lines.push("")
+  if figures.chosen_road(plain, habits) is some(road) {
+    lines.push("With R{road} closed:")
+    lines += expected_routes(figures.settled(plain, road, habits))
+  }
+
+  lines + [figures.finding(plain, habits)]
+}
+
+// Returns the report's lines, so that an example can show that it reaches its case.
+fn checked_report(plain: Model, habits: Habits) -> List<Text> {
+  lines = cells(text(Study.of(samples.read(plain.text()), habits), habits))
+  expect lines == expected_report(plain, habits)
+  lines
+}
+
+test "every line of a report agrees with the model" (sketch: Sketch, small: SmallHabits) {
+  _ = checked_report(sketch.model(), small.habits())
+}
+
+test "so does the report of a town with a paradox" (paradox: Paradox, small: SmallHabits) {
+  _ = checked_report(paradox.model(), small.habits())
+}
+
+test "a report's large numbers have commas" {
+  lines =
+    checked_report(samples.braess(8000, highway: 9000, shortcut: 0), Habits { pace: 7, seed: 1 })
+  expect lines.has("R1 | 2,000.00 | none | morning 1,144 | unused when open")
+  expect lines.has("R4 | 1,625.00 | 375.00 shorter | morning 573")
+}
+
+test "a change that's too small to show keeps its direction" {
+  plain = Model {
+    roads: [
+      ModelRoad { from: :a, to: :b, fixed: 5, per_car: 0 },
+      ModelRoad { from: :a, to: :b, fixed: 5.000000001, per_car: 0 },
+      ModelRoad { from: :c, to: :d, fixed: 5, per_car: 0 },
+    ],
+    commuters: [Journey { home: :a, work: :b, size: 1 }, Journey { home: :c, work: :d, size: 9 }],
+  }
+
+  // The two averages are the same to nine places.
+  lines = checked_report(plain, Habits { pace: 1, seed: 1 })
+  expect lines.has("R0 | 5.00 | under 0.01 longer | morning 1")
+  expect lines.has("R2 | - | - | - | cuts off C → D")
+}
+
+test "the smallest of those towns fall on both sides of slowing everyone" {
+  var findings = List<Text>()
+  for commuters in 3..=6 {
+    for highway in 0..=3 {
+      paradox = Paradox { commuters, highway, shortcut: 0, is_two_way: false, others: none }
+      findings.push(checked_report(paradox.model(), Habits { pace: 1, seed: 1 }).last() else "")
+    }
+  }
+
+  expect findings.any(line => line.starts_with("R4 slows everyone"))
+  expect findings.any(line => line.starts_with("R4 does more harm than good"))
+  expect findings.any(line => line.starts_with("No road is to blame"))
 }

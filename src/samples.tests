@@ -2,6 +2,7 @@
 import ./map_file
 import ./minutes { Minutes }
 import ./model { Journey, Model, ModelRoad, Spot }
+import ./mornings { Habits }
 import ./town { Town }
 
 pub const shortcut_map: Str = embed "../maps/shortcut.map"
@@ -55,3 +56,44 @@ pub fn Sketch.model(self) -> Model {
 }
 
 pub fn Sketch.text(self) -> Text { @model().text() }
+
+// A sketch seldom has a harmful road, so this is the textbook's shape, with highways that take
+// about as long as a full lane. Its times are in eighths of a minute, so they have to be rounded.
+pub data Paradox {
+  commuters: Crowd,
+  highway: Small,
+  shortcut: Small,
+  is_two_way: Bool,
+  others: SketchGroup?,
+}
+
+type Crowd = Int where 3 <= it <= 24
+
+pub fn Paradox.model(self) -> Model {
+  var plain = braess(@commuters, highway: @commuters + @highway - 1, shortcut: @shortcut / 2)
+  plain.roads[4].is_two_way = @is_two_way
+  if @others is some(group) { plain.commuters.push(group.journey()) }
+  plain
+}
+
+// The highways' and the shortcut's times are in eighths of a minute. The last road leads back from
+// work to home, so that any other group has a route.
+pub fn braess(commuters: Int, highway: Int, shortcut: Int) -> Model {
+  eighth: Minutes = 0.125
+  Model {
+    roads: [
+      ModelRoad { from: :a, to: :b, fixed: 0, per_car: eighth },
+      ModelRoad { from: :b, to: :d, fixed: eighth * highway, per_car: 0 },
+      ModelRoad { from: :a, to: :c, fixed: eighth * highway, per_car: 0 },
+      ModelRoad { from: :c, to: :d, fixed: 0, per_car: eighth },
+      ModelRoad { from: :b, to: :c, fixed: eighth * shortcut, per_car: 0 },
+      ModelRoad { from: :d, to: :a, fixed: 1, per_car: 0 },
+    ],
+    commuters: [Journey { home: :a, work: :d, size: commuters }],
+  }
+}
+
+// Habits that spread a small town's switches over several mornings.
+pub data SmallHabits { extra: Small, seed: u8 }
+
+pub fn SmallHabits.habits(self) -> Habits { Habits { pace: 1 + @extra, seed: @seed } }

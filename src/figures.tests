@@ -1,0 +1,108 @@
+// Works out the figures that the report and the picture should show. Only who takes which route
+// comes from the program, and the counts, times, rounding and choice of road are the model's own.
+import ./minutes { Minutes }
+import ./model { Model }
+import ./mornings { Habits, Run }
+import ./routing { Network, Route }
+import ./samples
+import ./traffic { Flow, Switch }
+
+// One morning of a model's run. Each of its flows has drivers.
+pub data Day { plain: Model, closed: Size?, flows: List<Flow>, switches: Int, last_switch: Switch? }
+
+pub fn days(plain: Model, closed: Size?, habits: Habits) -> List<Day> {
+  run = Run.until_settled(Network { town: samples.read(plain.text()), closed }, habits)
+  run.mornings.map(morning => Day {
+    plain,
+    closed,
+    flows: morning.traffic.flows.filter(flow => flow.drivers > 0),
+    switches: morning.switches,
+    last_switch: morning.last_switch,
+  })
+}
+
+pub fn settled(plain: Model, closed: Size?, habits: Habits) -> Day {
+  days(plain, closed, habits).last() else panic("a run has a first morning")
+}
+
+pub fn Day.cars(self, lane: Size) -> Int {
+  @flows.filter(flow => flow.route.has(lane)).sum(flow => flow.drivers)
+}
+
+pub fn Day.lane_time(self, lane: Size) -> Minutes { @plain.links()[lane].time(@cars(lane)) }
+
+pub fn Day.trip(self, route: Route) -> Minutes { route.sum(lane => @lane_time(lane)) }
+
+pub fn Day.commuters(self) -> Int { @plain.commuters.sum(line => line.size) }
+
+// This goes lane by lane, where the program goes route by route.
+pub fn Day.total(self) -> Minutes {
+  List.filled_by(@plain.links().size, lane => @lane_time(lane) * @cars(lane)).sum()
+}
+
+pub fn Day.average(self) -> Text { shown(@total(), among: @commuters()) }
+
+pub fn Day.uses(self, road: Size) -> Bool {
+  links = @plain.links()
+  @flows.any(flow => flow.route.any(lane => links[lane].road == road))
+}
+
+// Of the roads in use that can be closed, the first of those that leave the least total.
+pub fn chosen_road(plain: Model, habits: Habits) -> Size? {
+  open = settled(plain, none, habits)
+  List<Size>
+    .filled_by(plain.roads.size, road => road)
+    .filter(road => open.uses(road) and plain.cut_off(road) is none)
+    .min_by(road => (settled(plain, road, habits).total(), road))
+}
+
+// A time, or an equal share of it, to the nearest hundredth. A half goes up.
+pub fn shown(time: Minutes, among: Int = 1) -> Text {
+  hundredths = (time.units + 5_000_000 * among) / (10_000_000 * among)
+  "{(hundredths / 100).with_commas()}.{(hundredths % 100).zero_pad(2)}"
+}
+
+pub fn shown_gap(first: Minutes, second: Minutes, among: Int = 1) -> Text {
+  gap = shown((first - second).abs(), among)
+  if gap == "0.00" { "under 0.01" } else { gap }
+}
+
+pub fn finding(plain: Model, habits: Habits) -> Text {
+  road = chosen_road(plain, habits)
+    else return "No road is to blame: each one in use is somebody's only way to work."
+
+  open = settled(plain, none, habits)
+  closed = settled(plain, road, habits)
+  gap = shown_gap(open.total(), closed.total(), open.commuters())
+  if open.total() > closed.total() {
+    who = if is_everyone_slower(open, closed) {
+      "slows everyone"
+    } else {
+      "does more harm than good"
+    }
+
+    return "R{road} {who}: the average trip is {gap} minutes longer while it's open."
+  }
+
+  effect = if open.total() == closed.total() {
+    "leaves the average trip the same"
+  } else {
+    "adds {gap} minutes to the average trip"
+  }
+
+  "No road is to blame. R{road} is missed least: closing it {effect}."
+}
+
+fn is_everyone_slower(open: Day, closed: Day) -> Bool {
+  for group in 0..open.plain.groups().size {
+    luckiest = open.trips(group).min() else panic("a group has drivers")
+    unluckiest = closed.trips(group).max() else panic("a group has drivers")
+    if luckiest <= unluckiest { return false }
+  }
+
+  true
+}
+
+fn Day.trips(self, group: Size) -> List<Minutes> {
+  @flows.filter(flow => flow.group == group).map(flow => @trip(flow.route))
+}
