@@ -1,0 +1,167 @@
+// Rule 7 in NOTES.md. These tests play the picture, and compare all that it shows with the model
+// that the report is compared with.
+import ./figures { Day, shown }
+import ./model { Journey, Link, Model, ModelRoad }
+import ./mornings { Habits }
+import ./picture
+import ./samples { Paradox, Sketch, SmallHabits }
+import ./study { Study }
+import ./viewer { Element }
+
+// What one panel should show.
+data Story { heading: Text, days: List<Day> }
+
+fn stories(plain: Model, habits: Habits) -> List<Story> {
+  open = figures.days(plain, none, habits)
+  road = figures.chosen_road(plain, habits)
+    else return [Story { heading: "Every road open", days: open }]
+
+  [
+    Story { heading: "R{road} open", days: open },
+    Story { heading: "R{road} closed", days: figures.days(plain, road, habits) },
+  ]
+}
+
+fn Story.day(self, morning: Size) -> read Day { @days[min(morning, @days.size - 1)] }
+
+// The parts of a panel that are on screen.
+data Panel { heading: Element, map: Element, roads: Element, readout: Element, board: Element }
+
+fn Panel.of(panel: Element) -> Panel {
+  [map, readout, board] = panel.all("g") else panic("a panel should show one readout")
+  [roads, _dots] = map.all("g") else panic("a map should show one morning")
+  Panel { heading: panel.all("text")[0], map, roads, readout, board }
+}
+
+// The morning that the caption names, counted from 0.
+fn Panel.morning(self) -> Size {
+  (_, some(rest)) = @readout.texts()[0].cut_text("orning ") else panic("it names no morning")
+  Size((rest.cut(':').0.replace(",", "").to_int() else panic("it's not a number")) - 1)
+}
+
+// Returns the mornings that the film shows.
+fn check_film(plain: Model, habits: Habits) -> List<Size> {
+  film = viewer.read(picture.draw(Study.of(samples.read(plain.text()), habits), habits))
+  told = stories(plain, habits)
+  expect film.all("text")[1].words.replace("&#39;", "'") == figures.finding(plain, habits)
+
+  var mornings = List<Size>()
+  for moment in film.moments() {
+    screen = film.at(moment).all("g")
+    expect screen.size == told.size + 1
+    panels = screen[..told.size].map(panel => Panel.of(panel))
+    today = panels.map(panel => panel.morning()).max() else panic("there's a panel")
+    expect mornings.all(earlier => earlier < today)
+    mornings.push(today)
+    for index, panel in panels { check_panel(panel, told[index], today) }
+  }
+
+  // A viewer that can't animate shows the settled traffic.
+  for index, story in told {
+    check_panel(Panel.of(film.at(none).all("g")[index]), story, story.days.size - 1)
+  }
+
+  longest = told.map(story => story.days.size).max() else panic("there's a panel")
+  expect mornings[0] == 0 and told.all(story => mornings.has(story.days.size - 1))
+  expect min(longest, 61) <= mornings.size <= min(longest, 62)
+  mornings
+}
+
+fn check_panel(panel: Panel, story: Story, today: Size) {
+  day = story.day(today)
+  expect panel.heading.words == story.heading
+  expect panel.readout.texts() == [caption(story, today), "{day.average()} min", "average trip"]
+  check_labels(panel.roads.all("g"), day)
+}
+
+fn caption(story: Story, today: Size) -> Text {
+  if today >= story.days.size - 1 {
+    return "Settled on morning {story.days.size.with_commas()}: no driver can gain alone."
+  }
+
+  if today == 0 {
+    return "Morning 1: everyone takes a route with the fewest roads."
+  }
+
+  day = story.days[today]
+  switch = day.last_switch else panic("a later morning has a switch")
+  saving = figures.shown_gap(switch.before, day.trip(switch.joined))
+  who = if day.switches == 1 {
+    "one driver switches, and"
+  } else {
+    "{day.switches.with_commas()} drivers switch, and the last"
+  }
+
+  "Morning {(today + 1).with_commas()}: {who} saves {saving} min."
+}
+
+// A label has its road's name, and then a line for each direction.
+fn check_labels(labels: [Element], day: Day) {
+  expect labels.size == day.plain.roads.size
+  for road, label in labels {
+    lines = label.texts()
+    if day.closed == road {
+      expect lines == ["R{road}", "closed"]
+      continue
+    }
+
+    var expected: List<Text> = ["R{road}"]
+    for lane, link in day.plain.links() {
+      if link.road != road { continue }
+      load = "{day.cars(lane).with_noun("car", "cars")} · {shown(day.lane_time(lane))} min"
+      if day.plain.roads[road].is_two_way {
+        arrow = lines[expected.size].cut(' ').0
+        expect arrows(link).has(arrow)
+        expected.push("{arrow} {load}")
+      } else {
+        expected.push(load)
+      }
+    }
+
+    expect lines == expected
+  }
+}
+
+// The arrows that point a link's way. A diagonal has two, and shares neither with the way back.
+fn arrows(link: Link) -> List<Text> {
+  east = link.to.x - link.from.x
+  north = link.to.y - link.from.y
+  [("→", east), ("←", -east), ("↑", north), ("↓", -north)]
+    .filter(way => way.1 > 0)
+    .map(way => Text(way.0))
+}
+
+test "every moment of a film agrees with the model" (sketch: Sketch, small: SmallHabits) {
+  _ = check_film(sketch.model(), small.habits())
+}
+
+test "so does the film of a town with a paradox" (paradox: Paradox, small: SmallHabits) {
+  _ = check_film(paradox.model(), small.habits())
+}
+
+test "a sampled film shows each of its mornings under its own number" {
+  mornings =
+    check_film(samples.braess(8000, highway: 9000, shortcut: 0), Habits { pace: 7, seed: 1 })
+  expect mornings.size == 62 and mornings.last() == 1143
+}
+
+test "a film is only sampled beyond 61 mornings" {
+  commuters = each(60, 61)
+  mornings =
+    check_film(samples.braess(commuters, highway: 70, shortcut: 0), Habits { pace: 1, seed: 1 })
+  expect mornings.last() == commuters and (mornings.size == commuters + 1) == (commuters == 60)
+}
+
+test "each direction of a two-way road has its own figures, whichever way the road runs" {
+  (from, to) = (each(model.Spot.all), each(model.Spot.all))
+  if from == to { return }
+  plain = Model {
+    roads: [ModelRoad { from, to, fixed: 1, per_car: 1, is_two_way: true }],
+    commuters: [
+      Journey { home: from, work: to, size: 1 },
+      Journey { home: to, work: from, size: 3 },
+    ],
+  }
+
+  expect check_film(plain, Habits { pace: 1, seed: 1 }) == [0]
+}
