@@ -29,6 +29,10 @@ pub fn Day.cars(self, lane: Size) -> Int {
   @flows.filter(flow => flow.route.has(lane)).sum(flow => flow.drivers)
 }
 
+pub fn Day.drivers(self, route: Route) -> Int {
+  @flows.filter(flow => flow.route == route).sum(flow => flow.drivers)
+}
+
 pub fn Day.lane_time(self, lane: Size) -> Minutes { @plain.links()[lane].time(@cars(lane)) }
 
 pub fn Day.trip(self, route: Route) -> Minutes { route.sum(lane => @lane_time(lane)) }

@@ -4,9 +4,11 @@ import ./figures { Day, shown }
 import ./model { Journey, Link, Model, ModelRoad }
 import ./mornings { Habits }
 import ./picture
+import ./routing { Route }
 import ./samples { Paradox, Sketch, SmallHabits }
 import ./study { Study }
 import ./viewer { Element }
+import ./minutes { Minutes }
 
 // What one panel should show.
 data Story { heading: Text, days: List<Day> }
@@ -25,12 +27,13 @@ fn stories(plain: Model, habits: Habits) -> List<Story> {
 fn Story.day(self, morning: Size) -> read Day { @days[min(morning, @days.size - 1)] }
 
 // The parts of a panel that are on screen.
-data Panel { heading: Element, map: Element, roads: Element, readout: Element, board: Element }
+data Panel { heading: Element, map: Element, roads: Element, readout: Element, rows: List<Element> }
 
 fn Panel.of(panel: Element) -> Panel {
   [map, readout, board] = panel.all("g") else panic("a panel should show one readout")
   [roads, _dots] = map.all("g") else panic("a map should show one morning")
-  Panel { heading: panel.all("text")[0], map, roads, readout, board }
+  [page] = board.all("g") else panic("a list of routes should show one morning")
+  Panel { heading: panel.all("text")[0], map, roads, readout, rows: page.all("g") }
 }
 
 // The morning that the caption names, counted from 0.
@@ -45,6 +48,14 @@ fn check_film(plain: Model, habits: Habits) -> List<Size> {
   told = stories(plain, habits)
   expect film.all("text")[1].words.replace("&#39;", "'") == figures.finding(plain, habits)
 
+  // A viewer that can't animate shows the settled traffic.
+  still = film.at(none).all("g")[..told.size].map(panel => Panel.of(panel))
+  listed = listed_routes(still[0], plain)
+  check_busiest(listed, told)
+  for index, story in told {
+    check_panel(still[index], story, story.days.size - 1, listed)
+  }
+
   var mornings = List<Size>()
   for moment in film.moments() {
     screen = film.at(moment).all("g")
@@ -53,12 +64,7 @@ fn check_film(plain: Model, habits: Habits) -> List<Size> {
     today = panels.map(panel => panel.morning()).max() else panic("there's a panel")
     expect mornings.all(earlier => earlier < today)
     mornings.push(today)
-    for index, panel in panels { check_panel(panel, told[index], today) }
-  }
-
-  // A viewer that can't animate shows the settled traffic.
-  for index, story in told {
-    check_panel(Panel.of(film.at(none).all("g")[index]), story, story.days.size - 1)
+    for index, panel in panels { check_panel(panel, told[index], today, listed) }
   }
 
   longest = told.map(story => story.days.size).max() else panic("there's a panel")
@@ -67,11 +73,12 @@ fn check_film(plain: Model, habits: Habits) -> List<Size> {
   mornings
 }
 
-fn check_panel(panel: Panel, story: Story, today: Size) {
+fn check_panel(panel: Panel, story: Story, today: Size, listed: [Route]) {
   day = story.day(today)
   expect panel.heading.words == story.heading
   expect panel.readout.texts() == [caption(story, today), "{day.average()} min", "average trip"]
   check_labels(panel.roads.all("g"), day)
+  check_rows(panel.rows, day, listed)
 }
 
 fn caption(story: Story, today: Size) -> Text {
@@ -131,6 +138,64 @@ fn arrows(link: Link) -> List<Text> {
     .map(way => Text(way.0))
 }
 
+fn route_name(plain: Model, route: Route) -> Text {
+  links = plain.links()
+  steps = route.map(lane => {
+    link = links[lane]
+    has_rival =
+      links.any(other => other.road != link.road and (other.from, other.to) == (link.from, link.to))
+    if has_rival { " → {link.to.letter} by R{link.road}" } else { " → {link.to.letter}" }
+  })
+
+  "{links[route[0]].from.letter}{steps.join("")}"
+}
+
+// The routes that a panel's rows name.
+fn listed_routes(panel: Panel, plain: Model) -> List<Route> {
+  routes = plain.groups().flat_map(group => plain.routes(group.home, group.work, none))
+  panel.rows.map(row => row.texts()[0]).filter(name => name != "Other routes").map(name => {
+    [route] =
+      routes.filter(one => route_name(plain, one) == name) else panic("a row should name one route")
+    route
+  })
+}
+
+// The list runs from the busiest route in settled traffic, and leaves out none that's busier.
+fn check_busiest(listed: [Route], told: [Story]) {
+  ends = told.map(story => story.days[story.days.size - 1])
+  drivers = listed.map(route => ends.sum(day => day.drivers(route)))
+  expect listed.size <= 7 and Set.of(listed).size == listed.size and drivers.reversed().is_sorted()
+  for flow in ends.flat_map(day => day.flows) {
+    if listed.has(flow.route) { continue }
+    expect listed.size == 7 and ends.sum(day => day.drivers(flow.route)) <= drivers[6]
+  }
+}
+
+// Every morning lists the same routes in the same order, and its rows account for every commuter.
+fn check_rows(rows: [Element], day: Day, listed: [Route]) {
+  links = day.plain.links()
+  var expected: List<(Text, Int, Text)> = listed.map(route => {
+    is_closed = day.closed is some(road) and route.any(lane => links[lane].road == road)
+    trip = if is_closed { "closed" } else { "{shown(day.trip(route))} min" }
+    (route_name(day.plain, route), day.drivers(route), trip)
+  })
+
+  others = day.flows.filter(flow => not listed.has(flow.route)).sum(flow => flow.drivers)
+  if others > 0 or rows.size > listed.size {
+    expect listed.size == 7
+    expected.push(("Other routes", others, ""))
+  }
+
+  expect rows.size == expected.size
+  for index, (name, drivers, trip) in expected {
+    expect rows[index].texts() == [name, drivers.with_noun("driver", "drivers"), trip]
+
+    // The bar is the row's share of the panel's 568 pixels, to a tenth of one.
+    bar = viewer.number(rows[index].all("g")[0].all("rect")[0].attribute("width"))
+    expect (bar - 568.0 * F64(drivers) / F64(day.commuters())).abs() <= 0.051
+  }
+}
+
 test "every moment of a film agrees with the model" (sketch: Sketch, small: SmallHabits) {
   _ = check_film(sketch.model(), small.habits())
 }
@@ -164,4 +229,19 @@ test "each direction of a two-way road has its own figures, whichever way the ro
   }
 
   expect check_film(plain, Habits { pace: 1, seed: 1 }) == [0]
+}
+
+test "with more routes than rows, the quietest are counted together" (small: SmallHabits) {
+  plain = Model {
+    roads: List.filled_by(10, road => ModelRoad {
+      from: :a,
+      to: :d,
+      fixed: Minutes(9 - road),
+      per_car: 1,
+    }),
+    commuters: [Journey { home: :a, work: :d, size: 60 }],
+  }
+
+  expect figures.settled(plain, none, small.habits()).flows.size == 10
+  _ = check_film(plain, small.habits())
 }
