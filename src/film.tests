@@ -49,6 +49,7 @@ fn check_film(plain: Model, habits: Habits) -> List<Size> {
   expect film.all("text")[1].words.replace("&#39;", "'") == figures.finding(plain, habits)
 
   // A viewer that can't animate shows the settled traffic.
+  expect film.at(none).all("g").last() == film.at(0.99999).all("g").last()
   still = film.at(none).all("g")[..told.size].map(panel => Panel.of(panel))
   listed = listed_routes(still[0], plain)
   check_busiest(listed, told)
@@ -65,6 +66,7 @@ fn check_film(plain: Model, habits: Habits) -> List<Size> {
     expect mornings.all(earlier => earlier < today)
     mornings.push(today)
     for index, panel in panels { check_panel(panel, told[index], today, listed) }
+    check_chart(screen[told.size], panels, told, mornings)
   }
 
   longest = told.map(story => story.days.size).max() else panic("there's a panel")
@@ -194,6 +196,56 @@ fn check_rows(rows: [Element], day: Day, listed: [Route]) {
     bar = viewer.number(rows[index].all("g")[0].all("rect")[0].attribute("width"))
     expect (bar - 568.0 * F64(drivers) / F64(day.commuters())).abs() <= 0.051
   }
+}
+
+// An axis of the chart, as its labels tell it: pairs of a value and the pixel where it lies.
+data Axis { ticks: List<(F64, F64)> }
+
+fn Axis.pixel(self, value: F64) -> F64 {
+  (first, start) = @ticks[0]
+  (last, end) = @ticks[@ticks.size - 1]
+  if value == first { start } else { start + (end - start) * (value - first) / (last - first) }
+}
+
+// Pixels are rounded to tenths, both for the point and for the ticks that it's read against.
+fn Axis.has(self, value: F64, pixel: F64) -> Bool { (@pixel(value) - pixel).abs() <= 0.15 }
+
+// Reads each line against the axes' labels. It has a point for each morning shown so far.
+fn check_chart(chart: Element, panels: [Panel], told: [Story], mornings: [Size]) {
+  grid = chart.all("path")
+  labels = chart.all("text")[2..]
+  var up = Axis { ticks: [] }, across = Axis { ticks: [] }
+  for index, label in labels {
+    if index < grid.size {
+      height = grid[index].points()[0].y
+      expect (label.position().y - height).abs() < 5.0
+      up.ticks.push((viewer.number(label.words), height))
+    } else {
+      across.ticks.push((viewer.number(label.words), label.position().x))
+    }
+  }
+
+  expect up.ticks.size >= 2 and up.ticks[0].0 < up.ticks[1].0 and up.ticks[0].1 > up.ticks[1].1
+  expect [up, across].all(axis => axis.ticks.all(tick => axis.has(tick.0, tick.1)))
+
+  pages = chart.all("g")
+  expect pages.size == told.size
+  for index, page in pages {
+    [line, tip] = page.children else panic("a page of the chart has a line and its tip")
+    expect line.attribute("stroke") == panels[index].heading.attribute("fill")
+    points = line.points()
+    expect points.size == mornings.size
+    expect (tip.position() - points[points.size - 1]).length() <= 0.15
+    for at, morning in mornings {
+      day = told[index].day(morning)
+      expect across.has(F64(morning + 1), points[at].x)
+      expect up.has(F64(day.total()) / F64(day.commuters()), points[at].y)
+      expect up.ticks[up.ticks.size - 1].1 <= points[at].y <= up.ticks[0].1
+      expect points[at].x <= grid[0].points()[1].x
+    }
+  }
+
+  expect Set.of(panels.map(panel => Text(panel.heading.attribute("fill")))).size == panels.size
 }
 
 test "every moment of a film agrees with the model" (sketch: Sketch, small: SmallHabits) {

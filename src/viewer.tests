@@ -1,5 +1,8 @@
 // Reads an SVG file back, and plays it as a browser would. It knows only what the picture uses.
 
+import vectors { vec2 }
+import ./geometry { Point }
+
 // `changes` says from when in the film, as a share of it, the element is shown or hidden.
 pub data Element {
   tag: Text,
@@ -43,6 +46,21 @@ pub fn number(text: Str) -> F64 {
 pub fn Element.attribute(self, name: Str) -> Str {
   (_, some(rest)) = @attributes.cut_text(" {name}=\"") else return ""
   rest.cut('"').0
+}
+
+// A text's position, or a rectangle's center.
+pub fn Element.position(self) -> Point {
+  corner = vec2(number(@attribute("x")), number(@attribute("y")))
+  if @tag == "text" { return corner }
+  corner + vec2(number(@attribute("width")), number(@attribute("height"))) * 0.5
+}
+
+// A path's corners.
+pub fn Element.points(self) -> List<Point> {
+  @attribute("d").trim_chars(ascii_set("MZ")).split('L').map(point => {
+    (x, some(y)) = point.cut(' ') else panic("a point has two numbers")
+    vec2(number(x), number(y))
+  })
 }
 
 pub fn Element.all(self, tag: Str) -> List<Element> { @children.filter(child => child.tag == tag) }
