@@ -1,7 +1,8 @@
 // Rule 7 in NOTES.md. These tests play the picture, and compare all that it shows with the model
 // that the report is compared with.
 import ./figures { Day, shown }
-import ./model { Journey, Link, Model, ModelRoad }
+import ./geometry { Point }
+import ./model { Journey, Link, Model, ModelRoad, Spot }
 import ./mornings { Habits }
 import ./picture
 import ./routing { Route }
@@ -57,18 +58,33 @@ fn check_film(plain: Model, habits: Habits) -> List<Size> {
     check_panel(still[index], story, story.days.size - 1, listed)
   }
 
-  var mornings = List<Size>()
-  for moment in film.moments() {
+  moments = film.moments()
+  dots = film.all("g")[..told.size].map(panel => dots_of(panel))
+  var mornings = List<Size>(), strokes = List<Stroke>()
+  for page, moment in moments {
     screen = film.at(moment).all("g")
     expect screen.size == told.size + 1
     panels = screen[..told.size].map(panel => Panel.of(panel))
     today = panels.map(panel => panel.morning()).max() else panic("there's a panel")
     expect mornings.all(earlier => earlier < today)
     mornings.push(today)
-    for index, panel in panels { check_panel(panel, told[index], today, listed) }
+    for index, panel in panels {
+      day = told[index].day(today)
+      check_panel(panel, told[index], today, listed)
+      lanes = drawn_lanes(panel, day)
+      for _, stroke in lanes { strokes.push_unique(Stroke { ..stroke, points: [] }) }
+      for dot in dots[index] {
+        if moment < dot.changes[1].0 < (moments.get(page + 1) else 1.0) {
+          check_dot(dot, lanes, panel, day, listed)
+        }
+      }
+    }
+
     check_chart(screen[told.size], panels, told, mornings)
   }
 
+  check_key(strokes)
+  expect dots.all(in_panel => not in_panel.is_empty())
   longest = told.map(story => story.days.size).max() else panic("there's a panel")
   expect mornings[0] == 0 and told.all(story => mornings.has(story.days.size - 1))
   expect min(longest, 61) <= mornings.size <= min(longest, 62)
@@ -138,6 +154,69 @@ fn arrows(link: Link) -> List<Text> {
   [("→", east), ("←", -east), ("↑", north), ("↓", -north)]
     .filter(way => way.1 > 0)
     .map(way => Text(way.0))
+}
+
+// How a lane is drawn, and the traffic that this stands for. A redder color has less blue.
+data Stroke { points: List<Point>, width: F64, blue: F64, cars: Int, delay: Minutes }
+
+// Finds each open lane's line, and checks that it and its arrowhead go the lane's way.
+fn drawn_lanes(panel: Panel, day: Day) -> Map<Size, Stroke> {
+  places = panel.map.all("rect").map(place => place.position())
+  paths = panel.roads.all("path")
+  var lanes = Map<Size, Stroke>()
+  for lane, link in day.plain.links() {
+    if day.closed is some(road) and road == link.road { continue }
+    line = paths[2 * lanes.size]
+    points = line.points()
+    (from, to) = (places[Int(link.from)], places[Int(link.to)])
+
+    // The lanes of a two-way road are 6 pixels to either side.
+    expect (points[0] - from).length() < 6.5 and (points[points.size - 1] - to).length() < 6.5
+    [tip, left, right] = paths[2 * lanes.size + 1].points() else panic("an arrowhead is a triangle")
+    expect (tip - left.mix(right, 0.5)).dot(to - from) > 0.0
+    lanes[lane] = Stroke {
+      points,
+      width: viewer.number(line.attribute("stroke-width")),
+      blue: viewer.number(line.attribute("stroke").trim_suffix(")").split(',').list()[2]),
+      cars: day.cars(lane),
+      delay: day.lane_time(lane) - link.fixed,
+    }
+  }
+
+  // A closed road is just a dashed line.
+  expect paths.size == 2 * lanes.size + if day.closed is none { 0 } else { 1 }
+  lanes
+}
+
+// The picture says that a wider road has more cars, and that a redder one is slowed more by them.
+// That has to hold across all its mornings and both panels.
+fn check_key(strokes: [Stroke]) {
+  widths = strokes.sorted_by(stroke => (stroke.cars, -stroke.width))
+  reds = strokes.sorted_by(stroke => (stroke.delay, stroke.blue))
+  for at in 1..strokes.size {
+    expect widths[at - 1].width <= widths[at].width and reds[at - 1].blue >= reds[at].blue
+  }
+
+  last = strokes.size - 1
+  expect (widths[0].cars < widths[last].cars) == (widths[0].width < widths[last].width)
+  expect (reds[0].delay < reds[last].delay) == (reds[0].blue > reds[last].blue)
+}
+
+fn dots_of(panel: Element) -> List<Element> {
+  map = panel.children.first_where(child => child.tag == "g") else panic("a panel has a map")
+  dots = map.children.last_where(child => child.tag == "g") else panic("a map has dots")
+  dots.all("circle")
+}
+
+// A dot drives along a route that somebody takes on the morning when it leaves, in its row's color.
+fn check_dot(dot: Element, lanes: Map<Size, Stroke>, panel: Panel, day: Day, listed: [Route]) {
+  stops = dot.children[0].attribute("values").split(';').map(stop => viewer.point(stop, ','))
+  flow = day.flows.first_where(flow => {
+    flow.route.flat_map(lane => copy lanes[lane].points) == stops[1..stops.size - 1]
+  }) else panic("nobody takes the dot's route")
+
+  row = panel.rows[listed.find(flow.route) else listed.size]
+  expect dot.attribute("fill") == row.all("rect")[0].attribute("fill")
 }
 
 fn route_name(plain: Model, route: Route) -> Text {
@@ -270,7 +349,7 @@ test "a film is only sampled beyond 61 mornings" {
 }
 
 test "each direction of a two-way road has its own figures, whichever way the road runs" {
-  (from, to) = (each(model.Spot.all), each(model.Spot.all))
+  (from, to) = (each(Spot.all), each(Spot.all))
   if from == to { return }
   plain = Model {
     roads: [ModelRoad { from, to, fixed: 1, per_car: 1, is_two_way: true }],

@@ -43,6 +43,11 @@ pub fn number(text: Str) -> F64 {
   text.replace(",", "").to_float() else panic("it's not a number")
 }
 
+pub fn point(text: Str, separator: u8) -> Point {
+  (x, some(y)) = text.cut(separator) else panic("a point has two numbers")
+  vec2(number(x), number(y))
+}
+
 pub fn Element.attribute(self, name: Str) -> Str {
   (_, some(rest)) = @attributes.cut_text(" {name}=\"") else return ""
   rest.cut('"').0
@@ -57,10 +62,7 @@ pub fn Element.position(self) -> Point {
 
 // A path's corners.
 pub fn Element.points(self) -> List<Point> {
-  @attribute("d").trim_chars(ascii_set("MZ")).split('L').map(point => {
-    (x, some(y)) = point.cut(' ') else panic("a point has two numbers")
-    vec2(number(x), number(y))
-  })
+  @attribute("d").trim_chars(ascii_set("MZ")).split('L').map(corner => point(corner, ' '))
 }
 
 pub fn Element.all(self, tag: Str) -> List<Element> { @children.filter(child => child.tag == tag) }
