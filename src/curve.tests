@@ -13,6 +13,7 @@ test "each way of writing a term" {
 test "a formula that can't be read exactly is refused" {
   expect parse(each("", "5 +", "-5", "5 - n", "2 *", "n^", "n n", "x", "n/2.5")) fails :unreadable
   expect parse(each("1.2.3", "0.0000000001", "99999999999")) fails :bad_number
+  expect parse(each("n^99999999999999999999", "n/9000000000000000000")) fails :bad_number
   expect parse("n/0") fails :divides_by_zero
   expect parse("n/3") fails :inexact
 }

@@ -4,6 +4,7 @@ import ./model { four_places }
 import ./samples { shortcut_map }
 
 const shortcut_report: Str = embed "../test/shortcut.out"
+const riverside_map: Str = embed "../maps/riverside.map"
 
 // Runs a test's commands on a machine that has this map in town.map.
 fn with_map(map: Str, scene: fn()) {
@@ -23,6 +24,21 @@ test "the pace changes how many mornings it takes" with scenarios {
   })
 }
 
+// The report and the picture are compared with a model in their own tests, for given habits.
+test "both options reach the report and the picture" with scenarios {
+  (options, habits) = each(
+    ("", Habits { pace: 8, seed: 1 }),
+    ("--seed 2", Habits { pace: 8, seed: 2 }),
+    ("--per-morning 30 --seed 3", Habits { pace: 30, seed: 3 }),
+  )
+  found = Study.of(samples.read(riverside_map), habits)
+  with_map(riverside_map, () => {
+    expect run_command("town.map out.svg {options}")
+      == CommandResult { stdout: report.text(found, habits) }
+    expect read_file("out.svg") == picture.draw(found, habits)
+  })
+}
+
 test "a closure that strands somebody has no trip time" with scenarios {
   with_map(shortcut_map + "commuters Mill -> Farm: 1", () => {
     expect run_command("town.map out.svg").stdout.contains("cuts off Mill → Farm")
@@ -35,6 +51,10 @@ test "a wrong map exits with 1" with scenarios {
     (
       four_places("road R: B -> A: 1\ncommuters A -> B: 1"),
       "there's no route for the commuters A → B",
+    ),
+    (
+      four_places("road R: A -> B: 1\ncommuters A -> B: 1\ncommuters A -> C: 1"),
+      "there's no route for the commuters A → C",
     ),
     (four_places(""), "the map has no commuters"),
   )

@@ -37,6 +37,7 @@ test "a file from a Windows editor is read the same" {
 
 test "a wrong line is refused, with its number" {
   expect complaint("street R") == "a line begins with title, place, road, commuters or #"
+  expect complaint("title") == `expected "title Any words"`
   expect complaint("title a\u{1b}b") == "the line has a control character"
   expect complaint(each("place C", "place C: 1", "place C: nan, 1", "place : 2, 2"))
     == `expected "place Name: x, y"`
@@ -68,6 +69,15 @@ test "a map needs commuters, and times that fit" {
     line: none,
     ..,
   }
+}
+
+test "a time that overflows is refused, as are times that only add up to too much" {
+  roads = each(
+    "road R: A -> B: n^64",
+    "road R: A <-> B: 2000000001",
+    "road R: A -> B: 4000000000\nroad S: A -> B: n",
+  )
+  expect parse("{two_places}{roads}\ncommuters A -> B: 2") fails MapError { line: none, .. }
 }
 
 test "a damaged map is read or refused, and never panics" (position: u16, piece: Text) {

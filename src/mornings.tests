@@ -38,4 +38,14 @@ test "the pace only divides the same switches among mornings" (
   expect switches == slow.mornings.size - 1
 }
 
+test "the seed decides who goes first" {
+  lines = "road R: A <-> B: n\nroad S: A <-> B: n\ncommuters A -> B: 10\ncommuters B -> A: 10"
+  network = Network { town: samples.read(four_places(lines)) }
+  firsts = List.filled_by(20, seed => {
+    Run.until_settled(network, Habits { pace: 1, seed }).mornings[1].last_switch?.group
+  })
+
+  expect firsts.has(0) and firsts.has(1)
+}
+
 expect usual_pace(1) == 3 and usual_pace(4000) == 80

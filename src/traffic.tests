@@ -49,6 +49,15 @@ test "the smallest gain is worth a switch" {
   expect traffic.switch_one(edit rng) is none
 }
 
+test "each driver is as likely to be asked as any other" {
+  var rng = random.new(1), draws = [0, 0, 0]
+  for _ in 0..4000 {
+    draws[draw([1, 0, 3], edit rng) else panic("there are drivers")] += 1
+  }
+
+  expect 900 < draws[0] < 1100 and draws[1] == 0
+}
+
 // The model keeps a route for each driver, and counts the cars afresh each time.
 fn model_trip(links: [Link], drivers: [Route], driver: Int) -> Minutes {
   drivers[driver].sum(lane => links[lane].time(drivers.count(route => route.has(lane))))
