@@ -22,9 +22,11 @@ pub spec fn Curve.exact_time(self, cars: Int) -> Minutes {
 // The time that the road takes with this many cars on it, or none if that's too large to hold.
 pub fn Curve.checked_time(self, cars: Size) -> Minutes? {
   claim if result is some(time) { time == @exact_time(cars) and time >= 0 }
+  claim if result is none { @exact_time(cars).units > Int.max_value() }
 
   var total: Minutes = 0
   for term in @terms {
+    if term.factor == 0 { continue }  // Its power may be too large to hold.
     growth = try cars.checked_pow(term.power)
     total = try total.checked_add(Minutes.units(try term.factor.units.checked_mul(growth)))
   }

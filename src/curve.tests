@@ -22,6 +22,8 @@ test "a time that's too large to hold is none" {
   expect time_of(each("n^64", "5000000000 n", "9000000000 + 9000000000"), 2) is none
 }
 
+test "a term of 0 adds nothing, however high its power" { expect time_of("5 + 0 n^5", 7000) == 5 }
+
 test "a quadratic matches plain arithmetic" (fixed: u8, linear: u8, square: u8, cars: u8) {
   n = Int(cars)
   expected = Minutes(Int(fixed) + Int(linear) * n + Int(square) * n * n)
