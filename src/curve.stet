@@ -16,6 +16,8 @@ pub table Problem | message: Str {
 
 // The formula's value, with no limit on its size.
 pub spec fn Curve.exact_time(self, cars: Int) -> Minutes {
+  claim if cars >= 0 { result >= 0 }
+
   @terms.sum(term => term.factor * cars.power(term.power))
 }
 

@@ -45,10 +45,8 @@ pub spec fn follows(yesterday: Morning, today: Morning) -> Bool {
 // "A few" is one commuter in 50, so that a large town settles in about as many mornings as a small.
 pub fn usual_pace(commuters: Int) -> Pace { max(commuters / 50, 3) }
 
-// This always ends. Add up, for each lane, its times with 1, 2 and so on up to all of its cars.
-// That sum (Rosenthal's potential) is never negative, and each switch lowers it by the switcher's
-// gain.
 pub fn Run.until_settled(network: Network, habits: Habits) -> Run {
+  claim terminates
   claim if succeeds {
     result.pace == habits.pace
       and every morning in result.mornings { identical(morning.traffic.network, network) }
@@ -72,6 +70,7 @@ pub fn Run.until_settled(network: Network, habits: Habits) -> Run {
     invariant mornings.size == 1
       or mornings[mornings.size - 1].switches == habits.pace
       or today.is_settled()
+    decreases today.potential()
 
     spec yesterday = today
     spec var before = today
@@ -80,6 +79,7 @@ pub fn Run.until_settled(network: Network, habits: Habits) -> Run {
     while switches < habits.pace {
       invariant leads_to(yesterday, switches - 1, before) and is_switch(before, last_switch, today)
       invariant is_within(yesterday, switches, today)
+      invariant today.potential() < yesterday.potential()
 
       spec now = today
       last_switch = today.switch_one(edit rng) else break

@@ -43,6 +43,7 @@ pub data Way { route: Route, time: Minutes }
 pub fn Network.quickest(self, from: Size, to: Size, times: [Minutes]) -> Way? {
   require from < @town.places.size, to < @town.places.size, times.size == @town.lanes.size
   proved require every time in times { time >= 0 }
+  claim terminates
   claim if result is some(way) {
     @is_route(way.route, from, to) and way.time == length(way.route, times)
   }
@@ -56,10 +57,14 @@ pub fn Network.quickest(self, from: Size, to: Size, times: [Minutes]) -> Way? {
   loop {
     // Every way is a real route at all times, so the search only has to show that none is quicker.
     invariant @are_real(ways, from, times)
+    decreases (unreached(ways), time_sum(ways))
+
+    spec start = ways
 
     var has_improved = false
     for lane in 0..times.size {
       invariant has_improved or every done in 0..lane { not @improves(done, ways, times) }
+      invariant if has_improved { is_better(ways, start) } else { ways == start }
 
       if @extend(edit ways, lane, times, from) { has_improved = true }
     }
@@ -82,6 +87,7 @@ fn Network.extend(self, edit ways: List<Way?>, lane: Size, times: [Minutes], fro
   proved require every time in times { time >= 0 }
   proved require @are_real(ways, from, times)
   claim @are_real(ways, from, times)
+  claim if result { is_better(ways, old ways) }
   claim result or (ways == old ways and not @improves(lane, ways, times))
 
   if not @is_open(lane) { return false }
@@ -100,6 +106,20 @@ spec fn Network.improves(self, lane: Int, ways: [Way?], times: [Minutes]) -> Boo
   way = time_to(ways, ends.from) else return false
   known = time_to(ways, ends.to) else return true
   way + (times.get(lane) else 0) < known
+}
+
+// The search ends, because each change reaches a new place or reaches one sooner.
+spec fn is_better(ways: [Way?], earlier: [Way?]) -> Bool {
+  unreached(ways) < unreached(earlier)
+    or (unreached(ways) == unreached(earlier) and time_sum(ways) < time_sum(earlier))
+}
+
+spec fn unreached(ways: [Way?]) -> Int { ways.count(found => found is none) }
+
+spec fn time_sum(ways: [Way?]) -> Int {
+  claim result >= 0
+
+  ways.sum(found => if found is some(way) { max(way.time.units, 0) } else { 0 })
 }
 
 spec fn time_to(ways: [Way?], place: Int) -> Minutes? {

@@ -17,6 +17,8 @@ pub type Verdict = harmful(road: Size) | least_missed(road: Size) | none_can_clo
 pub data Study { open: Run, closures: List<Closure>, verdict: Verdict }
 
 pub fn Study.of(town: Frozen<Town>, habits: Habits) -> Study {
+  claim terminates
+
   // A map is refused just when some group has no route with every road open, and that group is
   // named.
   claim fails == any group in 0..town.groups.size { is_cut_off(Network { town }, group) }

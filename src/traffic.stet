@@ -1,7 +1,10 @@
 // Who takes which route on one morning.
+part potential
+
 import random
 import ./minutes { Minutes }
 import ./routing { Network, Route }
+import ./town { Town }
 
 // The commuters of one group who share a route. They're interchangeable, so they're only counted.
 pub data Flow { group: Size, route: Route, drivers: Size }
@@ -220,14 +223,17 @@ pub spec fn is_within(before: Traffic, most: Int, after: Traffic) -> Bool {
 // there's no such driver.
 pub fn Traffic.switch_one(edit self, edit rng: random.Rng) -> Switch? {
   claim identical(@network, old @network)
+  claim terminates
   claim (result is none) == (old self).is_settled()
   claim if result is none { identical(self, old self) }
   claim if result is some(switch) { is_switch(old self, switch, self) }
+  claim if result is not none { @potential() < (old self).potential() }
   claim is_within(old self, 1, self)
 
   (index, switch) = try @find_switch(edit rng)
   spec earlier = self
   @move_driver(index, switch.joined)
+  proof potential_falls(earlier, earlier.flows[index], switch, self)
   prove every lane in switch.joined {
     @exact_lane_time(lane, 0)
       == earlier.exact_lane_time(lane, if switch.left.has(lane) { 0 } else { 1 })
@@ -246,6 +252,7 @@ fn Traffic.find_switch(self, edit rng: random.Rng) -> (Size, Switch)? {
 
   var unasked = @flows.map(flow => flow.drivers)
   while draw(unasked, edit rng) is some(index) {
+    decreases unasked.sum()
     invariant every at, flow in @flows {
       unasked[at] == flow.drivers or (unasked[at] == 0 and @is_content(flow))
     }
