@@ -1,6 +1,7 @@
 #!/usr/bin/env python3
 # Runs the built program on a city of 40 two-way roads and 6,000 commuters. It checks the printed
-# routes against the map with a search of its own, and that the picture is XML that can be played.
+# routes against the map with a search of its own, that the picture ends on the same traffic, and
+# that it's XML that can be played.
 import os
 import random
 import re
@@ -75,13 +76,48 @@ def check_routes(table, closed):
         if_moved = lambda lane: time(lane, cars[lane] + (lane not in lanes))
         assert quickest(home, work, if_moved, closed) == trip
 
+    return cars
+
+
+def shown(minutes):
+    hundredths = int(minutes * 100 + Fraction(1, 2))
+    return f"{hundredths // 100:,}.{hundredths % 100:02}"
+
+
+# The words that a viewer shows if it can't animate.
+def still_texts(element):
+    if element.get("display") == "none":
+        return []
+    if element.tag.endswith("}text"):
+        return [element.text]
+    return [words for child in element for words in still_texts(child)]
+
+
+def check_panel(panel, table, closed):
+    cars, texts = check_routes(table, closed), still_texts(panel)
+    for road, (a, b, _, _) in roads.items():
+        below = texts[texts.index(road) + 1 :]
+        if road == closed:
+            assert below[0] == "closed"
+            continue
+        arrows = "→←" if places[a][1] == places[b][1] else "↑↓"
+        for line, arrow, lane in zip(below, arrows, [(road, a), (road, b)]):
+            load = "1 car" if cars[lane] == 1 else f"{cars[lane]:,} cars"
+            assert line == f"{arrow} {load} · {shown(time(lane, cars[lane]))} min"
+
+    average = shown(sum(n * time(lane, n) for lane, n in cars.items()) / sum(GROUPS.values()))
+    assert table.split()[-1] == average
+    assert texts[texts.index("average trip") - 1] == f"{average} min"
+
 
 _, open_table, _, closed_table, _ = report.split("\n\n")
-check_routes(open_table, None)
-check_routes(closed_table, re.match(r"With (\S+) closed", closed_table)[1])
+picture = ElementTree.parse("city.svg")
+open_panel, closed_panel, _ = picture.findall("{*}g")
+check_panel(open_panel, open_table, None)
+check_panel(closed_panel, closed_table, re.match(r"With (\S+) closed", closed_table)[1])
 
 # A browser ignores an animation whose times go backward, or don't pair up with its values.
-animations = [part for part in ElementTree.parse("city.svg").iter() if part.get("keyTimes")]
+animations = [part for part in picture.iter() if part.get("keyTimes")]
 assert len(animations) > 100
 for animation in animations:
     times = [float(share) for share in animation.get("keyTimes").split(";")]
