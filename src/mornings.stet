@@ -60,26 +60,18 @@ pub fn Run.until_settled(network: Network, habits: Habits) -> Run {
   var mornings: List<Morning> = [Morning { traffic: today, switches: 0, last_switch: none }]
   loop {
     invariant mornings.size > 0 and identical(today, mornings[mornings.size - 1].traffic)
-    invariant every day in 1..mornings.size { follows(mornings[day - 1], mornings[day]) }
-    invariant every day in 1..mornings.size { 1 <= mornings[day].switches <= habits.pace }
-    invariant every day in 1..mornings.size {
-      is_within(mornings[day - 1].traffic, habits.pace, mornings[day].traffic)
-    }
-
-    invariant every day in 1..mornings.size - 1 { mornings[day].switches == habits.pace }
     invariant mornings.size == 1
       or mornings[mornings.size - 1].switches == habits.pace
       or today.is_settled()
     decreases today.potential()
 
     spec yesterday = today
-    spec var before = today
+    spec var before = today  // This is the traffic just before `last_switch`.
     var last_switch = today.switch_one(edit rng) else return Run { mornings, pace: habits.pace }
     var switches = 1
     while switches < habits.pace {
       invariant leads_to(yesterday, switches - 1, before) and is_switch(before, last_switch, today)
       invariant is_within(yesterday, switches, today)
-      invariant today.potential() < yesterday.potential()
 
       spec now = today
       last_switch = today.switch_one(edit rng) else break

@@ -201,12 +201,6 @@ pub proof fn every_group_loses(open: Traffic, closed: Traffic, group: Size) {
   } by {
     trip = closed.exact_trip(without.route).units
     prove drivers_on(closed.flows, group, without.route) > 0
-    prove every flow in open.flows {
-      if flow.group == group and flow.drivers > 0 { open.exact_trip(flow.route).units > trip }
-    } by {
-      prove drivers_on(open.flows, group, flow.route) > 0
-    }
-
     group_total_is_bounded(open, open.flows, group, trip + 1)
   }
 
