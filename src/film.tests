@@ -54,6 +54,7 @@ fn check_film(plain: Model, habits: Habits) -> List<Size> {
   still = film.at(none).all("g")[..told.size].map(panel => Panel.of(panel))
   listed = listed_routes(still[0], plain)
   check_busiest(listed, told)
+  check_positions(still, told)
   for index, story in told {
     check_panel(still[index], story, story.days.size - 1, listed)
   }
@@ -186,6 +187,48 @@ fn drawn_lanes(panel: Panel, day: Day) -> Map<Size, Stroke> {
   // A closed road is just a dashed line.
   expect paths.size == 2 * lanes.size + if day.closed is none { 0 } else { 1 }
   lanes
+}
+
+// Right figures would still mislead if they stood by the wrong road, or the wrong road were marked.
+fn check_positions(panels: [Panel], told: [Story]) {
+  open = told[0].days[0]
+  lanes = drawn_lanes(panels[0], open)
+  for index, panel in panels {
+    expect panel.map.all("text").map(name => name.words) == Spot.all.map(spot => Text(spot.letter))
+    for spot, name in panel.map.all("text") {
+      expect (name.position() - panel.map.all("rect")[spot].position()).length() < 5.0
+    }
+
+    // A label is 126 pixels wide and up to 42 high, with a gap of 18 between it and its road.
+    labels = panel.roads.all("g")
+    for lane, link in open.plain.links() {
+      expect distance(labels[link.road].all("text")[1].position(), lanes[lane].points) < 100.0
+    }
+
+    // The chosen road glows in both panels, and is the dashed line in the second.
+    var marks = panel.map.all("path")
+    if index == 1 { marks.extend(panel.roads.all("path").last_items(1)) }
+    expect marks.size == told.size - 1 + index
+    for mark in marks {
+      lane = open.plain.links().find_where(link => told[1].days[0].closed == Size(link.road))
+        else panic("the second panel has a closed road")
+
+      expect mark.points().size == lanes[lane].points.size
+      for at, point in mark.points() { expect (point - lanes[lane].points[at]).length() < 6.5 }
+    }
+  }
+}
+
+// How far a point is from a line with these corners.
+fn distance(point: Point, corners: [Point]) -> F64 {
+  var least = F64.infinity()
+  for at in 1..corners.size {
+    (start, way) = (corners[at - 1], corners[at] - corners[at - 1])
+    along = ((point - start).dot(way) / way.dot(way)).clamp(0.0, 1.0)
+    least = min(least, (start + way * along - point).length())
+  }
+
+  least
 }
 
 // The picture says that a wider road has more cars, and that a redder one is slowed more by them.
