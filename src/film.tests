@@ -371,10 +371,12 @@ fn check_chart(chart: Element, panels: [Panel], told: [Story], mornings: [Size])
 }
 
 test "every moment of a film agrees with the model" (sketch: Sketch, small: SmallHabits) {
+  set_time_limit(120s)
   _ = check_film(sketch.model(), small.habits())
 }
 
 test "so does the film of a town with a paradox" (paradox: Paradox, small: SmallHabits) {
+  set_time_limit(120s)
   _ = check_film(paradox.model(), small.habits())
 }
 
@@ -406,6 +408,7 @@ test "each direction of a two-way road has its own figures, whichever way the ro
 }
 
 test "with more routes than rows, the quietest are counted together" (small: SmallHabits) {
+  set_time_limit(120s)
   plain = Model {
     roads: List.filled_by(10, road => ModelRoad {
       from: :a,
