@@ -9,22 +9,24 @@
 ## Rules that must always hold
 1. Every commuter follows exactly one connected route, from their home to their work, on open roads.
 2. The number of cars on a road is the number of commuters whose routes use it.
-3. Drivers switch one at a time, and each switch makes that driver's trip strictly shorter.
+3. Drivers switch one at a time, and each switch makes that driver's trip strictly shorter. Nothing else changes from one morning to the next, and no morning has more switches than the pace allows.
 4. Traffic is called settled only when no driver can gain by switching alone.
 5. A road is blamed only if the average trip is really shorter without it, and no other road in use does more harm.
 6. A closure never looks good because it left somebody with no way to work.
-7. The picture shows the same trip times as the report.
+7. The picture shows the same trip times as the report, and each morning's own figures on the way there.
+8. A road is said to slow everyone only if, in each group, the quickest trip with it is longer than the slowest trip without it.
+9. A well-formed map on which everybody has a route is always studied to the end.
 
 ## Other rules
 - Each switcher is drawn at random from the drivers who can gain, and takes their quickest route. The same map and options always give the same output.
 - Every closure is run afresh from its own first morning, with the same seed.
 - A road that nobody uses in settled traffic is never blamed or pictured, even if its closure happens to settle differently. Of roads that tie, the first in the map is chosen.
 - If every road in use is somebody's only way to work, the picture has one panel.
-- A road is said to slow everyone only if, in each group, the quickest trip with it is longer than the slowest trip without it.
-- Times are compared exactly, and shown to two decimal places. A smaller difference is shown as "under 0.01".
+- If a map or a closure leaves several groups with no route, the first in the map is named.
+- Times are compared exactly, and shown to two decimal places. A difference that would round to 0.00 is shown as "under 0.01".
 - Two `commuters` lines for the same journey make one group. A group with no route while every road is open is a mistake in the map.
 - Names are case-sensitive, and can't contain a colon. Two places can't share a name or a spot, two roads can't share a name, and no road or journey ends where it starts.
 - A map is refused if its roads' times, with every commuter on every road, add up to more than 4 billion minutes.
 - The picture replaces any file of its name, except the map.
 - The film loops, and lasts at most about half a minute, so a run of more than 61 mornings is sampled. A viewer that can't animate shows the settled traffic.
-- The dots are a steady sample of the traffic, and not one for each driver. The picture lists the seven busiest routes, counts the rest together, and shortens long names.
+- The dots are a steady sample of the traffic, and not one for each driver. The picture lists the seven busiest routes, counts the rest together, and shortens long names. A listed route that nobody takes that morning shows the sum of its roads' times, without the car of a driver who might join it.

@@ -39,11 +39,19 @@ The first report ends with this line. Open the SVG in a browser to watch it happ
 
 These are proved for any map, once it has been read:
 - On every morning, each commuter is on exactly one route, which runs unbroken from their home to their work on open roads. The cars on each road are the commuters whose routes use it.
-- A switch moves one driver and nobody else, and that driver's trip is strictly shorter afterward.
-- A run only ends as settled when no driver has any quicker route, counting their own car on the roads that they'd join.
-- A closure gets an average only if everybody still gets to work. It's ruled out only if some group has no route.
-- The study blames a road just when closing some road that's in use gives a shorter average than the run with all roads open, and it picks the one that gives the shortest. That's about the runs that were made, since traffic can sometimes settle in more than one way.
+- A switch moves one driver and nobody else, to their quickest route, and that driver's trip is strictly shorter afterward.
+- A run starts with everyone on a route with the fewest roads. Each later morning is the one before it, changed by such switches, one after another, and by nothing else.
+- Each of those mornings has exactly as many switches as the pace allows, except that the last may have fewer. So neither direction of a road gains or loses more cars than that in a morning.
+- Switching can't go on forever, and a run only ends as settled when no driver has any quicker route, counting their own car on the roads that they'd join.
+- The study refuses a map just when some group has no route with every road open, and it names such a group.
+- A closure gets an average and a morning only from the end of such a run, in which everybody still gets to work. It's ruled out only if the group that it names has no route.
+- The study blames a road just when closing some road that's in use gives a shorter average than the run with all roads open. It picks the one that gives the shortest, and the first in the map if several tie. That's about the runs that were made, since traffic can sometimes settle in more than one way.
+- The test for "slows everyone" passes just when, in each group, every trip with the road is longer than every trip without it. Every group then spends longer on the road in all.
 
-These are only tested: reading the map, that traffic does settle, that a morning has only its few switches, whether a road slows *everyone*, the report's words and figures, and the picture. Small generated towns are compared with a model that tries every route for every driver. A script checks the printed routes of a 40-road city with a search of its own.
+The proofs stop at the study's results. These are only tested:
+- Reading the map and the options, and that each switcher is drawn at random.
+- The report's words and figures, including that it applies the test for "slows everyone" to the right two runs. On small generated towns, some with a paradox, every line is compared with a model that counts the cars and works out the times for itself. The model takes the drivers' routes from the program. Another test checks those by trying every route for every driver.
+- The picture, including that its second run of the chosen closure repeats the study's. Tests play the film and compare it with the same model, on every morning that it shows: the captions, the averages, each direction's cars and minutes, the roads' widths and colors, the list of routes, the dots' routes and the chart. The dots' speeds, and that labels don't overlap, are checked on the textbook map alone. No test uses a real browser.
+- A city of 40 roads. A script checks its printed routes with a search of its own, and that the picture ends on the same traffic.
 
-Overflow is checked at run time, and a map whose times could overflow is refused.
+Overflow and indexes are checked at run time, and the proofs say nothing of a run that such a check stops, or of how long a run takes. A map whose times could overflow is refused, which is only tested.
