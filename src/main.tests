@@ -1,10 +1,13 @@
 // These tests run the real main on a simulated machine.
-import server/scenarios { CommandResult, read_file, run_command }
+import server/scenarios { CommandResult, read_file, run_command, write_file }
 import ./model { four_places }
 import ./samples { shortcut_map }
 
 const shortcut_report: Str = embed "../test/shortcut.out"
 const riverside_map: Str = embed "../maps/riverside.map"
+
+const not_a_picture =
+  "slowroad: PICTURE names a file that isn't an earlier picture, so it was left alone\n"
 
 // Runs a test's commands on a machine that has this map in town.map.
 fn with_map(map: Str, scene: fn()) {
@@ -81,6 +84,16 @@ test "the picture is saved, but never over the map" with scenarios {
     expect run_command("town.map ./town.map")
       == CommandResult { exit_code: 2, stderr: "slowroad: the picture would replace the map\n" }
     expect read_file("town.map") == shortcut_map
+  })
+}
+
+// This is what `slowroad *.map` does in a folder with two maps.
+test "another map isn't replaced by the picture" with scenarios {
+  with_map(shortcut_map, () => {
+    write_file("other.map", riverside_map)
+    run = run_command("town.map other.map")
+    expect read_file("other.map") == riverside_map
+    expect run == CommandResult { exit_code: 2, stderr: not_a_picture }
   })
 }
 
