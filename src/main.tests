@@ -1,5 +1,5 @@
 // These tests run the real main on a simulated machine.
-import server/scenarios { CommandResult, read_file, run_command, write_file }
+import server/scenarios { CommandResult, read_file, read_file_bytes, run_command, write_file }
 import ./model { four_places }
 import ./samples { shortcut_map }
 
@@ -94,6 +94,27 @@ test "another map isn't replaced by the picture" with scenarios {
     run = run_command("town.map other.map")
     expect read_file("other.map") == riverside_map
     expect run == CommandResult { exit_code: 2, stderr: not_a_picture }
+  })
+}
+
+test "whatever a file holds, a run only replaces it if it's empty or a picture" (
+  contents: List<u8>,
+  is_picture: Bool,
+  has_svg_name: Bool,
+) with scenarios {
+  name = if has_svg_name { "out.svg" } else { "notes.txt" }
+  with_map(four_places("road R: A -> B: 1\ncommuters A -> B: 1"), () => {
+    expect run_command("town.map fresh.svg").exit_code == 0
+    drawing = read_file_bytes("fresh.svg") else panic("it was saved")
+    earlier = if is_picture { drawing + contents } else { contents }
+    write_file(name, earlier)
+    run = run_command("town.map {name}")
+    if earlier.is_empty() or earlier.starts_with("<svg") {
+      expect run.exit_code == 0 and read_file_bytes(name) == drawing
+    } else {
+      expect run == CommandResult { exit_code: 2, stderr: not_a_picture }
+      expect read_file_bytes(name) == earlier
+    }
   })
 }
 
