@@ -27,6 +27,6 @@
 - Two `commuters` lines for the same journey make one group. A group with no route while every road is open is a mistake in the map.
 - Names are case-sensitive, and can't contain a colon. Two places can't share a name or a spot, two roads can't share a name, and no road or journey ends where it starts.
 - A map is refused if its roads' times, with every commuter on every road, add up to more than 4 billion minutes.
-- The picture replaces any file of its name, except the map.
+- The picture only replaces a file that's empty or begins with `<svg`, as an earlier picture does. Any other file of its name is left alone, with exit code 2.
 - The film loops, and lasts at most about half a minute, so a run of more than 61 mornings is sampled. A viewer that can't animate shows the settled traffic.
 - The dots are a steady sample of the traffic, and not one for each driver. The picture lists the seven busiest routes, counts the rest together, and shortens long names. A listed route that nobody takes that morning shows the sum of its roads' times, without the car of a driver who might join it.

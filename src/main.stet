@@ -29,6 +29,12 @@ type Failure = bad_map(Text) | cannot_start(Text) | write_failed(Text)
 fn run(options: Options) {
   text = io.read_text(options.map.path()) catch e { fail Failure.cannot_start("{e}") }
   refuse_to_replace(options.map.path(), options.picture.path())
+
+  // Printing replaces nothing, even where the stream leads to a file.
+  if options.picture.text() is not "/dev/stdout" | "/dev/fd/1" | "/dev/stderr" {
+    refuse_to_lose_work(options.picture.path())
+  }
+
   town = Frozen.of(map_file.parse(text)) catch e {
     fail Failure.bad_map(if e.line is some(line) { "line {line}: {e.message}" } else { e.message })
   }
@@ -54,6 +60,23 @@ fn refuse_to_replace(map: Path, out: Path) {
   if is_same {
     fail Failure.cannot_start("the picture would replace the map")
   }
+}
+
+fn refuse_to_lose_work(out: Path) {
+  is_precious = holds_other_work(out) catch e { fail Failure.cannot_start("{e}") }
+  if is_precious {
+    fail Failure.cannot_start(
+      "PICTURE names a file that isn't an earlier picture, so it was left alone"
+    )
+  }
+}
+
+// Whether saving here would lose something other than a picture. A pipe or a device holds nothing.
+fn holds_other_work(out: Path) -> Bool {
+  found = io.stat(out) else return false
+  if found.kind != :file or found.size == 0 { return false }
+  start = io.open(out).read_exact(0, picture.opening.size) else return true
+  start != picture.opening.bytes
 }
 
 // Prints the message on standard error, with any control characters escaped, and returns the code.

@@ -14,6 +14,9 @@ import ./street_map { Peaks }
 import ./study { Study }
 import ./svg { Font }
 
+// Every picture begins with this.
+pub const opening = "<svg"
+
 const margin = 24.0
 const padding = 18.0
 const panel_width = 604.0

@@ -23,6 +23,11 @@ expect_exit 0 "$PROGRAM" "$here/../maps/shortcut.map" picture.svg
 diff "$here/shortcut.out" out
 expect_text picture.svg 'The Shortcut closed'
 
+# Printing the picture replaces nothing, so it may follow other output in a file.
+echo earlier > log
+"$PROGRAM" "$here/../maps/shortcut.map" /dev/stdout >> log
+{ echo earlier; cat picture.svg out; } | cmp - log
+
 expect_exit 2 "$PROGRAM" missing picture.svg
 expect_text err 'no such file or folder'
 
