@@ -36,3 +36,10 @@ test "routes beyond the colors are counted together, and parallel roads are told
   expect drawing.count(">3 drivers<") == 7 and drawing.count(">9 drivers<") == 1
   expect drawing.contains(">A → B by R0<") and drawing.contains(">Other routes<")
 }
+
+test "a route that nobody takes counts the car of a driver who would join it" {
+  run = run_of(four_places("road R: A -> B: 30 n\nroad S: A -> B: 25\ncommuters A -> B: 2"))
+  expect run.settled().cars == [0, 2]
+  drawing = board_for(run).draw(run.settled(), 500.0).into_text()
+  expect drawing.contains(">25.00 min<") and drawing.contains(">30.00 min<")
+}
