@@ -57,6 +57,7 @@ fn check_film(plain: Model, habits: Habits) -> List<Size> {
   check_positions(still, told)
   for index, story in told {
     check_panel(still[index], story, story.days.size - 1, listed)
+    check_looks_settled(still[index].rows)
   }
 
   moments = film.moments()
@@ -318,6 +319,24 @@ fn check_rows(rows: [Element], day: Day, listed: [Route]) {
     bar = viewer.number(rows[index].all("g")[0].all("rect")[0].attribute("width"))
     expect (bar - 568.0 * F64(drivers) / F64(day.commuters())).abs() <= 0.051
   }
+}
+
+// Where no driver can gain, no empty route looks quicker than one that's taken for the same
+// journey.
+fn check_looks_settled(rows: [Element]) {
+  timed = rows.map(row => row.texts()).filter(cells => cells[2].ends_with(" min"))
+  for empty in timed.filter(cells => cells[1] == "0 drivers") {
+    for taken in timed.filter(cells => cells[1] != "0 drivers") {
+      if journey_of(empty[0]) != journey_of(taken[0]) { continue }
+      expect viewer.number(empty[2].cut(' ').0) >= viewer.number(taken[2].cut(' ').0)
+    }
+  }
+}
+
+// The first and last places in a route's name.
+fn journey_of(name: Str) -> (Text, Text) {
+  places = name.split_text(" → ").map(step => Text(step.cut(' ').0))
+  (places[0], places[places.size - 1])
 }
 
 // An axis of the chart, as its labels tell it: pairs of a value and the pixel where it lies.

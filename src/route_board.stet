@@ -52,14 +52,11 @@ pub fn Board.height(self) -> F64 {
 
 pub fn Board.draw(self, traffic: Traffic, width: F64) -> Html {
   town = traffic.network.town
-  var rows = @routes.map(route => {
-    is_open = route.all(lane => traffic.network.is_open(lane))
-    Row {
-      name: route_name(town, route),
-      color: @color(route),
-      drivers: drivers_on(traffic, route),
-      trip: if is_open { "{rounded(traffic.trip(route))} min" } else { "closed" },
-    }
+  var rows = @routes.map(route => Row {
+    name: route_name(town, route),
+    color: @color(route),
+    drivers: drivers_on(traffic, route),
+    trip: trip_words(traffic, route),
   })
 
   if @has_others {
@@ -70,6 +67,17 @@ pub fn Board.draw(self, traffic: Traffic, width: F64) -> Html {
   Html.join(List.filled_by(rows.size, index => {
     svg.placed(vec2(0.0, row_height * F64(index)), rows[index].draw(width, town.commuters()))
   }))
+}
+
+fn trip_words(traffic: Traffic, route: Route) -> Text {
+  if not route.all(lane => traffic.network.is_open(lane)) { return "closed" }
+  time = if drivers_on(traffic, route) > 0 {
+    traffic.trip(route)
+  } else {
+    traffic.untaken_trip(traffic.network.town.group_on(route), route)
+  }
+
+  "{rounded(time)} min"
 }
 
 data Row { name: Text, color: Text, drivers: Int, trip: Text }

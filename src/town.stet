@@ -45,6 +45,13 @@ pub fn Town.journey(self, group: Size) -> Text {
   "{@places[@groups[group].home].name} → {@places[@groups[group].work].name}"
 }
 
+// The group whose journey a route makes.
+pub fn Town.group_on(self, route: [Size]) -> Size {
+  (home, work) = (@lanes[route[0]].from, @lanes[route[route.size - 1]].to)
+  @groups.find_where(group => group.home == home and group.work == work)
+    else panic("it's some group's route")
+}
+
 // Names a list of lanes by their roads.
 pub fn Town.road_names(self, lanes: [Size]) -> Text {
   lanes.map(lane => @roads[@lanes[lane].road].name).join(", ")

@@ -182,6 +182,18 @@ pub spec fn Traffic.is_settled(self) -> Bool {
   every flow in @flows { flow.drivers == 0 or @is_content(flow) }
 }
 
+// The time to show for one of a group's routes if nobody takes it.
+pub fn Traffic.untaken_trip(self, group: Size, route: [Size]) -> Minutes {
+  // The harm would be to call traffic settled, beside an empty route that looks quicker.
+  claim if @is_settled() and serves(@network, group, route) {
+    every flow in @flows {
+      if flow.group == group and flow.drivers > 0 { @exact_trip(flow.route) <= result }
+    }
+  }
+
+  @trip(route)
+}
+
 pub spec fn drivers_on(flows: [Flow], group: Int, route: [Size]) -> Int {
   flows.sum(flow => if flow.group == group and flow.route == route { flow.drivers } else { 0 })
 }
