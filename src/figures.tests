@@ -37,6 +37,25 @@ pub fn Day.lane_time(self, lane: Size) -> Minutes { @plain.links()[lane].time(@c
 
 pub fn Day.trip(self, route: Route) -> Minutes { route.sum(lane => @lane_time(lane)) }
 
+// Moves one driver of each flow that makes this route's journey onto it, and counts the cars again.
+pub fn Day.longest_if_joined(self, route: Route) -> Minutes {
+  links = @plain.links()
+  var trips = List<Minutes>()
+  for index, flow in @flows {
+    ends = @plain.groups()[flow.group]
+    if (ends.home, ends.work) != (links[route[0]].from, links[route[route.size - 1]].to) {
+      continue
+    }
+
+    var moved = copy self
+    moved.flows[index].drivers -= 1
+    moved.flows.push(Flow { group: flow.group, route, drivers: 1 })
+    trips.push(moved.trip(route))
+  }
+
+  trips.max() else panic("somebody makes that journey")
+}
+
 pub fn Day.commuters(self) -> Int { @plain.commuters.sum(line => line.size) }
 
 // This goes lane by lane, where the program goes route by route.

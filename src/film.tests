@@ -301,7 +301,8 @@ fn check_rows(rows: [Element], day: Day, listed: [Route]) {
   links = day.plain.links()
   var expected: List<(Text, Int, Text)> = listed.map(route => {
     is_closed = day.closed is some(road) and route.any(lane => links[lane].road == road)
-    trip = if is_closed { "closed" } else { "{shown(day.trip(route))} min" }
+    time = if day.drivers(route) > 0 { day.trip(route) } else { day.longest_if_joined(route) }
+    trip = if is_closed { "closed" } else { "{shown(time)} min" }
     (route_name(day.plain, route), day.drivers(route), trip)
   })
 

@@ -182,7 +182,8 @@ pub spec fn Traffic.is_settled(self) -> Bool {
   every flow in @flows { flow.drivers == 0 or @is_content(flow) }
 }
 
-// The time to show for one of a group's routes if nobody takes it.
+// The time to show for one of a group's routes if nobody takes it: what it would take a driver who
+// moved there alone. That depends on the roads that they're on already, so this is the longest.
 pub fn Traffic.untaken_trip(self, group: Size, route: [Size]) -> Minutes {
   // The harm would be to call traffic settled, beside an empty route that looks quicker.
   claim if @is_settled() and serves(@network, group, route) {
@@ -191,7 +192,20 @@ pub fn Traffic.untaken_trip(self, group: Size, route: [Size]) -> Minutes {
     }
   }
 
-  @trip(route)
+  var longest: Minutes = 0
+  for flow in @flows {
+    if flow.group != group or flow.drivers == 0 { continue }
+    longest = max(longest, route.sum(lane => @lane_time_for(flow, lane)))
+  }
+
+  longest
+}
+
+// What a lane would take one of this flow's drivers, counting their own car.
+fn Traffic.lane_time_for(self, flow: Flow, lane: Size) -> Minutes {
+  claim result == @exact_lane_time(lane, if flow.route.has(lane) { 0 } else { 1 }) and result >= 0
+
+  @network.town.lane_time(lane, if flow.route.has(lane) { @cars[lane] } else { @cars[lane] + 1 })
 }
 
 pub spec fn drivers_on(flows: [Flow], group: Int, route: [Size]) -> Int {
@@ -310,18 +324,14 @@ fn Traffic.best_switch(self, flow: Flow) -> Switch? {
   proved require serves(@network, flow.group, flow.route)
   claim if result is some(switch) { @is_gain(flow, switch) } else { @is_content(flow) }
 
-  town = @network.town
-  times = List.filled_by(@cars.size, lane => {
-    town.lane_time(lane, if flow.route.has(lane) { @cars[lane] } else { @cars[lane] + 1 })
-  })
-
+  times = List.filled_by(@cars.size, lane => @lane_time_for(flow, lane))
   prove every other: Route {
     if serves(@network, flow.group, other) {
       routing.length(other, times) == @trip_if_moved(flow.route, other)
     }
   }
 
-  group = town.groups[flow.group]
+  group = @network.town.groups[flow.group]
   way = @network.quickest(group.home, group.work, times) else panic("the driver has a route")
   before = @trip(flow.route)
   if way.time >= before { return none }
