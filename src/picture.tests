@@ -31,6 +31,29 @@ test "the film ends on the report's averages" (sketch: Sketch) {
   for index, page in last_pages { expect page.contains(">{expected[index]} min</text><text") }
 }
 
+// Drivers from A take Y while it's quiet, and leave it again as those from B fill it.
+fn restless_town(each_group: Int) -> Text {
+  four_places("""
+    road Slow: A -> D: 1000
+    road Slower: B -> D: 2000
+    road Link: A -> B: 0
+    road Y: B -> D: n
+    road Z: A -> D: {each_group}
+    commuters A -> D: {each_group}
+    commuters B -> D: {each_group}
+
+    """)
+}
+
+fn picture_with(map: Str, chosen: Habits) -> Text {
+  draw(Study.of(samples.read(map), chosen), chosen)
+}
+
+test "a driver who switches twice in a morning isn't called two drivers" {
+  drawing = picture_with(restless_town(10), Habits { pace: 21, seed: 1 })
+  expect not drawing.contains("21 drivers") and drawing.contains(">Morning 2: 21 switches, and")
+}
+
 test "a town with nothing to close has one panel" {
   drawing = picture_of(four_places("road R: A -> B: 0\ncommuters A -> B: 1"))
   expect drawing.contains(">Every road open<") and not drawing.contains("closed<")
