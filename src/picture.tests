@@ -1,5 +1,6 @@
 import ./model { four_places }
-import ./samples { Sketch, shortcut_map }
+import ./samples { Sketch, Small, SmallHabits, shortcut_map }
+import ./viewer
 
 const habits = Habits { pace: 80, seed: 1 }
 
@@ -52,6 +53,22 @@ fn picture_with(map: Str, chosen: Habits) -> Text {
 test "a driver who switches twice in a morning isn't called two drivers" {
   drawing = picture_with(restless_town(10), Habits { pace: 21, seed: 1 })
   expect not drawing.contains("21 drivers") and drawing.contains(">Morning 2: 21 switches, and")
+}
+
+test "nothing in the picture counts more drivers or cars than the town has" (
+  size: Small,
+  small: SmallHabits,
+) {
+  each_group = 8 + size
+  chosen = Habits { pace: 2 * each_group + small.extra, seed: small.seed }
+  for line in viewer.read(picture_with(restless_town(each_group), chosen)).texts() {
+    words = line.words().list()
+    for at in 1..words.size {
+      if words[at] is "drivers" | "cars" and words[at - 1].to_int() is some(count) {
+        expect count <= 2 * each_group
+      }
+    }
+  }
 }
 
 test "a town with nothing to close has one panel" {
