@@ -2,7 +2,7 @@
 
 ## Open questions about the spec
 - **Where do drivers start?** SPEC.md doesn't say. On the first morning of every run, each group takes a route with the fewest roads.
-- **How many is "a few"?** One commuter in 50 each morning, and at least 3, unless `--per-morning` says otherwise.
+- **How many is "a few"?** One switch each morning for every 50 commuters, and at least 3, unless `--per-morning` says otherwise. A driver may switch more than once in a morning.
 - **What is the "most surprising pair"?** The town with every road open, beside the town without the road whose closure shortens the average trip most. If no road is to blame, it's the road in use that is missed least.
 - **Traffic can settle in more than one way.** Each run finds one, which `--seed` can change. So a very small difference between two runs may be luck.
 

@@ -10,7 +10,7 @@ The first report ends with this line. Open the SVG in a browser to watch it happ
 
     The Shortcut slows everyone: the average trip is 15.00 minutes longer while it's open.
 
-`--per-morning` is how many drivers may switch each morning, and `--seed` changes who goes first. The exit code is 1 for a mistake in the map, 2 for a wrong argument or a map that can't be read, and 3 if the output can't be written.
+`--per-morning` is how many switches a morning may have, and `--seed` changes who goes first. The exit code is 1 for a mistake in the map, 2 for a wrong argument or a map that can't be read, and 3 if the output can't be written.
 
 ## Writing a map
 

@@ -116,7 +116,7 @@ fn caption(story: Story, today: Size) -> Text {
   who = if day.switches == 1 {
     "one driver switches, and"
   } else {
-    "{day.switches.with_commas()} drivers switch, and the last"
+    "{day.switches.with_commas()} switches, and the last"
   }
 
   "Morning {(today + 1).with_commas()}: {who} saves {saving} min."

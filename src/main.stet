@@ -15,7 +15,7 @@ import ./study { Study }
 data Options {
   map: cli.File,       // the places, roads and commuters
   picture: cli.File,   // the SVG file to write
-  per_morning: Pace?,  // how many drivers may switch each morning (1 in 50, and at least 3)
+  per_morning: Pace?,  // how many switches a morning may have (1 per 50 commuters, at least 3)
   seed: Int = 1,       // changes which drivers switch first
 }
 

@@ -166,5 +166,5 @@ fn caption(run: Run, morning: Size) -> Text {
     return "Morning {day}: one driver switches, and saves {saving} min."
   }
 
-  "Morning {day}: {today.switches.with_commas()} drivers switch, and the last saves {saving} min."
+  "Morning {day}: {today.switches.with_commas()} switches, and the last saves {saving} min."
 }

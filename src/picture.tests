@@ -16,7 +16,7 @@ test "the textbook picture has both panels, with their averages and road counts"
 test "each morning has a caption, and only a run's last is called settled" {
   drawing = picture_of(shortcut_map)
   expect drawing.count(">Morning 1: everyone takes a route with the fewest roads.<") == 2
-  expect drawing.contains(">Morning 2: 80 drivers switch, and the last saves 44.20 min.<")
+  expect drawing.contains(">Morning 2: 80 switches, and the last saves 44.20 min.<")
   expect drawing.count(">Morning ") == 50 + 25 and drawing.count(">Settled on ") == 2
   expect drawing.contains(">Settled on morning 51:") and drawing.contains(">Settled on morning 26:")
 }
