@@ -76,6 +76,63 @@ test "a town with nothing to close has one panel" {
   expect drawing.contains(">Every road open<") and not drawing.contains("closed<")
 }
 
+// Two ways lead from each place to the next, so that there are several routes of any length.
+fn ladder(places: [Text], roads: [Text]) -> Text {
+  var map = ""
+  for index, name in places { map.add("place {name}: {index}, 0\n") }
+  for index, name in roads {
+    map.add("road {name}: {places[index / 2]} -> {places[index / 2 + 1]}: {1 + index} n\n")
+  }
+
+  map + "commuters {places[0]} -> {places[places.size - 1]}: 12\n"
+}
+
+// What the first panel calls each place, road and listed route.
+data Wording { places: List<Text>, roads: List<Text>, routes: List<Text> }
+
+fn Wording.of(map: Str) -> Wording {
+  [streets, _, board] = viewer.read(picture_of(map)).at(none).all("g")[0].all("g")
+    else panic("a panel has three groups")
+
+  Wording {
+    places: streets.all("text").map(name => name.words),
+    roads: streets.all("g")[0].all("g").map(label => label.texts()[0]),
+    routes: board.all("g")[0].all("g").map(row => {
+      cells = row.texts()
+      cells[..cells.size - 2].join(" ")
+    }),
+  }
+}
+
+test "routes that only differ at their end are told apart" {
+  shown = Wording.of("""
+    place Northgate: 0, 0
+    place Old Market: 2, 0
+    place Cathedral: 4, 0
+    place Riverside: 6, 0
+    place Downtown: 9, 0
+    road A: Northgate -> Old Market: 5
+    road B: Old Market -> Cathedral: 5
+    road C: Cathedral -> Riverside: 5
+    road Bridge: Riverside -> Downtown: n/10
+    road Tunnel: Riverside -> Downtown: 20
+    commuters Northgate -> Downtown: 300
+    """)
+  start = "Northgate → Old Market → Cathedral → Riverside → Downtown"
+  expect shown.routes == ["{start} by Bridge", "{start} by Tunnel"]
+}
+
+test "so are long names of places and roads" {
+  shown = Wording.of(
+    ladder(
+      ["Riverside Business Park North", "Riverside Business Park South"],
+      ["Martin Luther King Boulevard East", "Martin Luther King Boulevard West"],
+    )
+  )
+  expect shown.places[0].ends_with("North") and shown.places[1].ends_with("South")
+  expect shown.roads[0].ends_with("East") and shown.roads[1].ends_with("West")
+}
+
 test "names can't add markup" {
   drawing = picture_of(shortcut_map.replace("Mill", "<b>&").replace("new", "</title><b>"))
   expect not drawing.contains("<b>") and drawing.contains("&lt;b&gt;&amp; Lane")
