@@ -133,6 +133,29 @@ test "so are long names of places and roads" {
   expect shown.roads[0].ends_with("East") and shown.roads[1].ends_with("West")
 }
 
+type Padding = Int where 0 <= it <= 30
+
+test "no two places, roads or routes read the same, wherever their names differ" (
+  before: Padding,
+  after: Padding,
+  is_wide: Bool,
+  extra: Small,
+) {
+  set_time_limit(120s)
+  filler = if is_wide { "道" } else { "x" }
+  names = List.filled_by(2 + 2 * extra, at => "{filler.repeat(before)}{at}{filler.repeat(after)}")
+  wording = Wording.of(ladder(names[..2 + extra], roads: names))
+  for shown in [wording.places, wording.roads, wording.routes] {
+    expect shown.size >= 2 and Set.of(shown).size == shown.size
+  }
+
+  // A name is only changed if it has to be, and then it fits.
+  for index, name in wording.roads {
+    expect unicode.display_width(name) <= 20
+    expect (name == names[index]) == (unicode.display_width(names[index]) <= 20)
+  }
+}
+
 test "names can't add markup" {
   drawing = picture_of(shortcut_map.replace("Mill", "<b>&").replace("new", "</title><b>"))
   expect not drawing.contains("<b>") and drawing.contains("&lt;b&gt;&amp; Lane")
