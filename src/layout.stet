@@ -2,6 +2,7 @@
 import unicode
 import vectors { vec2 }
 import ./geometry { Arc, Point, Rect }
+import ./names { Names }
 import ./town { Town }
 
 // Everything lies in a box of `size`. A town with many roads gets a larger one, which is drawn at
@@ -9,6 +10,7 @@ import ./town { Town }
 pub data Layout {
   size: Point,
   zoom: F64,
+  names: Names,
   places: List<Rect>,
   roads: List<Arc>,
   lanes: List<Arc>,
@@ -24,10 +26,12 @@ const lane_offset = 6.0
 pub fn Layout.of(town: Town, space: Point) -> Layout {
   zoom = max((F64(town.lanes.size) / 10.0).sqrt(), 1.0)
   size = space * zoom
+  names = Names.of(town)
   var layout = Layout {
     size,
     zoom,
-    places: fit_places(town, size),
+    names,
+    places: fit_places(town, names, size),
     roads: [],
     lanes: [],
     labels: [],
@@ -49,25 +53,22 @@ pub fn Layout.of(town: Town, space: Point) -> Layout {
   }
 
   road_points = layout.roads.flat_map(arc => arc.samples(24))
-  for index, road in town.roads {
+  for index, name in names.roads {
     lines = 1 + town.lanes_of(index).size
-    label_size = vec2(max(text_width(short_name(road.name)), 126.0), F64(lines) * line_height)
+    label_size = vec2(max(text_width(name), 126.0), F64(lines) * line_height)
     layout.labels.push(layout.clearest_label(layout.roads[index], label_size, road_points))
   }
 
   layout
 }
 
-// A name as the map shows it.
-pub fn short_name(name: Str) -> Text { unicode.truncate(name, 20, "…") }
-
 // A guess, since the viewer chooses the font.
 fn text_width(text: Str) -> F64 { 7.2 * F64(unicode.display_width(text)) }
 
 // Scales the teacher's positions to fill the box, keeping their proportions.
-fn fit_places(town: Town, size: Point) -> List<Rect> {
+fn fit_places(town: Town, names: Names, size: Point) -> List<Rect> {
   spots = town.places.map(place => vec2(place.x, -place.y))
-  sizes = town.places.map(place => vec2(text_width(short_name(place.name)) + 20.0, 26.0))
+  sizes = names.places.map(name => vec2(text_width(name) + 20.0, 26.0))
   var low = spots[0], high = spots[0], border = margin
   for index, spot in spots {
     low = low.min(spot)

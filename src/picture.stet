@@ -4,9 +4,10 @@ import unicode
 import vectors { vec2 }
 import ./cars
 import ./chart { Series }
-import ./layout { Layout, short_name }
+import ./layout { Layout }
 import ./minutes { Minutes, difference, rounded }
 import ./mornings { Habits, Run }
+import ./names { Names }
 import ./reel { Reel }
 import ./report
 import ./route_board { Board }
@@ -83,7 +84,7 @@ fn panels_for(found: Study, habits: Habits) -> List<Panel> {
   (road, closed) = found.compared()
     else return [Panel { heading: "Every road open", color: svg.warm, run: found.open }]
 
-  name = short_name(closed.network.town.roads[road].name)
+  name = Names.of(closed.network.town).roads[road]
   run = Run.until_settled(closed.network, habits) catch _ { panic("this run has settled once") }
   [
     Panel { heading: "{name} open", color: svg.warm, run: found.open },

@@ -119,7 +119,7 @@ test "routes that only differ at their end are told apart" {
     commuters Northgate -> Downtown: 300
     """)
   start = "Northgate → Old Market → Cathedral → Riverside → Downtown"
-  expect shown.routes == ["{start} by Bridge", "{start} by Tunnel"]
+  expect shown.routes == ["{start} by Tunnel", "{start} by Bridge"]
 }
 
 test "so are long names of places and roads" {

@@ -2,8 +2,8 @@
 import markup
 import unicode
 import vectors { vec2 }
-import ./layout { short_name }
 import ./minutes { rounded }
+import ./names { Names }
 import ./routing { Route }
 import ./svg { Font }
 import ./town { Town }
@@ -15,10 +15,12 @@ const colors: List<Text> = [
 ]
 
 const other_color = "#78716c"
-const row_height = 22.0
+const line_height = 22.0
+const name_columns = 52
 
-// A route keeps its row and its color on every morning, in both panels.
-pub data Board { routes: List<Route>, has_others: Bool }
+// A route keeps its row and its color on every morning, in both panels. `names` has the lines of
+// each route's name.
+pub data Board { routes: List<Route>, names: List<List<Text>>, has_others: Bool }
 
 // Lists the routes that matter most: the busiest in settled traffic, and then on the way there.
 pub fn Board.of(settled: [Traffic], shown: [Traffic]) -> Board {
@@ -32,8 +34,12 @@ pub fn Board.of(settled: [Traffic], shown: [Traffic]) -> Board {
   }
 
   ranked = ranks.entry_list().sorted_by(entry => (-entry.value.0, -entry.value.1))
+  routes = ranked.first_items(colors.size).map(entry => entry.key)
+  town = settled[0].network.town
+  short = Names.of(town)
   Board {
-    routes: ranked.first_items(colors.size).map(entry => entry.key),
+    routes,
+    names: routes.map(route => wrapped(steps(town, short, route))),
     has_others: ranked.size > colors.size,
   }
 }
@@ -47,26 +53,30 @@ pub fn Board.color(self, route: Route) -> Text {
 }
 
 pub fn Board.height(self) -> F64 {
-  row_height * F64(@routes.size + if @has_others { 1 } else { 0 })
+  line_height * F64(@names.sum(lines => lines.size) + if @has_others { 1 } else { 0 })
 }
 
 pub fn Board.draw(self, traffic: Traffic, width: F64) -> Html {
   town = traffic.network.town
-  var rows = @routes.map(route => Row {
-    name: route_name(town, route),
-    color: @color(route),
-    drivers: drivers_on(traffic, route),
-    trip: trip_words(traffic, route),
+  var rows = List.filled_by(@routes.size, row => Row {
+    name: @names[row],
+    color: colors[row],
+    drivers: drivers_on(traffic, @routes[row]),
+    trip: trip_words(traffic, @routes[row]),
   })
 
   if @has_others {
     drivers = town.commuters() - rows.sum(row => row.drivers)
-    rows.push(Row { name: "Other routes", color: other_color, drivers, trip: "" })
+    rows.push(Row { name: ["Other routes"], color: other_color, drivers, trip: "" })
   }
 
-  Html.join(List.filled_by(rows.size, index => {
-    svg.placed(vec2(0.0, row_height * F64(index)), rows[index].draw(width, town.commuters()))
-  }))
+  var parts = List<Html>(), top = 0.0
+  for row in rows {
+    parts.push(svg.placed(vec2(0.0, top), row.draw(width, town.commuters())))
+    top += row.height()
+  }
+
+  Html.join(parts)
 }
 
 fn trip_words(traffic: Traffic, route: Route) -> Text {
@@ -80,16 +90,23 @@ fn trip_words(traffic: Traffic, route: Route) -> Text {
   "{rounded(time)} min"
 }
 
-data Row { name: Text, color: Text, drivers: Int, trip: Text }
+data Row { name: List<Text>, color: Text, drivers: Int, trip: Text }
+
+fn Row.height(self) -> F64 { line_height * F64(@name.size) }
 
 // The bar behind a row is its share of all the commuters.
 fn Row.draw(self, width: F64, commuters: Int) -> List<Html> {
   font = Font { size: 13, color: if @drivers == 0 { "#8b93a0" } else { svg.ink } }
-  bar = svg.rect(vec2(0.0, 0.0), vec2(width * F64(@drivers) / F64(commuters), 20.0), 4, @color)
+  bar_size = vec2(width * F64(@drivers) / F64(commuters), @height() - 2.0)
+  bar = svg.rect(vec2(0.0, 0.0), bar_size, 4, @color)
+  lines = List.filled_by(@name.size, line => {
+    svg.text(vec2(24.0, 14.5 + line_height * F64(line)), font, @name[line])
+  })
+
   [
     "<g opacity=\"0.16\">{bar}</g>",
     svg.rect(vec2(6.0, 5.0), vec2(10.0, 10.0), 5, @color),
-    svg.text(vec2(24.0, 14.5), font, unicode.truncate(@name, 52, "…")),
+    Html.join(lines),
     svg.text(
       vec2(width - 96.0, 14.5),
       Font { ..font, anchor: :end },
@@ -100,15 +117,32 @@ fn Row.draw(self, width: F64, commuters: Int) -> List<Html> {
 }
 
 // Names a route by its places, and by a road only where there's a choice of them.
-fn route_name(town: Town, route: Route) -> Text {
-  var name = short_name(town.places[town.lanes[route[0]].from].name)
+fn steps(town: Town, short: Names, route: Route) -> List<Text> {
+  var found: List<Text> = [short.places[town.lanes[route[0]].from]]
   for id in route {
     lane = town.lanes[id]
-    name.add(" → {short_name(town.places[lane.to].name)}")
+    var step = "→ {short.places[lane.to]}"
     if town.lanes.count(other => other.from == lane.from and other.to == lane.to) > 1 {
-      name.add(" by {town.roads[lane.road].name}")
+      step.add(" by {short.roads[lane.road]}")
+    }
+
+    found.push(step)
+  }
+
+  found
+}
+
+// A route's name is never cut, since any step may be the one that tells it from another.
+fn wrapped(parts: [Text]) -> List<Text> {
+  var lines: List<Text> = [parts[0]]
+  for part in parts[1..] {
+    longer = "{lines[lines.size - 1]} {part}"
+    if unicode.display_width(longer) <= name_columns {
+      lines[lines.size - 1] = longer
+    } else {
+      lines.push(part)
     }
   }
 
-  name
+  lines
 }

@@ -2,6 +2,7 @@ import ./model { four_places }
 import ./mornings { Habits, Run }
 import ./routing { Network }
 import ./samples
+import ./viewer
 
 fn run_of(map: Str, closed: Size? = none) -> Run {
   Run.until_settled(Network { town: samples.read(map), closed }, Habits { pace: 80, seed: 1 })
@@ -14,7 +15,7 @@ fn board_for(run: Run) -> Board {
 test "the route that wins comes first, and is marked closed in the other panel" {
   open = run_of(samples.shortcut_map)
   board = board_for(open)
-  expect board == Board { routes: [[0, 4, 3], [0, 1]], has_others: false }
+  expect board.routes == [[0, 4, 3], [0, 1]] and not board.has_others
   drawing = board.draw(open.settled(), 500.0).into_text()
   expect [
     ">Home → Mill → Farm → Work<",
@@ -42,4 +43,17 @@ test "a route that nobody takes counts the car of a driver who would join it" {
   expect run.settled().cars == [0, 2]
   drawing = board_for(run).draw(run.settled(), 500.0).into_text()
   expect drawing.contains(">25.00 min<") and drawing.contains(">30.00 min<")
+}
+
+test "a long route goes on to another line, and the rows below make room" {
+  run = run_of(
+    samples.shortcut_map
+      .replace("Mill", "The Old Flour Mill")
+      .replace("Farm", "Windy Hill Farm Shop")
+  )
+  board = board_for(run)
+  rows = viewer.read("<g>{board.draw(run.settled(), 500.0).text()}</g>").all("g")
+  expect rows[0].texts()[..2] == ["Home → The Old Flour Mill → Windy Hill Farm Shop", "→ Work"]
+  expect rows[0].all("text")[..2].map(line => line.position().y) == [14.5, 36.5]
+  expect rows[1].attribute("transform").starts_with("translate(0 44)") and board.height() == 66.0
 }

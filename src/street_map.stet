@@ -2,7 +2,7 @@
 import markup
 import vectors { vec2, vec3 }
 import ./geometry { Arc, Point }
-import ./layout { Layout, line_height, short_name }
+import ./layout { Layout, line_height }
 import ./minutes { Minutes, rounded }
 import ./svg { Font }
 import ./town { Town }
@@ -87,7 +87,7 @@ fn label(traffic: Traffic, plan: Layout, road: Size) -> Html {
 
   top = vec2(plan.labels[road].center.x, plan.labels[road].corner().y + 11.0)
   name_font = Font { size: 12, is_bold: true, anchor: :middle }
-  var parts: List<Html> = [svg.text(top, name_font, short_name(town.roads[road].name))]
+  var parts: List<Html> = [svg.text(top, name_font, plan.names.roads[road])]
   for index, line in lines {
     at = top + vec2(0.0, line_height * F64(index + 1))
     parts.push(svg.text(at, Font { size: 12, color: svg.faint_ink, anchor: :middle }, line))
@@ -118,7 +118,7 @@ pub fn places(town: Town, plan: Layout) -> Html {
     (fill, color) = if is_end { (svg.ink, "white") } else { ("white", svg.ink) }
     parts.push(svg.rect(box.corner(), box.size, 13, fill, stroke: svg.ink))
     font = Font { size: 13, color, is_bold: true, anchor: :middle }
-    parts.push(svg.text(box.center + vec2(0.0, 4.5), font, short_name(town.places[index].name)))
+    parts.push(svg.text(box.center + vec2(0.0, 4.5), font, plan.names.places[index]))
   }
 
   Html.join(parts)
