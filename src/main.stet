@@ -28,7 +28,7 @@ type Failure = bad_map(Text) | cannot_start(Text) | write_failed(Text)
 
 fn run(options: Options) {
   text = io.read_text(options.map.path()) catch e { fail Failure.cannot_start("{e}") }
-  refuse_to_replace(options.map.path(), options.picture.path())
+  refuse_to_replace_map(options.map.path(), options.picture.path())
 
   // Printing replaces nothing, even where the stream leads to a file.
   if options.picture.text() is not "/dev/stdout" | "/dev/fd/1" | "/dev/stderr" {
@@ -55,7 +55,7 @@ fn run(options: Options) {
   }
 }
 
-fn refuse_to_replace(map: Path, out: Path) {
+fn refuse_to_replace_map(map: Path, out: Path) {
   is_same = io.is_same_file(map, out) catch e { fail Failure.cannot_start("{e}") }
   if is_same {
     fail Failure.cannot_start("the picture would replace the map")

@@ -4,7 +4,9 @@ import ./viewer
 
 const habits = Habits { pace: 80, seed: 1 }
 
-fn picture_of(map: Str) -> Text { draw(Study.of(samples.read(map), habits), habits) }
+fn picture_of(map: Str, chosen: Habits = habits) -> Text {
+  draw(Study.of(samples.read(map), chosen), chosen)
+}
 
 test "the textbook picture has both panels, with their averages and road counts" {
   drawing = picture_of(shortcut_map)
@@ -46,12 +48,8 @@ fn restless_town(each_group: Int) -> Text {
     """)
 }
 
-fn picture_with(map: Str, chosen: Habits) -> Text {
-  draw(Study.of(samples.read(map), chosen), chosen)
-}
-
 test "a driver who switches twice in a morning isn't called two drivers" {
-  drawing = picture_with(restless_town(10), Habits { pace: 21, seed: 1 })
+  drawing = picture_of(restless_town(10), Habits { pace: 21, seed: 1 })
   expect not drawing.contains("21 drivers") and drawing.contains(">Morning 2: 21 switches, and")
 }
 
@@ -61,7 +59,7 @@ test "nothing in the picture counts more drivers or cars than the town has" (
 ) {
   each_group = 8 + size
   chosen = Habits { pace: 2 * each_group + small.extra, seed: small.seed }
-  for line in viewer.read(picture_with(restless_town(each_group), chosen)).texts() {
+  for line in viewer.read(picture_of(restless_town(each_group), chosen)).texts() {
     words = line.words().list()
     for at in 1..words.size {
       if words[at] is "drivers" | "cars" and words[at - 1].to_int() is some(count) {
