@@ -4,7 +4,10 @@
 - **Where do drivers start?** SPEC.md doesn't say. On the first morning of every run, each group takes a route with the fewest roads.
 - **How many is "a few"?** One switch each morning for every 50 commuters, and at least 3, unless `--per-morning` says otherwise. A driver may switch more than once in a morning.
 - **What is the "most surprising pair"?** The town with every road open, beside the town without the road whose closure shortens the average trip most. If no road is to blame, it's the road in use that is missed least.
-- **Traffic can settle in more than one way.** Each run finds one, which `--seed` can change. So a very small difference between two runs may be luck.
+- **Should a road be blamed on one run?** Traffic can settle in more than one way. Each run finds one, which `--seed` or the order of the map's lines can change. So a verdict may be luck, and the report doesn't warn of that. With a handful of commuters, luck can be a fifth of the average trip. For the same reason, closing an unused road can be listed as "shorter" above "No road is to blame". The alternative is to try several seeds, and say when they disagree.
+- **Should crowded places be moved apart?** They're drawn where the map puts them, to scale. So two that are very close hide each other and the road between them, and in a cramped map the dots cross the labels. The alternative is to spread them out, and give up the scale.
+- **Are nine decimal places enough for a time?** They keep every comparison exact, but `n/60` has to be rounded by hand, and the traffic engineer's `10 + 1.5 (n/1000)^4` can't be written at all. The alternative is exact fractions.
+- **How large is "a small road map"?** There's no limit, and nothing is printed until the end. Every switch of every closure is simulated, so 40 roads with 30,000 commuters in 30 groups take about 20 seconds, and the time grows with each of those.
 
 ## Rules that must always hold
 1. Every commuter follows exactly one connected route, from their home to their work, on open roads.
@@ -16,6 +19,9 @@
 7. The picture shows the same trip times as the report, and each morning's own figures on the way there.
 8. A road is said to slow everyone only if, in each group, the quickest trip with it is longer than the slowest trip without it.
 9. A well-formed map on which everybody has a route is always studied to the end.
+10. In settled traffic, the picture never shows an empty route as quicker than one that's taken for the same journey.
+11. No two places, roads or listed routes have the same name in the picture.
+12. Saving the picture never destroys a file that isn't a picture.
 
 ## Other rules
 - Each switcher is drawn at random from the drivers who can gain, and takes their quickest route. The same map and options always give the same output.

@@ -10,7 +10,7 @@ The first report ends with this line. Open the SVG in a browser to watch it happ
 
     The Shortcut slows everyone: the average trip is 15.00 minutes longer while it's open.
 
-`--per-morning` is how many switches a morning may have, and `--seed` changes who goes first. The exit code is 1 for a mistake in the map, 2 for a wrong argument or a map that can't be read, and 3 if the output can't be written.
+The SVG file replaces an earlier picture of that name, but no other kind of file. `--per-morning` is how many switches a morning may have, and `--seed` changes who goes first. The exit code is 1 for a mistake in the map, 2 for a wrong argument or a map that can't be read, and 3 if the output can't be written.
 
 ## Writing a map
 
@@ -47,11 +47,12 @@ These are proved for any map, once it has been read:
 - A closure gets an average and a morning only from the end of such a run, in which everybody still gets to work. It's ruled out only if the group that it names has no route.
 - The study blames a road just when closing some road that's in use gives a shorter average than the run with all roads open. It picks the one that gives the shortest, and the first in the map if several tie. That's about the runs that were made, since traffic can sometimes settle in more than one way.
 - The test for "slows everyone" passes just when, in each group, every trip with the road is longer than every trip without it. Every group then spends longer on the road in all.
+- In settled traffic, the time that's worked out for an empty route is never less than any driver's trip for that journey. That it's the right time, and that the picture shows it, are only tested.
 
 The proofs stop at the study's results. These are only tested:
-- Reading the map and the options, and that each switcher is drawn at random.
+- Reading the map and the options, which files the picture may replace, and that each switcher is drawn at random.
 - The report's words and figures, including that it applies the test for "slows everyone" to the right two runs. On small generated towns, some with a paradox, every line is compared with a model that counts the cars and works out the times for itself. The model takes the drivers' routes from the program. Another test checks those by trying every route for every driver.
-- The picture, including that its second run of the chosen closure repeats the study's. Tests play the film and compare it with the same model, on every morning that it shows: the captions, the averages, each direction's cars and minutes, the roads' widths and colors, the list of routes, the dots' routes and the chart. The dots' speeds, and that labels don't overlap, are checked on the textbook map alone. No test uses a real browser.
+- The picture, including that its second run of the chosen closure repeats the study's. Tests play the film and compare it with the same model, on every morning that it shows: the captions, the averages, each direction's cars and minutes, the roads' widths and colors, the list of routes, the dots' routes and the chart. Other tests check that long names stay distinct. The dots' speeds, and that labels don't overlap, are checked on the textbook map alone, and in a cramped map labels and places can overlap. No test uses a real browser.
 - A city of 40 roads. A script checks its printed routes with a search of its own, and that the picture ends on the same traffic.
 
 Overflow and indexes are checked at run time, and the proofs say nothing of a run that such a check stops, or of how long a run takes. A map whose times could overflow is refused, which is only tested.
