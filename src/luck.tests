@@ -1,0 +1,259 @@
+// Towns of a few drivers, whose traffic can settle in more than one way.
+import ./mornings { Habits }
+import ./report
+import ./samples
+import ./study { Study }
+
+fn report_of(map: Str, seed: Int = 1) -> Text {
+  habits = Habits { pace: 3, seed }
+  report.text(Study.of(samples.read(map), habits), habits)
+}
+
+const two_drivers = """
+  title Two drivers
+  place Ash: 0, 0
+  place Bay: 3, 2
+  place Cove: 3, -2
+  place Dale: 6, 0
+  road Mill Lane: Bay <-> Ash: 1 + 4 n
+  road High Street: Dale <-> Bay: 10 n
+  road Low Road: Cove -> Dale: 9
+  road Park Way: Ash <-> Cove: 4 + 2 n
+  road Cross Street: Cove <-> Bay: 8 n
+  commuters Ash -> Dale: 1
+  commuters Bay -> Dale: 1
+
+  """
+
+test "a blamed road that nobody would go back to may be luck" {
+  expect report_of(two_drivers) == """
+    Two drivers
+    2 commuters, with up to 3 switches a morning. Times are in minutes.
+
+    With every road open, traffic settles on morning 2:
+      Journey     Drivers   Trip  Route
+      Ash → Dale        1  15.00  Mill Lane, High Street
+      Bay → Dale        1  17.00  Cross Street, Low Road
+      Average              16.00
+
+    With each road closed in turn:
+      Road          Average        Change  Settled on
+      Mill Lane       12.50  3.50 shorter  morning 1
+      High Street     16.00          none  morning 1
+      Low Road        22.50   6.50 longer  morning 1
+      Park Way        16.00          none  morning 2   unused when open
+      Cross Street    12.50  3.50 shorter  morning 2
+
+    With Mill Lane closed:
+      Journey     Drivers   Trip  Route
+      Ash → Dale        1  15.00  Park Way, Low Road
+      Bay → Dale        1  10.00  High Street
+      Average              12.50
+
+    Mill Lane does more harm than good: the average trip is 3.50 minutes longer while it's open.
+    That may be luck: if Mill Lane opened again, no driver could gain by taking it.
+
+    """
+}
+
+test "another seed blames no road there, and has no warning" {
+  expect report_of(two_drivers, seed: 2) == """
+    Two drivers
+    2 commuters, with up to 3 switches a morning. Times are in minutes.
+
+    With every road open, traffic settles on morning 2:
+      Journey     Drivers   Trip  Route
+      Ash → Dale        1  15.00  Park Way, Low Road
+      Bay → Dale        1  10.00  High Street
+      Average              12.50
+
+    With each road closed in turn:
+      Road          Average        Change  Settled on
+      Mill Lane       12.50          none  morning 1   unused when open
+      High Street     16.00   3.50 longer  morning 1
+      Low Road        22.50  10.00 longer  morning 1
+      Park Way        16.00   3.50 longer  morning 2
+      Cross Street    12.50          none  morning 2   unused when open
+
+    With High Street closed:
+      Journey     Drivers   Trip  Route
+      Ash → Dale        1  15.00  Park Way, Low Road
+      Bay → Dale        1  17.00  Cross Street, Low Road
+      Average              16.00
+
+    No road is to blame. High Street is missed least: closing it adds 3.50 minutes to the average trip.
+
+    """
+}
+
+test "a road that slows everyone may be luck too" {
+  map = """
+    title Both are slowed
+    place Ash: 0, 0
+    place Bay: 3, 2
+    place Cove: 3, -2
+    place Dale: 6, 0
+    road Mill Lane: Bay <-> Dale: 4 n
+    road High Street: Bay <-> Cove: 4 n
+    road Low Road: Cove <-> Dale: 4 + 3 n
+    road Park Way: Ash <-> Cove: 8
+    road Cross Street: Ash <-> Bay: 7 + 2 n
+    commuters Dale -> Ash: 1
+    commuters Dale -> Cove: 1
+    """
+  expect report_of(map) == """
+    Both are slowed
+    2 commuters, with up to 3 switches a morning. Times are in minutes.
+
+    With every road open, traffic settles on morning 2:
+      Journey      Drivers   Trip  Route
+      Dale → Ash         1  15.00  Low Road, Park Way
+      Dale → Cove        1   8.00  Mill Lane, High Street
+      Average               11.50
+
+    With each road closed in turn:
+      Road          Average        Change  Settled on
+      Mill Lane       14.00   2.50 longer  morning 1
+      High Street     10.00  1.50 shorter  morning 2
+      Low Road        14.50   3.00 longer  morning 1
+      Park Way        10.00  1.50 shorter  morning 1
+      Cross Street    11.50          none  morning 2   unused when open
+
+    With High Street closed:
+      Journey      Drivers   Trip  Route
+      Dale → Ash         1  13.00  Mill Lane, Cross Street
+      Dale → Cove        1   7.00  Low Road
+      Average               10.00
+
+    High Street slows everyone: the average trip is 1.50 minutes longer while it's open.
+    That may be luck: if High Street opened again, no driver could gain by taking it.
+
+    """
+}
+
+test "a tie on the reopened road is no gain" {
+  map = """
+    title A tie is no gain
+    place Ash: 0, 0
+    place Bay: 3, 2
+    place Cove: 3, -2
+    place Dale: 6, 0
+    road Mill Lane: Cove -> Ash: 3
+    road High Street: Ash <-> Bay: 3 n
+    road Low Road: Bay <-> Cove: 4 + 5 n
+    road Park Way: Dale -> Ash: 5 n
+    road Cross Street: Dale -> Cove: 4 n
+    commuters Dale -> Bay: 2
+    """
+  expect report_of(map) == """
+    A tie is no gain
+    2 commuters, with up to 3 switches a morning. Times are in minutes.
+
+    With every road open, traffic settles on morning 2:
+      Journey     Drivers   Trip  Route
+      Dale → Bay        1  11.00  Park Way, High Street
+      Dale → Bay        1  13.00  Cross Street, Mill Lane, High Street
+      Average              12.00
+
+    With each road closed in turn:
+      Road          Average        Change  Settled on
+      Mill Lane       10.50  1.50 shorter  morning 2
+      High Street     22.00  10.00 longer  morning 1
+      Low Road        12.00          none  morning 2   unused when open
+      Park Way        15.50   3.50 longer  morning 2
+      Cross Street    16.00   4.00 longer  morning 1
+
+    With Mill Lane closed:
+      Journey     Drivers   Trip  Route
+      Dale → Bay        1   8.00  Park Way, High Street
+      Dale → Bay        1  13.00  Cross Street, Low Road
+      Average              10.50
+
+    Mill Lane does more harm than good: the average trip is 1.50 minutes longer while it's open.
+    That may be luck: if Mill Lane opened again, no driver could gain by taking it.
+
+    """
+}
+
+test "there's no warning if a driver would take the road in its other direction" {
+  map = """
+    title The other direction
+    place Ash: 0, 0
+    place Bay: 3, 2
+    place Cove: 3, -2
+    road Mill Lane: Cove -> Ash: 5 + 5 n
+    road High Street: Bay <-> Cove: 3 n
+    road Low Road: Ash <-> Bay: 3 n
+    commuters Bay -> Ash: 1
+    commuters Cove -> Ash: 1
+    """
+  expect report_of(map) == """
+    The other direction
+    2 commuters, with up to 3 switches a morning. Times are in minutes.
+
+    With every road open, traffic settles on morning 2:
+      Journey     Drivers  Trip  Route
+      Bay → Ash         1  6.00  Low Road
+      Cove → Ash        1  9.00  High Street, Low Road
+      Average              7.50
+
+    With each road closed in turn:
+      Road         Average        Change  Settled on
+      Mill Lane       7.50          none  morning 1   unused when open
+      High Street     6.50  1.00 shorter  morning 1
+      Low Road       16.50   9.00 longer  morning 1
+
+    With High Street closed:
+      Journey     Drivers   Trip  Route
+      Bay → Ash         1   3.00  Low Road
+      Cove → Ash        1  10.00  Mill Lane
+      Average               6.50
+
+    High Street does more harm than good: the average trip is 1.00 minutes longer while it's open.
+
+    """
+}
+
+test "there's no warning in a real paradox" {
+  map = """
+    title Braess's six drivers
+    place Ash: 0, 0
+    place Bay: 3, 2
+    place Cove: 3, -2
+    place Dale: 6, 0
+    road Mill Lane: Ash -> Bay: 10 n
+    road High Street: Bay -> Dale: 50 + n
+    road Low Road: Ash -> Cove: 50 + n
+    road Park Way: Cove -> Dale: 10 n
+    road Cross Street: Bay -> Cove: 10 + n
+    commuters Ash -> Dale: 6
+    """
+  expect report_of(map) == """
+    Braess's six drivers
+    6 commuters, with up to 3 switches a morning. Times are in minutes.
+
+    With every road open, traffic settles on morning 3:
+      Journey     Drivers   Trip  Route
+      Ash → Dale        2  92.00  Mill Lane, High Street
+      Ash → Dale        2  92.00  Low Road, Park Way
+      Ash → Dale        2  92.00  Mill Lane, Cross Street, Park Way
+      Average              92.00
+
+    With each road closed in turn:
+      Road          Average        Change  Settled on
+      Mill Lane      116.00  24.00 longer  morning 1
+      High Street    108.00  16.00 longer  morning 2
+      Low Road       108.00  16.00 longer  morning 2
+      Park Way       116.00  24.00 longer  morning 1
+      Cross Street    83.00  9.00 shorter  morning 2
+
+    With Cross Street closed:
+      Journey     Drivers   Trip  Route
+      Ash → Dale        3  83.00  Mill Lane, High Street
+      Ash → Dale        3  83.00  Low Road, Park Way
+      Average              83.00
+
+    Cross Street slows everyone: the average trip is 9.00 minutes longer while it's open.
+
+    """
+}
