@@ -37,7 +37,15 @@ pub fn Day.lane_time(self, lane: Size) -> Minutes { @plain.links()[lane].time(@c
 
 pub fn Day.trip(self, route: Route) -> Minutes { route.sum(lane => @lane_time(lane)) }
 
-// Moves one driver of each flow that makes this route's journey onto it, and counts the cars again.
+// Moves one driver of a flow onto this route, and counts the cars again.
+fn Day.trip_after_move(self, index: Size, route: Route) -> Minutes {
+  var moved = copy self
+  moved.flows[index].drivers -= 1
+  moved.flows.push(Flow { group: @flows[index].group, route, drivers: 1 })
+  moved.trip(route)
+}
+
+// Tries this route with one driver of each flow that makes its journey.
 pub fn Day.longest_if_joined(self, route: Route) -> Minutes {
   links = @plain.links()
   var trips = List<Minutes>()
@@ -47,10 +55,7 @@ pub fn Day.longest_if_joined(self, route: Route) -> Minutes {
       continue
     }
 
-    var moved = copy self
-    moved.flows[index].drivers -= 1
-    moved.flows.push(Flow { group: flow.group, route, drivers: 1 })
-    trips.push(moved.trip(route))
+    trips.push(@trip_after_move(index, route))
   }
 
   trips.max() else panic("somebody makes that journey")
@@ -90,7 +95,7 @@ pub fn shown_gap(first: Minutes, second: Minutes, among: Int = 1) -> Text {
   if gap == "0.00" { "under 0.01" } else { gap }
 }
 
-pub fn finding(plain: Model, habits: Habits) -> Text {
+fn finding(plain: Model, habits: Habits) -> Text {
   road = chosen_road(plain, habits)
     else return "No road is to blame: each one in use is somebody's only way to work."
 
@@ -114,6 +119,40 @@ pub fn finding(plain: Model, habits: Habits) -> Text {
   }
 
   "No road is to blame. R{road} is missed least: closing it {effect}."
+}
+
+pub fn blamed_road(plain: Model, habits: Habits) -> Size? {
+  road = try chosen_road(plain, habits)
+  if settled(plain, road, habits).total() < settled(plain, none, habits).total() {
+    road
+  } else {
+    none
+  }
+}
+
+// The finding, and the warning under it if there is one. That goes by the warning's own words: it
+// tries each driver on each route that takes the road.
+pub fn conclusion(plain: Model, habits: Habits) -> List<Text> {
+  lines: List<Text> = [finding(plain, habits)]
+  road = blamed_road(plain, habits) else return lines
+  closed = settled(plain, road, habits)
+  links = plain.links()
+  for index, flow in closed.flows {
+    ends = plain.groups()[flow.group]
+    for route in plain.routes(ends.home, ends.work, none) {
+      if route.all(lane => links[lane].road != road) { continue }
+      if closed.trip_after_move(index, route) < closed.trip(flow.route) { return lines }
+    }
+  }
+
+  lines + ["That may be luck: if R{road} opened again, no driver could gain by taking it."]
+}
+
+// A town of a few drivers in which a road is blamed, with the warning or without it.
+pub fn blaming_hamlet(seed: Int, habits: Habits, is_luck: Bool) -> Model {
+  samples.hamlet_where(seed, plain => {
+    blamed_road(plain, habits) is not none and (conclusion(plain, habits).size == 2) == is_luck
+  })
 }
 
 fn is_everyone_slower(open: Day, closed: Day) -> Bool {

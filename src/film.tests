@@ -47,7 +47,8 @@ fn Panel.morning(self) -> Size {
 fn check_film(plain: Model, habits: Habits) -> List<Size> {
   film = viewer.read(picture.draw(Study.of(samples.read(plain.text()), habits), habits))
   told = stories(plain, habits)
-  expect film.all("text")[1].words.replace("&#39;", "'") == figures.finding(plain, habits)
+  conclusion = figures.conclusion(plain, habits)
+  check_conclusion(film.at(none), conclusion)
 
   // A viewer that can't animate shows the settled traffic.
   expect film.at(none).all("g").last() == film.at(0.99999).all("g").last()
@@ -64,7 +65,9 @@ fn check_film(plain: Model, habits: Habits) -> List<Size> {
   dots = film.all("g")[..told.size].map(panel => dots_of(panel))
   var mornings = List<Size>(), strokes = List<Stroke>()
   for page, moment in moments {
-    screen = film.at(moment).all("g")
+    now = film.at(moment)
+    check_conclusion(now, conclusion)
+    screen = now.all("g")
     expect screen.size == told.size + 1
     panels = screen[..told.size].map(panel => Panel.of(panel))
     today = panels.map(panel => panel.morning()).max() else panic("there's a panel")
@@ -91,6 +94,12 @@ fn check_film(plain: Model, habits: Habits) -> List<Size> {
   expect mornings[0] == 0 and told.all(story => mornings.has(story.days.size - 1))
   expect min(longest, 61) <= mornings.size <= min(longest, 62)
   mornings
+}
+
+// The conclusion is all that stands under the title. It's also what a screen reader says.
+fn check_conclusion(screen: Element, conclusion: [Text]) {
+  expect screen.all("text")[1..].map(line => line.words.replace("&#39;", "'")) == conclusion
+  expect screen.all("desc")[0].words.replace("&#39;", "'") == conclusion.join(" ")
 }
 
 fn check_panel(panel: Panel, story: Story, today: Size, listed: [Route]) {
@@ -398,6 +407,15 @@ test "every moment of a film agrees with the model" (sketch: Sketch, small: Smal
 test "so does the film of a town with a paradox" (paradox: Paradox, small: SmallHabits) {
   set_time_limit(120s)
   _ = check_film(paradox.model(), small.habits())
+}
+
+test "so does the film of a hamlet with a road to blame, whether or not by luck" (
+  seed: u16,
+  small: SmallHabits,
+  is_luck: Bool,
+) {
+  set_time_limit(120s)
+  _ = check_film(figures.blaming_hamlet(seed, small.habits(), is_luck), small.habits())
 }
 
 test "a sampled film shows each of its mornings under its own number" {

@@ -90,7 +90,7 @@ fn expected_report(plain: Model, habits: Habits) -> List<Text> {
     lines += expected_routes(figures.settled(plain, road, habits))
   }
 
-  lines + [figures.finding(plain, habits)]
+  lines + figures.conclusion(plain, habits)
 }
 
 // Returns the report's lines, so that an example can show that it reaches its case.
@@ -106,6 +106,15 @@ test "every line of a report agrees with the model" (sketch: Sketch, small: Smal
 
 test "so does the report of a town with a paradox" (paradox: Paradox, small: SmallHabits) {
   _ = checked_report(paradox.model(), small.habits())
+}
+
+test "so does the report of a hamlet with a road to blame, whether or not by luck" (
+  seed: u16,
+  small: SmallHabits,
+  is_luck: Bool,
+) {
+  set_time_limit(120s)
+  _ = checked_report(figures.blaming_hamlet(seed, small.habits(), is_luck), small.habits())
 }
 
 test "a report's large numbers have commas" {

@@ -1,4 +1,5 @@
 // Maps for the tests: the textbook one, and small generated ones.
+import random
 import ./map_file
 import ./minutes { Minutes }
 import ./model { Journey, Model, ModelRoad, Spot }
@@ -90,6 +91,32 @@ pub fn braess(commuters: Int, highway: Int, shortcut: Int) -> Model {
       ModelRoad { from: :d, to: :a, fixed: 1, per_car: 0 },
     ],
     commuters: [Journey { home: :a, work: :d, size: commuters }],
+  }
+}
+
+// Draws towns of a few drivers until one is wanted. Even among these, few can settle in more than
+// one way, so a test has to look for them.
+pub fn hamlet_where(seed: Int, is_wanted: fn(Model) -> Bool) -> Model {
+  var rng = random.new(seed)
+  loop {
+    plain = Model {
+      roads: List.filled_by(6, _ => {
+        ends = rng.sample(Spot.all, 2)
+        ModelRoad {
+          from: ends[0],
+          to: ends[1],
+          fixed: Minutes(rng.below(3) * rng.below(6)),
+          per_car: Minutes(rng.below(6)),
+          is_two_way: rng.chance(0.7),
+        }
+      }),
+      commuters: List.filled_by(3, _ => {
+        ends = rng.sample(Spot.all, 2)
+        Journey { home: ends[0], work: ends[1], size: rng.between(1, 2) }
+      }),
+    }
+
+    if plain.cut_off(none) is none and is_wanted(plain) { return plain }
   }
 }
 
