@@ -22,7 +22,9 @@ const margin = 24.0
 const padding = 18.0
 const panel_width = 604.0
 const width = 2.0 * panel_width + 3.0 * margin
-const panels_top = 96.0
+const finding_baseline = 74.0
+const finding_font = Font { size: 17 }
+const line_height = 24.0
 const map_top = 72.0
 const map_height = 350.0
 const board_top = map_top + map_height + 4.0
@@ -50,10 +52,18 @@ pub fn draw(found: Study, habits: Habits) -> Text {
       Font { size: 26, is_bold: true },
       unicode.truncate(town.title, 80, "…"),
     ),
-    svg.text(vec2(margin, 74.0), Font { size: 17 }, finding),
+    svg.text(vec2(margin, finding_baseline), finding_font, finding),
   ]
 
+  var baseline = finding_baseline, description = copy finding
+  if report.warning(found) is some(sentence) {
+    description.add(" {sentence}")
+    baseline += line_height
+    parts.push(svg.text(vec2(margin, baseline), finding_font, sentence))
+  }
+
   // A panel that has no partner goes in the middle.
+  panels_top = baseline + 22.0
   left = if panels.size == 1 { (width - panel_width) / 2.0 } else { margin }
   for index, panel in panels {
     parts.push(
@@ -70,7 +80,7 @@ pub fn draw(found: Study, habits: Habits) -> Text {
   height = chart_top + chart.height + margin
   document: Html = """
     <svg xmlns="http://www.w3.org/2000/svg" viewBox="0 0 {width} {height}" font-family="Helvetica, Arial, sans-serif" stroke-linejoin="round" stroke-linecap="round" role="img">
-    <title>{town.title}</title><desc>{finding}</desc>
+    <title>{town.title}</title><desc>{description}</desc>
     {svg.rect(vec2(0.0, 0.0), vec2(width, height), 0, "#f5f4f0")}{parts}
     </svg>
 

@@ -19,7 +19,8 @@ pub fn text(found: Study, habits: Habits) -> Text {
   }
 
   sections.push("{finding(found)}\n")
-  sections.join("\n")
+  body = sections.join("\n")
+  if warning(found) is some(sentence) { "{body}{sentence}\n" } else { body }
 }
 
 // The study's conclusion in a sentence, for the report and the picture.
@@ -43,6 +44,13 @@ pub fn finding(found: Study) -> Text {
   } else {
     "No road is to blame. {name} is missed least: closing it adds {gap} minutes to the average trip."
   }
+}
+
+// The sentence that goes under a finding that may be luck, for the report and the picture.
+pub fn warning(found: Study) -> Text? {
+  road = try found.blamed_by_luck()
+  name = found.open.settled().network.town.roads[road].name
+  "That may be luck: if {name} opened again, no driver could gain by taking it."
 }
 
 fn routes_table(traffic: Traffic) -> Text {

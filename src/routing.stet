@@ -188,3 +188,21 @@ pub proof fn lanes_join(network: Network, route: [Size], from: Int, to: Int) {
     lanes_join(network, route[..route.size - 1], from, lanes[last].from)
   }
 }
+
+// Whether any of these lanes belongs to the closed road.
+pub spec fn Network.takes_closed_road(self, lanes: [Size]) -> Bool {
+  any lane in lanes {
+    lane < @town.lanes.size and @closed == @town.lanes[lane].road
+  }
+}
+
+// A closure takes away the routes that use its road, and changes no others.
+pub proof fn closure_only_bars_its_road(network: Network, route: [Size], from: Int, to: Int) {
+  spec open = Network { town: network.town }
+  claim network.leads(route, from, to)
+    == (open.leads(route, from, to) and not network.takes_closed_road(route))
+
+  if route.last() is some(last) and open.is_open(last) {
+    closure_only_bars_its_road(network, route[..route.size - 1], from, open.town.lanes[last].from)
+  }
+}

@@ -2,7 +2,7 @@
 import ./mornings { Habits, Run }
 import ./routing { Network, Route }
 import ./town { Town }
-import ./traffic { CutOff, Flow, Traffic, drivers_on, is_cut_off, members }
+import ./traffic { CutOff, Flow, Traffic, drivers_on, is_cut_off, members, serves }
 
 // What closing a road leads to. `in_use` is whether anybody takes the road in settled traffic while
 // it's open.
@@ -57,6 +57,56 @@ pub fn Study.compared(self) -> (Size, Traffic)? {
   :harmful(road) | :least_missed(road) = @verdict else return none
   :settles(closed, _) = @closures[road].outcome else panic("a verdict's road can be closed")
   (road, closed)
+}
+
+// The blamed road, if the traffic without it would stay settled with it open. The open town then
+// has a quicker way to be settled than the one that its run found.
+pub fn Study.blamed_by_luck(self) -> Size? {
+  claim result
+    == if @verdict is :harmful(road)
+        and @closures[road].outcome is :settles(closed, _)
+        and stays_settled(closed) {
+          some(road)
+        } else {
+          none
+        }
+
+  (road, closed) = try @compared()
+  if @verdict is :harmful(_) and not closed.reopened().can_anyone_gain() { road } else { none }
+}
+
+// No driver could gain alone by any route, even with every road open.
+pub spec fn stays_settled(closed: Traffic) -> Bool {
+  every flow in closed.flows {
+    every other: Route {
+      if flow.drivers > 0 and serves(Network { town: closed.network.town }, flow.group, other) {
+        closed.exact_trip(flow.route) <= closed.trip_if_moved(flow.route, other)
+      }
+    }
+  }
+}
+
+// The harm would be to blame a road with no warning, though nobody would go back to it.
+pub proof fn somebody_would_go_back(closed: Traffic) {
+  require closed.is_settled(), not stays_settled(closed)
+  claim any flow in closed.flows {
+    flow.drivers > 0 and any other: Route {
+      serves(Network { town: closed.network.town }, flow.group, other)
+        and closed.network.takes_closed_road(other)
+        and closed.trip_if_moved(flow.route, other) < closed.exact_trip(flow.route)
+    }
+  }
+
+  prove every group in closed.network.town.groups {
+    every other: Route {
+      if Network { town: closed.network.town }.leads(other, group.home, group.work) {
+        closed.network.leads(other, group.home, group.work)
+          or closed.network.takes_closed_road(other)
+      }
+    }
+  } by {
+    routing.closure_only_bars_its_road(closed.network, other, group.home, group.work)
+  }
 }
 
 // A closure has a trip time only if everyone got to work without the road, in the settled traffic

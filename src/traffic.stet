@@ -182,6 +182,27 @@ pub spec fn Traffic.is_settled(self) -> Bool {
   every flow in @flows { flow.drivers == 0 or @is_content(flow) }
 }
 
+// Whether any driver has a strictly quicker route. Nobody moves.
+pub fn Traffic.can_anyone_gain(self) -> Bool {
+  claim result == not @is_settled()
+
+  @flows.any(flow => flow.drivers > 0 and @best_switch(flow) is not none)
+}
+
+// The same drivers on the same routes, with every road open.
+pub fn Traffic.reopened(self) -> Traffic {
+  claim identical(result.network, Network { town: @network.town })
+  claim identical(result.flows, @flows) and identical(result.cars, @cars)
+
+  network = Network { town: @network.town }
+  prove every flow in @flows { serves(network, flow.group, flow.route) } by {
+    group = network.town.groups[flow.group]
+    routing.closure_only_bars_its_road(@network, flow.route, group.home, group.work)
+  }
+
+  Traffic { network, flows: @flows, cars: @cars }
+}
+
 // The time to show for one of a group's routes if nobody takes it: what it would take a driver who
 // moved there alone. That depends on the roads that they're on already, so this is the longest.
 pub fn Traffic.untaken_trip(self, group: Size, route: [Size]) -> Minutes {
