@@ -37,4 +37,5 @@
 - The picture only replaces a file that's empty or begins with `<svg`, as an earlier picture does. Any other file of its name is left alone, with exit code 2.
 - The film loops, and lasts at most about half a minute, so a run of more than 61 mornings is sampled. A viewer that can't animate shows the settled traffic.
 - The dots are a steady sample of the traffic, and not one for each driver. The picture lists the seven busiest routes in full, and counts the rest together. A listed route that nobody takes that morning shows what it would take a driver who moved to it alone, and the longest such time if that depends on who moves.
-- In the picture, a place's or a road's name that's over 20 columns wide loses its middle. If it would then read the same as another, it gets a number, as in "(2)".
+- In the picture's panels, a place's or a road's name that's over 20 columns wide loses its middle. If it would then read the same as another, it gets a number, as in "(2)".
+- The picture's warning has the road's whole name, and wraps if that's long. The panels move down to make room.

@@ -1,8 +1,10 @@
 // Towns of a few drivers, whose traffic can settle in more than one way.
 import ./mornings { Habits }
+import ./picture
 import ./report
 import ./samples
 import ./study { Study }
+import ./viewer { Element }
 
 fn report_of(map: Str, seed: Int = 1) -> Text {
   habits = Habits { pace: 3, seed }
@@ -256,4 +258,66 @@ test "there's no warning in a real paradox" {
     Cross Street slows everyone: the average trip is 9.00 minutes longer while it's open.
 
     """
+}
+
+// The two drivers' picture in a viewer that can't animate, with this name for the blamed road.
+fn still_with(name: Str) -> Element {
+  habits = Habits { pace: 3, seed: 1 }
+  found = Study.of(samples.read(two_drivers.replace("Mill Lane", name)), habits)
+  viewer.read(picture.draw(found, habits)).at(none)
+}
+
+test "the picture's warning takes one line, with the road's whole name" {
+  name = each("Mill Lane", "Martin Luther King Boulevard East")
+  expect still_with(name).texts()[2]
+    == "That may be luck: if {name} opened again, no driver could gain by taking it."
+}
+
+test "a name can't add markup to the warning" {
+  expect still_with("<b>&").texts()[2].contains(" if &lt;b&gt;&amp; opened ")
+}
+
+// Widths in Helvetica, as shares of the font's size. The rest of the warning is no wider than an o.
+table helvetica_width(c: Char) -> F64 {
+  '😀' => 1.25
+  '@'  => 1.015
+  '道' => 1.0
+  'W'  => 0.944
+  'Ж'  => 0.923
+  'm'  => 0.833
+  'T'  => 0.611
+  else => 0.556
+}
+
+type Length = Int where 1 <= it <= 120
+
+test "however long the name, the warning is whole, inside the picture and clear of the rest" (
+  letters: Length,
+  words: samples.Small,
+) {
+  set_time_limit(120s)
+  name = List.filled(1 + words, each("o", "m", "W", "@", "Ж", "道", "😀").repeat(letters)).join(" ")
+  still = still_with(name)
+  lines = still.all("text")[1..]
+  expect lines[1..].map(line => line.words).join("").replace(" ", "")
+    == "That may be luck: if {name} opened again, no driver could gain by taking it.".replace(
+      " ",
+      "",
+    )
+
+  [_, _, width, height] = still.attribute("viewBox").words().map(part => viewer.number(part))
+    else panic("a view box has four numbers")
+
+  for at in 1..lines.size {
+    (start, size) = (lines[at].position(), viewer.number(lines[at].attribute("font-size")))
+    expect start.x + size * lines[at].words.char_list().sum(c => helvetica_width(c)) <= width
+    expect start.x == lines[0].position().x and start.y >= lines[at - 1].position().y + 1.25 * size
+  }
+
+  // The panels and the chart each begin with their frame.
+  for part in still.all("g") {
+    top = viewer.point(part.attribute("transform").trim_prefix("translate(").cut(')').0, ' ').y
+    expect top >= lines[lines.size - 1].position().y + 10.0
+    expect top + viewer.number(part.all("rect")[0].attribute("height")) <= height
+  }
 }

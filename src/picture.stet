@@ -58,8 +58,10 @@ pub fn draw(found: Study, habits: Habits) -> Text {
   var baseline = finding_baseline, description = copy finding
   if report.warning(found) is some(sentence) {
     description.add(" {sentence}")
-    baseline += line_height
-    parts.push(svg.text(vec2(margin, baseline), finding_font, sentence))
+    for line in svg.wrapped(sentence, finding_font, width - 2.0 * margin) {
+      baseline += line_height
+      parts.push(svg.text(vec2(margin, baseline), finding_font, line))
+    }
   }
 
   // A panel that has no partner goes in the middle.

@@ -1,5 +1,7 @@
 // Small pieces of SVG, and the picture's colors.
 import markup
+import unicode
+import extra/ucd/breaks
 import ./geometry { Point }
 
 pub const ink = "#1f2937"
@@ -17,6 +19,25 @@ pub fn text(at: Point, font: Font, words: Str) -> Html {
   """
     <text x="{number(at.x)}" y="{number(at.y)}" font-size="{font.size}" font-weight="{weight}" fill="{font.color}" text-anchor="{font.anchor.name}">{words}</text>
     """
+}
+
+// SVG doesn't wrap text, so this splits it into lines. A word that's wider than a line is split
+// too.
+pub fn wrapped(words: Str, font: Font, width: F64) -> List<Text> {
+  breaks
+    .wrap_with_measure(words, width, part => F64(font.size) * part.char_list().sum(c => ems(c)))
+    .map(row => row.to_text())
+}
+
+// A character's width as a share of the font's size. The viewer picks the font, so these are
+// generous.
+fn ems(c: Char) -> F64 {
+  match c {
+    'm' | 'w' => 1.0
+    'a'..='z' | '0'..='9' | ' ' => 0.64
+    '!'..='~' => 1.05
+    else => if unicode.char_width(c) == 0 { 0.0 } else { 1.35 }
+  }
 }
 
 pub fn rect(corner: Point, size: Point, radius: Int, fill: Str, stroke: Str = "none") -> Html {
