@@ -260,6 +260,111 @@ test "there's no warning in a real paradox" {
     """
 }
 
+test "an unused road whose closure reads shorter says that it's luck" {
+  map = """
+    title An empty road
+    place Ash: 0, 0
+    place Bay: 3, 2
+    place Cove: 3, -2
+    place Dale: 6, 0
+    road Mill Lane: Ash -> Dale: 3 n
+    road High Street: Cove <-> Bay: n
+    road Low Road: Dale -> Cove: 10 n
+    road Park Way: Bay <-> Ash: n
+    road Cross Street: Dale <-> Bay: 6
+    commuters Ash -> Cove: 2
+    commuters Dale -> Cove: 2
+    """
+  expect report_of(map) == """
+    An empty road
+    4 commuters, with up to 3 switches a morning. Times are in minutes.
+
+    With every road open, traffic settles on morning 3:
+      Journey      Drivers   Trip  Route
+      Ash → Cove         2   6.00  Park Way, High Street
+      Dale → Cove        2  10.00  Cross Street, High Street
+      Average                8.00
+
+    With each road closed in turn:
+      Road          Average        Change  Settled on
+      Mill Lane        7.25  0.75 shorter  morning 2   unused when open, so the change is luck
+      High Street     43.00  35.00 longer  morning 1
+      Low Road         8.00          none  morning 1   unused when open
+      Park Way        12.25   4.25 longer  morning 2
+      Cross Street    12.00   4.00 longer  morning 2
+
+    With Cross Street closed:
+      Journey      Drivers   Trip  Route
+      Ash → Cove         2   4.00  Park Way, High Street
+      Dale → Cove        2  20.00  Low Road
+      Average               12.00
+
+    No road is to blame. Cross Street is missed least: closing it adds 4.00 minutes to the average trip.
+
+    """
+}
+
+test "so does one whose closure reads longer" {
+  map = """
+    title Another empty road
+    place Ash: 0, 0
+    place Bay: 3, 2
+    place Cove: 3, -2
+    place Dale: 6, 0
+    road Mill Lane: Cove <-> Ash: 6
+    road High Street: Dale -> Ash: 19
+    road Low Road: Bay <-> Cove: 2 + 5 n
+    road Park Way: Bay <-> Dale: 2 n
+    road Cross Street: Bay -> Ash: 11
+    commuters Dale -> Cove: 3
+    """
+  expect report_of(map) == """
+    Another empty road
+    3 commuters, with up to 3 switches a morning. Times are in minutes.
+
+    With every road open, traffic settles on morning 2:
+      Journey      Drivers   Trip  Route
+      Dale → Cove        2  18.00  Park Way, Low Road
+      Dale → Cove        1  23.00  Park Way, Cross Street, Mill Lane
+      Average               19.67
+
+    With each road closed in turn:
+      Road          Average       Change  Settled on
+      Mill Lane       23.00  3.33 longer  morning 1
+      High Street     23.00  3.33 longer  morning 1   unused when open, so the change is luck
+      Low Road        23.00  3.33 longer  morning 2
+      Park Way        25.00  5.33 longer  morning 1
+      Cross Street    23.00  3.33 longer  morning 2
+
+    With Mill Lane closed:
+      Journey      Drivers   Trip  Route
+      Dale → Cove        3  23.00  Park Way, Low Road
+      Average               23.00
+
+    No road is to blame. Mill Lane is missed least: closing it adds 3.33 minutes to the average trip.
+
+    """
+}
+
+test "so does one whose change is too small to show" {
+  map = """
+    title An empty road
+    place Ash: 0, 0
+    place Bay: 3, 2
+    place Cove: 3, -2
+    place Dale: 6, 0
+    road Mill Lane: Ash -> Dale: 0.003 n
+    road High Street: Cove <-> Bay: 0.001 n
+    road Low Road: Dale -> Cove: 0.01 n
+    road Park Way: Bay <-> Ash: 0.001 n
+    road Cross Street: Dale <-> Bay: 0.006
+    commuters Ash -> Cove: 2
+    commuters Dale -> Cove: 2
+    """
+  expect report_of(map)
+    .contains("under 0.01 shorter  morning 2   unused when open, so the change is luck\n")
+}
+
 // The two drivers' picture in a viewer that can't animate, with this name for the blamed road.
 fn still_with(name: Str) -> Element {
   habits = Habits { pace: 3, seed: 1 }
