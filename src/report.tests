@@ -66,7 +66,8 @@ fn expected_closure(open: Day, road: Size, habits: Habits) -> Text {
     "none"
   }
 
-  note = if open.uses(road) { "" } else { " | unused when open" }
+  var note = if open.uses(road) { "" } else { " | unused when open" }
+  if not open.uses(road) and effect != "none" { note.add(", so the change is luck") }
   "R{road} | {closed.average()} | {effect} | morning {days.size.with_commas()}{note}"
 }
 
@@ -96,8 +97,17 @@ fn expected_report(plain: Model, habits: Habits) -> List<Text> {
 // Returns the report's lines, so that an example can show that it reaches its case.
 fn checked_report(plain: Model, habits: Habits) -> List<Text> {
   lines = cells(text(Study.of(samples.read(plain.text()), habits), habits))
+  check_table_backs_finding(lines)
   expect lines == expected_report(plain, habits)
   lines
+}
+
+// The harm would be a row that contradicts the finding, with nothing to say why.
+fn check_table_backs_finding(lines: [Text]) {
+  if not lines.any(line => line.starts_with("No road is to blame")) { return }
+  for line in lines {
+    if line.contains(" shorter | ") { expect line.ends_with("luck") }
+  }
 }
 
 test "every line of a report agrees with the model" (sketch: Sketch, small: SmallHabits) {
@@ -115,6 +125,27 @@ test "so does the report of a hamlet with a road to blame, whether or not by luc
 ) {
   set_time_limit(120s)
   _ = checked_report(figures.blaming_hamlet(seed, small.habits(), is_luck), small.habits())
+}
+
+test "so does the report of a hamlet whose average changes without an unused road" (
+  seed: u16,
+  small: SmallHabits,
+  is_shorter: Bool,
+) {
+  set_time_limit(120s)
+  habits = small.habits()
+  hamlet = samples.hamlet_where(seed, plain => {
+    open = figures.settled(plain, none, habits)
+    List<Size>
+      .filled_by(plain.roads.size, road => road)
+      .filter(road => not open.uses(road))
+      .any(road => {
+        total = figures.settled(plain, road, habits).total()
+        if is_shorter { total < open.total() } else { total > open.total() }
+      })
+  })
+
+  _ = checked_report(hamlet, habits)
 }
 
 test "a report's large numbers have commas" {
