@@ -23,6 +23,7 @@
 11. No two places, roads or listed routes have the same name in the picture.
 12. Saving the picture never destroys a file that isn't a picture.
 13. The warning "That may be luck" appears, in both the report and the picture, just when a road is blamed and the traffic without it would stay settled with it open. It changes no figure, and not which road is blamed.
+14. No row of the table shows an unused road changing the average, however slightly, without saying that it's luck.
 
 ## Other rules
 - Each switcher is drawn at random from the drivers who can gain, and takes their quickest route. The same map and options always give the same output.

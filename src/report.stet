@@ -88,9 +88,16 @@ fn closure_cells(closure: Closure, open: Traffic) -> List<Text> {
       rounded(closed.average()),
       change(open, closed),
       "morning {morning.with_commas()}",
-      if closure.in_use { "" } else { "unused when open" },
+      if closure.in_use { "" } else { unused_note(open, closed) },
     ]
   }
+}
+
+// Closing a road that nobody uses takes nothing from anybody, so any change only means that the two
+// runs settled differently.
+fn unused_note(open: Traffic, closed: Traffic) -> Text {
+  if closed.total() == open.total() { return "unused when open" }
+  "unused when open, so the change is luck"
 }
 
 fn change(open: Traffic, closed: Traffic) -> Text {
