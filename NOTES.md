@@ -1,13 +1,17 @@
 # Notes
 
 ## Open questions about the spec
-- **Where do drivers start?** SPEC.md doesn't say. On the first morning of every run, each group takes a route with the fewest roads.
-- **How many is "a few"?** One switch each morning for every 50 commuters, and at least 3, unless `--per-morning` says otherwise. A driver may switch more than once in a morning.
-- **What is the "most surprising pair"?** The town with every road open, beside the town without the road whose closure shortens the average trip most. If no road is to blame, it's the road in use that is missed least.
-- **Should a road be blamed on one run?** Traffic can settle in more than one way. Each run finds one, which `--seed` or the order of the map's lines can change. So a verdict may be luck, and the report doesn't warn of that. With a handful of commuters, luck can be a fifth of the average trip. For the same reason, closing an unused road can be listed as "shorter" above "No road is to blame". The alternative is to try several seeds, and say when they disagree.
-- **Should crowded places be moved apart?** They're drawn where the map puts them, to scale. So two that are very close hide each other and the road between them, and in a cramped map the dots cross the labels. The alternative is to spread them out, and give up the scale.
-- **Are nine decimal places enough for a time?** They keep every comparison exact, but `n/60` has to be rounded by hand, and the traffic engineer's `10 + 1.5 (n/1000)^4` can't be written at all. The alternative is exact fractions.
-- **How large is "a small road map"?** There's no limit, and nothing is printed until the end. Every switch of every closure is simulated, so 40 roads with 30,000 commuters in 30 groups take about 20 seconds, and the time grows with each of those.
+- **Should the picture's finding wrap, as its warning does?** It's one line, so its end runs off the picture if the road's name is over about 70 letters. Wrapping has to guess the viewer's font, so it would also split some findings that fit today.
+
+### Decided by the owner
+- **Drivers start** on a route with the fewest roads, on the first morning of every run.
+- **"A few"** is one switch each morning for every 50 commuters, and at least 3, unless `--per-morning` says otherwise. A driver may switch more than once in a morning.
+- **The "most surprising pair"** is the town with every road open, beside the town without the road whose closure shortens the average trip most. If no road is to blame, it's the road in use that is missed least.
+- **A road is blamed on one run,** and no more seeds are tried. Rules 13 and 14 say when the report speaks of luck.
+- **Places are drawn where the map puts them,** to scale. If two hide each other, the teacher moves them.
+- **Times keep their nine decimal places.**
+- **A map has no limit of size.** README.md gives the measured time of a large one.
+- **The review's fixes stand:** an empty route's time counts the joiner's own car, captions count switches, long names stay distinct, and only a picture or an empty file is replaced.
 
 ## Rules that must always hold
 1. Every commuter follows exactly one connected route, from their home to their work, on open roads.
