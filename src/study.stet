@@ -105,6 +105,7 @@ pub proof fn somebody_would_go_back(closed: Traffic) {
       }
     }
   } by {
+    // Any route that avoids the road was there all along, and nobody could gain by it then.
     routing.closure_only_bars_its_road(closed.network, other, group.home, group.work)
   }
 }
