@@ -1,7 +1,7 @@
 // Small pieces of SVG, and the picture's colors.
 import markup
 import unicode
-import extra/ucd/breaks
+import unicode/wrapping
 import ./geometry { Point }
 
 pub const ink = "#1f2937"
@@ -24,10 +24,21 @@ pub fn text(at: Point, font: Font, words: Str) -> Html {
 // SVG doesn't wrap text, so this splits it into lines. A word that's wider than a line is split
 // too.
 pub fn wrapped(words: Str, font: Font, width: F64) -> List<Text> {
-  breaks
-    .wrap_with_measure(words, width, part => F64(font.size) * part.char_list().sum(c => ems(c)))
-    .map(row => row.to_text())
+  var lines = List<Text>()
+  for row in wrapping.at_spaces(words, width, word => font.width(word)) {
+    var line = ""
+    for letter in unicode.graphemes(row) {
+      if font.width(line + letter) > width { lines.push(replace(edit line, "")) }
+      line.add(letter)
+    }
+
+    lines.push(line)
+  }
+
+  lines
 }
+
+fn Font.width(self, words: Str) -> F64 { F64(@size) * words.char_list().sum(c => ems(c)) }
 
 // A character's width as a share of the font's size. The viewer picks the font, so these are
 // generous.
