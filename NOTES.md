@@ -1,14 +1,15 @@
 # Notes
 
 ## Open questions about the spec
-- **Should the picture's finding wrap, as its warning does?** It's one line, so its end runs off the picture if the road's name is over about 70 letters. Wrapping has to guess the viewer's font, so it would also split some findings that fit today.
+None.
 
 ### Decided by the owner
-- **Drivers start** on a route with the fewest roads, on the first morning of every run.
+- **Drivers start** on a route with the fewest roads, on the first morning of every run. Traffic doesn't start again when `--open` or `--close` changes a road.
 - **"A few"** is one switch each morning for every 50 commuters, and at least 3, unless `--per-morning` says otherwise. A driver may switch more than once in a morning.
 - **The "most surprising pair"** is the town with every road open, beside the town without the road whose closure shortens the average trip most. If no road is to blame, it's the road in use that is missed least.
 - **A road is blamed on one run,** and no more seeds are tried. Rules 13 and 14 say when the report speaks of luck.
 - **Places are drawn where the map puts them,** to scale. If two hide each other, the teacher moves them.
+- **A finding that might not fit wraps,** in every picture, as the warning does.
 - **Times keep their nine decimal places.**
 - **A map has no limit of size.** README.md gives the measured time of a large one.
 - **The review's fixes stand:** an empty route's time counts the joiner's own car, captions count switches, long names stay distinct, and only a picture or an empty file is replaced.
@@ -16,22 +17,27 @@
 ## Rules that must always hold
 1. Every commuter follows exactly one connected route, from their home to their work, on open roads.
 2. The number of cars on a road is the number of commuters whose routes use it.
-3. Drivers switch one at a time, and each switch makes that driver's trip strictly shorter. Nothing else changes from one morning to the next, and no morning has more switches than the pace allows.
+3. Drivers switch one at a time, and each switch makes that driver's trip strictly shorter. Apart from the change of rule 15, nothing else changes from one morning to the next, and no morning has more switches than the pace allows.
 4. Traffic is called settled only when no driver can gain by switching alone.
 5. A road is blamed only if the average trip is really shorter without it, and no other road in use does more harm.
 6. A closure never looks good because it left somebody with no way to work.
-7. The picture shows the same trip times as the report, and each morning's own figures on the way there.
-8. A road is said to slow everyone only if, in each group, the quickest trip with it is longer than the slowest trip without it.
-9. A well-formed map on which everybody has a route is always studied to the end.
+7. The picture shows the same mornings and trip times as the report, and each morning's own figures on the way there.
+8. A road is said to slow everyone only if, in each group, the quickest trip with it is longer than the slowest trip without it. A change ends "Everyone is slower" just when, in each group, every trip after it is longer than every trip before, and "Everyone is quicker" for the reverse.
+9. A well-formed map on which everybody has a route is always studied to the end, unless rule 19 refuses the options.
 10. In settled traffic, the picture never shows an empty route as quicker than one that's taken for the same journey.
 11. No two places, roads or listed routes have the same name in the picture.
 12. Saving the picture never destroys a file that isn't a picture.
-13. The warning "That may be luck" appears, in both the report and the picture, just when a road is blamed and the traffic without it would stay settled with it open. It changes no figure, and not which road is blamed.
+13. The warning "That may be luck" appears, in both the report and the picture, just when a road is blamed and the traffic without it would stay settled with it open. It changes no figure, and not which road is blamed. `--open` and `--close` blame no road.
 14. No row of the table shows an unused road changing the average, however slightly, without saying that it's luck.
+15. With `--open` or `--close`, traffic first settles just as it does without the option. The road changes the next morning, in both directions, and that morning has no switches. Every later move is a switch.
+16. Across the change, only drivers who used a closing road change routes, and nobody is lost or left on a closed road. They're all diverted at once, to the open route that was quickest by the previous morning's times, and a group's all take the same one.
+17. If nobody can gain by the opened road, or nobody used the closed one, nobody ever moves.
+18. The film of a change always shows the morning before it, its own morning and the last, and lingers on each. The report's last two lines only appear on the last.
+19. Both options together, a road that isn't in the map and a road that's some group's only way are refused with exit code 2, and no report or picture. A map's own mistakes come first.
 
 ## Other rules
 - Each switcher is drawn at random from the drivers who can gain, and takes their quickest route. The same map and options always give the same output.
-- Every closure is run afresh from its own first morning, with the same seed.
+- Every closure is run afresh from its own first morning, with the same seed. The switches after `--open` or `--close` are drawn from the start of that seed too.
 - A road that nobody uses in settled traffic is never blamed or pictured, even if its closure happens to settle differently. Of roads that tie, the first in the map is chosen.
 - If every road in use is somebody's only way to work, the picture has one panel.
 - If a map or a closure leaves several groups with no route, the first in the map is named.
@@ -43,4 +49,6 @@
 - The film loops, and lasts at most about half a minute, so a run of more than 61 mornings is sampled. A viewer that can't animate shows the settled traffic.
 - The dots are a steady sample of the traffic, and not one for each driver. The picture lists the seven busiest routes in full, and counts the rest together. A listed route that nobody takes that morning shows what it would take a driver who moved to it alone, and the longest such time if that depends on who moves.
 - In the picture's panels, a place's or a road's name that's over 20 columns wide loses its middle. If it would then read the same as another, it gets a number, as in "(2)".
-- The picture's warning has the road's whole name, and wraps if that's long. The panels move down to make room.
+- The picture's finding and warning have the road's whole name, and wrap if they might not fit. The panels move down to make room.
+- In the film of a change, the right panel keeps the caption of the morning on which its traffic settled. A screen reader is given the report's last two lines from the start.
+- When a road closes in the film, the dots whose route takes it vanish.
