@@ -372,17 +372,27 @@ fn still_with(name: Str) -> Element {
   viewer.read(picture.draw(found, habits)).at(none)
 }
 
+fn conclusion_with(name: Str) -> List<Text> {
+  [
+    "{name} does more harm than good: the average trip is 3.50 minutes longer while it&#39;s open.",
+    "That may be luck: if {name} opened again, no driver could gain by taking it.",
+  ]
+}
+
 test "the picture's warning takes one line, with the road's whole name" {
   name = each("Mill Lane", "Martin Luther King Boulevard East")
-  expect still_with(name).texts()[2]
-    == "That may be luck: if {name} opened again, no driver could gain by taking it."
+  expect still_with(name).all("text").last()?.words == conclusion_with(name)[1]
+}
+
+test "a finding that's sure to fit takes one line" {
+  expect still_with("Mill Lane").texts()[1..3] == conclusion_with("Mill Lane")
 }
 
 test "a name can't add markup to the warning" {
   expect still_with("<b>&").texts()[2].contains(" if &lt;b&gt;&amp; opened ")
 }
 
-// Widths in Helvetica, as shares of the font's size. The rest of the warning is no wider than an o.
+// Widths in Helvetica, as shares of the font's size. The rest of the words are no wider than an o.
 table helvetica_width(c: Char) -> F64 {
   '😀' => 1.25
   '@'  => 1.015
@@ -396,7 +406,7 @@ table helvetica_width(c: Char) -> F64 {
 
 type Length = Int where 1 <= it <= 120
 
-test "however long the name, the warning is whole, inside the picture and clear of the rest" (
+test "however long the name, the finding and warning are whole, inside the picture and clear" (
   letters: Length,
   words: samples.Small,
 ) {
@@ -404,19 +414,19 @@ test "however long the name, the warning is whole, inside the picture and clear 
   name = List.filled(1 + words, each("o", "m", "W", "@", "Ж", "道", "😀").repeat(letters)).join(" ")
   still = still_with(name)
   lines = still.all("text")[1..]
-  expect lines[1..].map(line => line.words).join("").replace(" ", "")
-    == "That may be luck: if {name} opened again, no driver could gain by taking it.".replace(
-      " ",
-      "",
-    )
+  expect lines.map(line => line.words).join("").replace(" ", "")
+    == conclusion_with(name).join("").replace(" ", "")
+  expect lines.any(line => line.words.starts_with("That may be luck"))
 
   [_, _, width, height] = still.attribute("viewBox").words().map(part => viewer.number(part))
     else panic("a view box has four numbers")
 
-  for at in 1..lines.size {
-    (start, size) = (lines[at].position(), viewer.number(lines[at].attribute("font-size")))
-    expect start.x + size * lines[at].words.char_list().sum(c => helvetica_width(c)) <= width
-    expect start.x == lines[0].position().x and start.y >= lines[at - 1].position().y + 1.25 * size
+  for at, line in lines {
+    (start, size) = (line.position(), viewer.number(line.attribute("font-size")))
+    above = still.all("text")[at].position()
+    letters_shown = line.words.replace("&#39;", "'").char_list()
+    expect start.x + size * letters_shown.sum(c => helvetica_width(c)) <= width
+    expect start.x == above.x and start.y >= above.y + 1.25 * size
   }
 
   // The panels and the chart each begin with their frame.

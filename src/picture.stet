@@ -45,19 +45,18 @@ pub fn draw(found: Study, habits: Habits) -> Text {
   town = found.open.settled().network.town
   panels = panels_for(found, habits)
   stage = Stage.of(panels, chosen: found.compared().map(pair => pair.0))
-  finding = report.finding(found)
+  var conclusion: List<Text> = [report.finding(found)]
+  if report.warning(found) is some(sentence) { conclusion.push(sentence) }
   var parts: List<Html> = [
     svg.text(
       vec2(margin, 44.0),
       Font { size: 26, is_bold: true },
       unicode.truncate(town.title, 80, "…"),
     ),
-    svg.text(vec2(margin, finding_baseline), finding_font, finding),
   ]
 
-  var baseline = finding_baseline, description = copy finding
-  if report.warning(found) is some(sentence) {
-    description.add(" {sentence}")
+  var baseline = finding_baseline - line_height
+  for sentence in conclusion {
     for line in svg.wrapped(sentence, finding_font, width - 2.0 * margin) {
       baseline += line_height
       parts.push(svg.text(vec2(margin, baseline), finding_font, line))
@@ -82,7 +81,7 @@ pub fn draw(found: Study, habits: Habits) -> Text {
   height = chart_top + chart.height + margin
   document: Html = """
     <svg xmlns="http://www.w3.org/2000/svg" viewBox="0 0 {width} {height}" font-family="Helvetica, Arial, sans-serif" stroke-linejoin="round" stroke-linecap="round" role="img">
-    <title>{town.title}</title><desc>{description}</desc>
+    <title>{town.title}</title><desc>{conclusion.join(" ")}</desc>
     {svg.rect(vec2(0.0, 0.0), vec2(width, height), 0, "#f5f4f0")}{parts}
     </svg>
 
