@@ -11,10 +11,16 @@ pub data Habits { pace: Pace, seed: Int }
 // The traffic after a morning's switches. The first morning has none.
 pub data Morning { traffic: Traffic, switches: Size, last_switch: Switch? }
 
-pub type Run { pub readonly mornings: List<Morning>, pub readonly pace: Pace }
-  where mornings.size > 0
+pub type Run {
+  pub readonly mornings: List<Morning>,
+  pub readonly pace: Pace,
+  pub readonly first_switch: Switch?,
+} where mornings.size > 0
   claim @mornings[0].switches == 0 and @mornings[0].last_switch is none
-  claim @mornings[0].traffic.takes_fewest_roads()
+  claim (@first_switch is none) == (@mornings.size == 1)
+  claim if @first_switch is some(first) {
+    any after: Traffic { is_switch(@mornings[0].traffic, first, after) }
+  }
   // Each later morning is the one before it, changed by its switches and by nothing else.
   claim every day in 1..@mornings.size { follows(@mornings[day - 1], @mornings[day]) }
   // A morning has as many switches as the pace allows, and only the last may have fewer.
@@ -49,6 +55,7 @@ pub fn Run.until_settled(network: Network, habits: Habits) -> Run {
   claim terminates
   claim if succeeds {
     result.pace == habits.pace
+      and result.mornings[0].traffic.takes_fewest_roads()
       and every morning in result.mornings { identical(morning.traffic.network, network) }
   }
 
@@ -56,7 +63,16 @@ pub fn Run.until_settled(network: Network, habits: Habits) -> Run {
     fails traffic.CutOff(cut_off) and traffic.is_cut_off(network, cut_off.group)
   }
 
-  var today = Traffic.first_morning(network), rng = random.new(habits.seed)
+  Run.starting_with(Traffic.first_morning(network), habits)
+}
+
+pub fn Run.starting_with(start: Traffic, habits: Habits) -> Run {
+  claim terminates
+  claim result.pace == habits.pace and identical(result.mornings[0].traffic, start)
+  claim every morning in result.mornings { identical(morning.traffic.network, start.network) }
+  claim (result.mornings.size == 1) == start.is_settled()
+
+  var today = copy start, rng = random.new(habits.seed), first_switch: Switch? = none
   var mornings: List<Morning> = [Morning { traffic: today, switches: 0, last_switch: none }]
   loop {
     invariant mornings.size > 0 and identical(today, mornings[mornings.size - 1].traffic)
@@ -67,7 +83,9 @@ pub fn Run.until_settled(network: Network, habits: Habits) -> Run {
 
     spec yesterday = today
     spec var before = today  // This is the traffic just before `last_switch`.
-    var last_switch = today.switch_one(edit rng) else return Run { mornings, pace: habits.pace }
+    var last_switch = today.switch_one(edit rng)
+      else return Run { mornings, pace: habits.pace, first_switch }
+    if first_switch is none { first_switch = last_switch }
     var switches = 1
     while switches < habits.pace {
       invariant leads_to(yesterday, switches - 1, before) and is_switch(before, last_switch, today)

@@ -13,6 +13,13 @@ test "the textbook town settles at 80 minutes with the shortcut, and 65 without"
   expect textbook(4).settled().average() == 65
 }
 
+test "a run can go on from settled traffic, once a road has opened" {
+  run = Run.starting_with(textbook(4).settled().reopened(), Habits { pace: 80, seed: 1 })
+  expect run.mornings[0].traffic.cars == [2000, 2000, 2000, 2000, 0]
+  expect run.first_switch?.before == 65 and run.first_switch?.after == 40.01
+  expect run.mornings.size == 51 and run.settled().average() == 80
+}
+
 test "a town with no choice of route is settled on its first morning" {
   town = samples.read(four_places("road R: A -> B: n\ncommuters A -> B: 9"))
   expect Run.until_settled(Network { town }, Habits { pace: 1, seed: 1 }).mornings.size == 1
@@ -36,6 +43,7 @@ test "the pace only divides the same switches among mornings" (
   }
 
   expect switches == slow.mornings.size - 1
+  expect quick.first_switch == slow.mornings[min(1, switches)].last_switch
 }
 
 test "the seed decides who goes first" {

@@ -29,6 +29,7 @@ pub fn Study.of(town: Frozen<Town>, habits: Habits) -> Study {
   claim if succeeds {
     identical(result.open.settled().network, Network { town })
       and result.open.pace == habits.pace
+      and result.open.mornings[0].traffic.takes_fewest_roads()
       and result.closures.size == town.roads.size
       and every road, closure in result.closures {
         is_outcome(closure.outcome, town, road, habits)
@@ -118,7 +119,11 @@ pub spec fn is_outcome(outcome: Outcome, town: Frozen<Town>, road: Size, habits:
     :cuts_off(group) => is_cut_off(network, group)
     :settles(settled, morning) => identical(settled.network, network)
       and settled.is_settled()
-      and any run: Run { run.pace == habits.pace and ends_with(run, settled, morning) }
+      and any run: Run {
+        run.pace == habits.pace
+          and run.mornings[0].traffic.takes_fewest_roads()
+          and ends_with(run, settled, morning)
+      }
   }
 }
 
