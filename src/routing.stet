@@ -196,6 +196,12 @@ pub spec fn Network.takes_closed_road(self, lanes: [Size]) -> Bool {
   }
 }
 
+pub fn Network.bars(self, route: [Size]) -> Bool {
+  claim result == @takes_closed_road(route)
+
+  route.any(lane => @closed == @town.lanes[lane].road)
+}
+
 // A closure takes away the routes that use its road, and changes no others.
 pub proof fn closure_only_bars_its_road(network: Network, route: [Size], from: Int, to: Int) {
   spec open = Network { town: network.town }

@@ -1,5 +1,5 @@
 // Who takes which route on one morning.
-part potential
+part diversion, potential
 
 import random
 import ./minutes { Minutes }
@@ -384,10 +384,14 @@ fn Traffic.move_driver(edit self, from: Size, route: [Size]) {
 
   group = @flows[from].group
   @flows[from].drivers -= 1
-  if @flows.find_where(flow => flow.group == group and flow.route == route) is some(to) {
-    @flows[to].drivers += 1
+  add_drivers(edit @flows, group, route, 1)
+}
+
+fn add_drivers(edit flows: List<Flow>, group: Size, route: [Size], drivers: Size) {
+  if flows.find_where(flow => flow.group == group and flow.route == route) is some(to) {
+    flows[to].drivers += drivers
   } else {
-    @flows.push(Flow { group, route, drivers: 1 })
+    flows.push(Flow { group, route, drivers })
   }
 }
 

@@ -96,3 +96,72 @@ test "every switch, and the end of switching, agree with a model" (sketch: Sketc
 
   expect traffic.average() == total.div(drivers.size, :down)
 }
+
+fn settled(map: Str, seed: Int = 1) -> Traffic {
+  var traffic = Traffic.first_morning(Network { town: samples.read(map) }), rng = random.new(seed)
+  while traffic.switch_one(edit rng) is not none {}
+  traffic
+}
+
+test "diverted drivers go by yesterday's times, and don't count their own cars" {
+  open = settled(four_places("""
+    road R: A <-> B: 1
+    road S: A <-> B: 2 + 100 n
+    road T: A <-> B: 3
+    commuters A -> B: 5
+    commuters B -> A: 2
+    """))
+  expect open.drivers_using(0) == 7 and open.diverted(0).cars == [0, 0, 5, 2, 0, 0]
+}
+
+test "where routes tie, a group's diverted drivers join one of them together" {
+  open = settled(four_places("""
+    road R: A -> B: n
+    road S: A -> B: n
+    road T: A -> B: n
+    commuters A -> B: 9
+    """))
+  expect open.cars == [3, 3, 3]
+  expect open.diverted(0).flows.map(flow => flow.drivers).sorted() == [3, 6]
+}
+
+test "a diversion agrees with a model" (sketch: Sketch, seed: u8) {
+  plain = sketch.model()
+  links = plain.links()
+  open = settled(sketch.text(), seed)
+  before = each_drivers_route(open)
+  times = List.filled_by(links.size, lane => links[lane].time(before.count(one => one.has(lane))))
+  for road in 0..plain.roads.size {
+    if plain.cut_off(road) is some(group) {
+      expect open.diverted(road) fails CutOff { group }
+      continue
+    }
+
+    // Take away everybody who has to stay, and those who are left were diverted.
+    closed = open.diverted(road)
+    var moved = each_drivers_route(closed)
+    expect moved.size == before.size
+    for lane, cars in closed.cars { expect cars == moved.count(route => route.has(lane)) }
+    for route in before.filter(route => route.all(lane => links[lane].road != road)) {
+      _ = moved.remove(moved.find(route) else panic("a driver moved who didn't use the road"))
+    }
+
+    expect moved.size == open.drivers_using(road)
+    for index, group in plain.groups() {
+      choices = plain.routes(group.home, group.work, road)
+      expect closed.flows.filter(flow => flow.group == index).sum(flow => flow.drivers)
+        == group.size
+      taken = choices.filter(route => moved.has(route))
+      expect taken.size <= 1
+      for route in taken {
+        expect choices.all(
+          other => route.sum(lane => times[lane]) <= other.sum(lane => times[lane])
+        )
+        moved.retain(one => one != route)
+      }
+    }
+
+    expect moved.is_empty()
+    expect Set.of(closed.flows.map(flow => flow.route)).size == closed.flows.size
+  }
+}
