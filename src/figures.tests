@@ -12,6 +12,10 @@ pub data Day { plain: Model, closed: Size?, flows: List<Flow>, switches: Int, la
 
 pub fn days(plain: Model, closed: Size?, habits: Habits) -> List<Day> {
   run = Run.until_settled(Network { town: samples.read(plain.text()), closed }, habits)
+  days_of(run, plain, closed)
+}
+
+pub fn days_of(run: Run, plain: Model, closed: Size?) -> List<Day> {
   run.mornings.map(morning => Day {
     plain,
     closed,
@@ -38,7 +42,7 @@ pub fn Day.lane_time(self, lane: Size) -> Minutes { @plain.links()[lane].time(@c
 pub fn Day.trip(self, route: Route) -> Minutes { route.sum(lane => @lane_time(lane)) }
 
 // Moves one driver of a flow onto this route, and counts the cars again.
-fn Day.trip_after_move(self, index: Size, route: Route) -> Minutes {
+pub fn Day.trip_after_move(self, index: Size, route: Route) -> Minutes {
   var moved = copy self
   moved.flows[index].drivers -= 1
   moved.flows.push(Flow { group: @flows[index].group, route, drivers: 1 })
@@ -155,7 +159,7 @@ pub fn blaming_hamlet(seed: Int, habits: Habits, is_luck: Bool) -> Model {
   })
 }
 
-fn is_everyone_slower(open: Day, closed: Day) -> Bool {
+pub fn is_everyone_slower(open: Day, closed: Day) -> Bool {
   for group in 0..open.plain.groups().size {
     luckiest = open.trips(group).min() else panic("a group has drivers")
     unluckiest = closed.trips(group).max() else panic("a group has drivers")
@@ -167,4 +171,28 @@ fn is_everyone_slower(open: Day, closed: Day) -> Bool {
 
 fn Day.trips(self, group: Size) -> List<Minutes> {
   @flows.filter(flow => flow.group == group).map(flow => @trip(flow.route))
+}
+
+// A report's lines, with " | " between the cells of a table.
+pub fn cells(report: Str) -> List<Text> {
+  report.lines().map(line => {
+    line.split_text("  ").map(cell => cell.trim()).filter(cell => not cell.is_empty()).join(" | ")
+  })
+}
+
+pub fn journey(plain: Model, group: Size) -> Text {
+  ends = plain.groups()[group]
+  "{ends.home.letter} → {ends.work.letter}"
+}
+
+pub fn expected_routes(day: Day) -> List<Text> {
+  links = day.plain.links()
+  var lines: List<Text> = ["Journey | Drivers | Trip | Route"]
+  for flow in day.flows.sorted_by(flow => (flow.group, -flow.drivers)) {
+    roads = flow.route.map(lane => "R{links[lane].road}").join(", ")
+    trip = shown(day.trip(flow.route))
+    lines.push("{journey(day.plain, flow.group)} | {flow.drivers.with_commas()} | {trip} | {roads}")
+  }
+
+  lines + ["Average | {day.average()}", ""]
 }

@@ -1,15 +1,16 @@
 // The study's findings, in words and tables.
 import unicode
 import ./minutes { difference, rounded }
-import ./mornings { Habits }
+import ./mornings { Habits, Pace }
 import ./study { Closure, Study }
+import ./town { Town }
 import ./traffic { Traffic }
 
 pub fn text(found: Study, habits: Habits) -> Text {
   open = found.open.settled()
   town = open.network.town
   var sections: List<Text> = [
-    "{town.title}\n{town.commuters().with_noun("commuter", "commuters")}, with up to {habits.pace.with_noun("switch", "switches")} a morning. Times are in minutes.\n",
+    heading(town, habits.pace),
     "With every road open, traffic settles on morning {found.open.mornings.size.with_commas()}:\n{routes_table(open)}",
     "With each road closed in turn:\n{closures_table(found)}",
   ]
@@ -21,6 +22,10 @@ pub fn text(found: Study, habits: Habits) -> Text {
   sections.push("{finding(found)}\n")
   body = sections.join("\n")
   if warning(found) is some(sentence) { "{body}{sentence}\n" } else { body }
+}
+
+pub fn heading(town: Town, pace: Pace) -> Text {
+  "{town.title}\n{town.commuters().with_noun("commuter", "commuters")}, with up to {pace.with_noun("switch", "switches")} a morning. Times are in minutes.\n"
 }
 
 // The study's conclusion in a sentence, for the report and the picture.
@@ -53,7 +58,7 @@ pub fn warning(found: Study) -> Text? {
   "That may be luck: if {name} opened again, no driver could gain by taking it."
 }
 
-fn routes_table(traffic: Traffic) -> Text {
+pub fn routes_table(traffic: Traffic) -> Text {
   town = traffic.network.town
   var rows: List<List<Text>> = [["Journey", "Drivers", "Trip", "Route"]]
   for flow in traffic.flows.sorted_by(flow => (flow.group, -flow.drivers)) {
@@ -106,6 +111,6 @@ fn change(open: Traffic, closed: Traffic) -> Text {
   "{difference(closed.average() - open.average())} {direction}"
 }
 
-fn indented_table(rows: [List<Text>], alignments: [unicode.Align]) -> Text {
+pub fn indented_table(rows: [List<Text>], alignments: [unicode.Align]) -> Text {
   unicode.format_table(rows, alignments).lines().map(line => "  {line.trim_end()}\n").join("")
 }

@@ -1,4 +1,4 @@
-import ./figures { Day }
+import ./figures { Day, cells, expected_routes, journey }
 import ./model { Journey, Model, ModelRoad, four_places }
 import ./samples { Paradox, Sketch, SmallHabits, shortcut_map }
 
@@ -24,30 +24,6 @@ test "each way for no road to be to blame" {
   expect finding_for(two_roads("5", "5")).ends_with("closing it leaves the average trip the same.")
   expect finding_for(four_places("road R: A -> B: 5\ncommuters A -> B: 2"))
     == "No road is to blame: each one in use is somebody's only way to work."
-}
-
-// A report's lines, with " | " between the cells of a table.
-fn cells(report: Str) -> List<Text> {
-  report.lines().map(line => {
-    line.split_text("  ").map(cell => cell.trim()).filter(cell => not cell.is_empty()).join(" | ")
-  })
-}
-
-fn journey(plain: Model, group: Size) -> Text {
-  ends = plain.groups()[group]
-  "{ends.home.letter} → {ends.work.letter}"
-}
-
-fn expected_routes(day: Day) -> List<Text> {
-  links = day.plain.links()
-  var lines: List<Text> = ["Journey | Drivers | Trip | Route"]
-  for flow in day.flows.sorted_by(flow => (flow.group, -flow.drivers)) {
-    roads = flow.route.map(lane => "R{links[lane].road}").join(", ")
-    trip = figures.shown(day.trip(flow.route))
-    lines.push("{journey(day.plain, flow.group)} | {flow.drivers.with_commas()} | {trip} | {roads}")
-  }
-
-  lines + ["Average | {day.average()}", ""]
 }
 
 fn expected_closure(open: Day, road: Size, habits: Habits) -> Text {

@@ -154,6 +154,16 @@ pub fn Traffic.total(self) -> i128 {
   total
 }
 
+// The same for one group's trips.
+pub fn Traffic.journey_total(self, group: Size) -> i128 {
+  var total: i128 = 0
+  for flow in @flows {
+    if flow.group == group { total += i128(flow.drivers) * @trip(flow.route).units }
+  }
+
+  total
+}
+
 pub fn Traffic.average(self) -> Minutes {
   claim result.units == @exact_total() / @network.town.groups.sum(group => group.size)
 
