@@ -4,11 +4,11 @@ import markup
 import ./geometry { Point }
 import ./layout { Layout }
 import ./minutes { Minutes }
-import ./mornings { Run }
 import ./reel { Reel }
 import ./route_board { Board }
 import ./routing { Route }
 import ./smil { Waypoint }
+import ./story { Story }
 import ./traffic { Traffic }
 
 const seconds_apart = 0.07
@@ -24,10 +24,10 @@ const lane_seconds = 0.3
 const golden_step = 0.6180339887498949
 
 // Both panels pass the same `typical_trip`, so that their speeds can be compared.
-pub fn draw(run: Run, film: Reel, plan: Layout, board: Board, typical_trip: Minutes) -> Html {
+pub fn draw(story: Story, film: Reel, plan: Layout, board: Board, typical_trip: Minutes) -> Html {
   var dots = List<Html>(), start = 0.0, share = 0.0
   while start < film.duration {
-    traffic = run.traffic_on(film.morning_at(start))
+    traffic = story.traffic_on(film.morning_at(start))
     route = route_at(traffic, share)
     trip = waypoints(route, plan, start, seconds_on_lanes(traffic, route, typical_trip))
     end = trip[trip.size - 1].seconds

@@ -1,5 +1,5 @@
 import vectors { vec2 }
-import ./mornings { Habits }
+import ./mornings { Habits, Run }
 import ./routing { Network }
 import ./samples
 

@@ -2,11 +2,11 @@
 import markup
 import vectors { vec2 }
 import ./geometry { Point }
-import ./mornings { Run }
 import ./reel { Reel }
+import ./story { Story }
 import ./svg { Font }
 
-pub data Series { run: read Run, color: Str }
+pub data Series { story: read Story, color: Str }
 
 pub const height = 190.0
 
@@ -49,7 +49,7 @@ pub fn draw(series: [Series], film: Reel, width: F64) -> List<Html> {
   parts
 }
 
-fn Series.average_on(self, morning: Size) -> F64 { F64(@run.traffic_on(morning).average()) }
+fn Series.average_on(self, morning: Size) -> F64 { F64(@story.traffic_on(morning).average()) }
 
 fn Axes.around(values: [F64], last_morning: Size, width: F64) -> Axes {
   var least = values[0], most = values[0]

@@ -5,12 +5,13 @@ import vectors { vec2 }
 import ./cars
 import ./chart { Series }
 import ./layout { Layout }
-import ./minutes { Minutes, difference, rounded }
+import ./minutes { Minutes, rounded }
 import ./mornings { Habits, Run }
 import ./names { Names }
 import ./reel { Reel }
 import ./report
 import ./route_board { Board }
+import ./story { Story }
 import ./street_map { Peaks }
 import ./study { Study }
 import ./svg { Font }
@@ -29,7 +30,7 @@ const map_top = 72.0
 const map_height = 350.0
 const board_top = map_top + map_height + 4.0
 
-data Panel { heading: Text, color: Text, run: Run }
+data Panel { heading: Text, color: Text, story: Story }
 
 // What both panels share.
 data Stage {
@@ -73,7 +74,7 @@ pub fn draw(found: Study, habits: Habits) -> Text {
   }
 
   chart_top = panels_top + stage.panel_height() + 16.0
-  series = panels.map(panel => Series { run: panel.run, color: panel.color })
+  series = panels.map(panel => Series { story: panel.story, color: panel.color })
   parts.push(
     svg.placed(vec2(margin, chart_top), chart.draw(series, stage.reel, width - 2.0 * margin))
   )
@@ -92,23 +93,24 @@ pub fn draw(found: Study, habits: Habits) -> Text {
 // A study only keeps the end of each closure's run, so the chosen one is run again. The same habits
 // give the same run.
 fn panels_for(found: Study, habits: Habits) -> List<Panel> {
+  open = Story.of(found.open)
   (road, closed) = found.compared()
-    else return [Panel { heading: "Every road open", color: svg.warm, run: found.open }]
+    else return [Panel { heading: "Every road open", color: svg.warm, story: open }]
 
   name = Names.of(closed.network.town).roads[road]
   run = Run.until_settled(closed.network, habits) catch _ { panic("this run has settled once") }
   [
-    Panel { heading: "{name} open", color: svg.warm, run: found.open },
-    Panel { heading: "{name} closed", color: svg.cool, run },
+    Panel { heading: "{name} open", color: svg.warm, story: open },
+    Panel { heading: "{name} closed", color: svg.cool, story: Story.of(run) },
   ]
 }
 
 fn Stage.of(panels: [Panel], chosen: Size?) -> Stage {
-  film = Reel.of(panels.map(panel => panel.run.last_morning()))
-  settled = panels.map(panel => copy panel.run.settled())
+  film = Reel.of(panels.map(panel => panel.story.last_morning()))
+  settled = panels.map(panel => copy panel.story.settled())
   shown = panels.flat_map(panel => {
-    film.mornings_through(panel.run.last_morning())
-      .map(morning => copy panel.run.traffic_on(morning))
+    film.mornings_through(panel.story.last_morning())
+      .map(morning => copy panel.story.traffic_on(morning))
   })
 
   Stage {
@@ -124,18 +126,18 @@ fn Stage.of(panels: [Panel], chosen: Size?) -> Stage {
 fn Stage.panel_height(self) -> F64 { board_top + @board.height() + 14.0 }
 
 fn Panel.draw(self, stage: Stage) -> List<Html> {
-  last = @run.last_morning()
+  last = @story.last_morning()
   glow: Html = if stage.chosen is some(road) { street_map.highlight(stage.plan, road) } else { "" }
   roads = stage.reel.flipbook(
     last,
-    morning => street_map.roads(@run.traffic_on(morning), stage.plan, stage.peaks),
+    morning => street_map.roads(@story.traffic_on(morning), stage.plan, stage.peaks),
   )
   board = stage.reel.flipbook(
     last,
-    morning => stage.board.draw(@run.traffic_on(morning), panel_width - 2.0 * padding),
+    morning => stage.board.draw(@story.traffic_on(morning), panel_width - 2.0 * padding),
   )
-  dots = cars.draw(@run, stage.reel, stage.plan, stage.board, stage.typical_trip)
-  places = street_map.places(@run.settled().network.town, stage.plan)
+  dots = cars.draw(@story, stage.reel, stage.plan, stage.board, stage.typical_trip)
+  places = street_map.places(@story.settled().network.town, stage.plan)
   [
     svg.rect(
       vec2(0.0, 0.0),
@@ -153,11 +155,11 @@ fn Panel.draw(self, stage: Stage) -> List<Html> {
 
 // What happened on a morning, and its average trip.
 fn Panel.readout(self, morning: Size) -> Html {
-  average = "{rounded(@run.traffic_on(morning).average())} min"
+  average = "{rounded(@story.traffic_on(morning).average())} min"
   right = panel_width - padding
   small = Font { size: 14, color: svg.faint_ink }
   Html.join([
-    svg.text(vec2(padding, 57.0), small, caption(@run, morning)),
+    svg.text(vec2(padding, 57.0), small, @story.scenes[morning].caption),
     svg.text(
       vec2(right, 38.0),
       Font { size: 30, color: @color, is_bold: true, anchor: :end },
@@ -165,18 +167,4 @@ fn Panel.readout(self, morning: Size) -> Html {
     ),
     svg.text(vec2(right, 57.0), Font { ..small, anchor: :end }, "average trip"),
   ])
-}
-
-fn caption(run: Run, morning: Size) -> Text {
-  day = (morning + 1).with_commas()
-  if morning == run.last_morning() { return "Settled on morning {day}: no driver can gain alone." }
-  today = run.mornings[morning]
-  switch =
-    today.last_switch else return "Morning {day}: everyone takes a route with the fewest roads."
-  saving = difference(switch.before - switch.after)
-  if today.switches == 1 {
-    return "Morning {day}: one driver switches, and saves {saving} min."
-  }
-
-  "Morning {day}: {today.switches.with_commas()} switches, and the last saves {saving} min."
 }
