@@ -33,7 +33,11 @@ pub fn draw(story: Story, film: Reel, plan: Layout, board: Board, typical_trip: 
     end = trip[trip.size - 1].seconds
     if end < film.duration {
       motion = [
-        smil.shown_between(start, end, film.duration),
+        smil.shown_between(
+          start,
+          closing_time(route, story, film, start, end) else end,
+          film.duration,
+        ),
         smil.moved_through(trip, film.duration),
       ]
       dots.push(
@@ -47,6 +51,14 @@ pub fn draw(story: Story, film: Reel, plan: Layout, board: Board, typical_trip: 
   }
 
   "<g stroke=\"white\" stroke-width=\"1.2\">{dots}</g>"
+}
+
+// When a road on this route closes, if that's during a dot's trip. The dot has to go then, or it
+// would be seen on the closed road.
+fn closing_time(route: Route, story: Story, film: Reel, start: F64, end: F64) -> F64? {
+  film.frames.first_where(frame => {
+    start < frame.start < end and story.traffic_on(frame.morning).network.bars(route)
+  })?.start
 }
 
 // The route of the commuter who is this share of the way through them all.

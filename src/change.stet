@@ -3,9 +3,9 @@ import ./mornings { Habits, Run }
 import ./routing { Network }
 import ./town { Town }
 
-pub table Action | verb: Str | gerund: Str {
-  open           | "opens"   | "Opening"
-  close          | "closes"  | "Closing"
+pub table Action | verb: Str | gerund: Str | otherwise: Str {
+  open           | "opens"   | "Opening"   | "stays closed"
+  close          | "closes"  | "Closing"   | "stays open"
 }
 
 // The first morning of `after` is the morning of the change.

@@ -8,6 +8,9 @@ import ./svg { Font }
 
 pub data Series { story: read Story, color: Str }
 
+// A morning to point out, counted from the film's first.
+pub data Mark { morning: Size, words: Text }
+
 pub const height = 190.0
 
 const plot_top = 44.0
@@ -15,14 +18,15 @@ const plot_bottom = 160.0
 const plot_left = 72.0
 const right_margin = 40.0
 
-// The plot spans from `low` to `high` minutes, with a grid line every `step`.
-data Axes { width: F64, last_morning: Size, low: F64, high: F64, step: F64 }
+// The plot spans from `low` to `high` minutes, with a grid line every `step`. Its first
+// morning is called `first_number`.
+data Axes { width: F64, first_number: Size = 1, last_morning: Size, low: F64, high: F64, step: F64 }
 
-pub fn draw(series: [Series], film: Reel, width: F64) -> List<Html> {
+pub fn draw(series: [Series], film: Reel, width: F64, mark: Mark?) -> List<Html> {
   last = film.frames[film.frames.size - 1].morning
   averages =
     series.flat_map(one => film.mornings_through(last).map(morning => one.average_on(morning)))
-  axes = Axes.around(averages, last, width)
+  axes = Axes { ..Axes.around(averages, last, width), first_number: series[0].story.first_number }
   note = "On the maps, a wider road has more cars, and a redder one is slowed more by them."
   var parts: List<Html> = [
     svg.rect(vec2(0.0, 0.0), vec2(width, height), 12, "white", stroke: svg.rule),
@@ -35,6 +39,7 @@ pub fn draw(series: [Series], film: Reel, width: F64) -> List<Html> {
     axes.draw(),
   ]
 
+  if mark is some(marked) { parts.push(axes.draw_mark(marked)) }
   for index, one in series {
     // The lower line is thicker, so that it still shows where the two agree.
     thickness = if index == 0 { 5.0 } else { 2.5 }
@@ -91,16 +96,41 @@ fn Axes.draw(self) -> Html {
     minutes += @step
   }
 
-  days_apart = round_step(max(F64(@last_morning) / 12.0, 1.0)).round().to_int()
-    else panic("it's below the last morning")
-  var days: List<Int> = [1]
-  for day in days_apart..=@last_morning + 1 by days_apart { days.push_unique(day) }
-  for day in days {
-    at = @point(day - 1, @low) + vec2(0.0, 19.0)
+  for day in @days() {
+    at = @point(day - @first_number, @low) + vec2(0.0, 19.0)
     parts.push(svg.text(at, Font { ..font, anchor: :middle }, day.with_commas()))
   }
 
   Html.join(parts)
+}
+
+// The numbers of the mornings that get a label.
+fn Axes.days(self) -> List<Int> {
+  days_apart = round_step(max(F64(@last_morning) / 12.0, 1.0)).round().to_int()
+    else panic("it's below the last morning")
+  var days: List<Int> = [@first_number]
+  for day in days_apart..=@first_number + @last_morning by days_apart {
+    // A label that's any nearer to the first could run into it.
+    if 2 * (day - @first_number) >= days_apart { days.push(day) }
+  }
+
+  days
+}
+
+// A dashed line, with its words above the plot on the side that has more room.
+fn Axes.draw_mark(self, mark: Mark) -> Html {
+  bottom = @point(mark.morning, @low)
+  top = vec2(bottom.x, plot_top - 11.0)
+  (anchor, gap) = if top.x < @width / 2.0 {
+    (svg.Anchor.start, 6.0)
+  } else {
+    (svg.Anchor.end, -6.0)
+  }
+
+  Html.join([
+    svg.line([top, bottom], svg.ink, 1.0, dashes: "3 4"),
+    svg.text(top + vec2(gap, 7.0), Font { size: 12, anchor }, mark.words),
+  ])
 }
 
 test "the axis is in round numbers, and has room for a flat line" {
@@ -109,6 +139,16 @@ test "the axis is in round numbers, and has room for a flat line" {
   expect textbook.point(0, 85.0) == vec2(plot_left, plot_top)
   expect textbook.point(50, 65.0) == vec2(1000.0 - right_margin, plot_bottom)
   expect Axes.around([0.0], 0, 1000.0).point(0, 0.0) == vec2(plot_left, plot_bottom)
+}
+
+test "the mornings' labels are apart, wherever they begin" (first: u16, last_morning: u16) {
+  axes = Axes { ..Axes.around([0.0], last_morning, 1232.0), first_number: 1 + Size(first) }
+  days = axes.days()
+  expect days[0] == axes.first_number and days[days.size - 1] <= days[0] + last_morning
+  for at in 1..days.size {
+    gap = axes.point(days[at] - days[0], 0.0).x - axes.point(days[at - 1] - days[0], 0.0).x
+    expect gap > 45.0
+  }
 }
 
 test "every average is inside the plot" (first: u32, second: u32, last_morning: u16) {

@@ -1,5 +1,7 @@
 // Rule 7 in NOTES.md. These tests play the picture, and compare all that it shows with the model
 // that the report is compared with.
+import ./change { Action }
+import ./change_figures { Trial }
 import ./figures { Day, shown }
 import ./geometry { Point }
 import ./model { Journey, Link, Model, ModelRoad, Spot }
@@ -11,8 +13,9 @@ import ./study { Study }
 import ./viewer { Element }
 import ./minutes { Minutes }
 
-// What one panel should show.
-data Story { heading: Text, days: List<Day> }
+// What one panel should show. The report calls its first morning `first`, and `change` is the
+// caption of its second, if a road changes then.
+data Story { heading: Text, days: List<Day>, first: Size = 1, change: Text? = none }
 
 fn stories(plain: Model, habits: Habits) -> List<Story> {
   open = figures.days(plain, none, habits)
@@ -37,10 +40,10 @@ fn Panel.of(panel: Element) -> Panel {
   Panel { heading: panel.all("text")[0], map, roads, readout, rows: page.all("g") }
 }
 
-// The morning that the caption names, counted from 0.
-fn Panel.morning(self) -> Size {
+// The morning that the caption names, counted from the one that's called `first`.
+fn Panel.morning(self, first: Size) -> Size {
   (_, some(rest)) = @readout.texts()[0].cut_text("orning ") else panic("it names no morning")
-  Size((rest.cut(':').0.replace(",", "").to_int() else panic("it's not a number")) - 1)
+  Size((rest.cut(':').0.replace(",", "").to_int() else panic("it's not a number")) - first)
 }
 
 // Returns the mornings that the film shows.
@@ -49,13 +52,27 @@ fn check_film(plain: Model, habits: Habits) -> List<Size> {
   told = stories(plain, habits)
   conclusion = figures.conclusion(plain, habits)
   check_conclusion(film.at(none), conclusion)
+  for moment in film.moments() { check_conclusion(film.at(moment), conclusion) }
+  check_positions(panels_of(film.at(none)), told)
+  mornings = check_frames(film, told)
+  longest = told.map(story => story.days.size).max() else panic("there's a panel")
+  expect min(longest, 61) <= mornings.size <= min(longest, 62)
+  mornings
+}
 
+// The last group is the chart.
+fn panels_of(screen: Element) -> List<Panel> {
+  groups = screen.all("g")
+  groups[..groups.size - 1].map(panel => Panel.of(panel))
+}
+
+// Checks the panels and the chart at every moment, and returns the mornings that they show.
+fn check_frames(film: Element, told: [Story]) -> List<Size> {
   // A viewer that can't animate shows the settled traffic.
   expect film.at(none).all("g").last() == film.at(0.99999).all("g").last()
-  still = film.at(none).all("g")[..told.size].map(panel => Panel.of(panel))
-  listed = listed_routes(still[0], plain)
+  still = panels_of(film.at(none))
+  listed = listed_routes(still[0], told[0].days[0].plain)
   check_busiest(listed, told)
-  check_positions(still, told)
   for index, story in told {
     check_panel(still[index], story, story.days.size - 1, listed)
     check_looks_settled(still[index].rows)
@@ -66,11 +83,10 @@ fn check_film(plain: Model, habits: Habits) -> List<Size> {
   var mornings = List<Size>(), strokes = List<Stroke>()
   for page, moment in moments {
     now = film.at(moment)
-    check_conclusion(now, conclusion)
     screen = now.all("g")
     expect screen.size == told.size + 1
-    panels = screen[..told.size].map(panel => Panel.of(panel))
-    today = panels.map(panel => panel.morning()).max() else panic("there's a panel")
+    panels = panels_of(now)
+    today = panels.map(panel => panel.morning(told[0].first)).max() else panic("there's a panel")
     expect mornings.all(earlier => earlier < today)
     mornings.push(today)
     for index, panel in panels {
@@ -90,10 +106,105 @@ fn check_film(plain: Model, habits: Habits) -> List<Size> {
 
   check_key(strokes)
   expect dots.all(in_panel => not in_panel.is_empty())
-  longest = told.map(story => story.days.size).max() else panic("there's a panel")
   expect mornings[0] == 0 and told.all(story => mornings.has(story.days.size - 1))
-  expect min(longest, 61) <= mornings.size <= min(longest, 62)
   mornings
+}
+
+// The left panel's story, and the right one's.
+fn change_stories(trial: Trial) -> List<Story> {
+  (before, after, first) = (trial.before(), trial.days_after(), trial.days_before().size)
+  diverted = trial.diverted()
+  event: Text = if trial.action == :close {
+    "closes, and {diverted.with_commas()} {if diverted == 1 { "driver is" } else { "drivers are" }} diverted"
+  } else if after.size == 1 {
+    "opens, and no driver can gain alone"
+  } else {
+    "opens, and everybody keeps their route"
+  }
+
+  lead = if after.size == 1 { "Settled on morning" } else { "Morning" }
+  change = "{lead} {(first + 1).with_commas()}: the road {event}."
+  (left, right) = if trial.action == :open {
+    ("opens", "stays closed")
+  } else {
+    ("closes", "stays open")
+  }
+
+  [
+    Story { heading: "R{trial.road} {left}", days: [before] + after, first, change },
+    Story { heading: "R{trial.road} {right}", days: [before], first },
+  ]
+}
+
+// Returns the mornings that the film shows, counted from the last before the change.
+fn check_change_film(trial: Trial) -> List<Size> {
+  whole = viewer.read(picture.draw_change(trial.run()))
+  told = change_stories(trial)
+
+  // Without the group that has its last lines, and the chart's mark, it's like any other film.
+  var film = copy whole
+  _ = film.children.remove(
+    film.children.find_where(child => child.tag == "g") else panic("it has groups")
+  )
+  edit chart = film.children[film.children.size - 1]
+  check_mark(edit chart, "{told[0].heading} on morning {(told[0].first + 1).with_commas()}")
+  mornings = check_frames(film, told)
+  expect mornings[..2] == [0, 1]
+  expect min(told[0].days.size, 61) <= mornings.size <= min(told[0].days.size, 62)
+
+  still = panels_of(film.at(none))
+  if trial.action == :open {
+    check_positions(still, told)
+  } else {
+    check_positions(still.reversed(), told.reversed())
+    check_dots_keep_off(film, told[0].days[1])
+  }
+
+  // Nothing stands under the title until the last morning.
+  moments = whole.moments()
+  conclusion = trial.conclusion()
+  expect moments == film.moments()
+  for moment in moments[..moments.size - 1] {
+    expect whole.at(moment).all("text").size == 1 and whole.at(moment).all("g").size == 3
+  }
+
+  for screen in [whole.at(none), whole.at(moments[moments.size - 1]), whole.at(0.99999)] {
+    expect screen.all("g")[0].texts().map(line => line.replace("&#39;", "'")) == conclusion
+  }
+
+  expect whole.all("desc")[0].words.replace("&#39;", "'") == conclusion.join(" ")
+
+  // It lingers before the change, on it and at the end.
+  duration =
+    viewer.number(dots_of(film.all("g")[0])[0].children[0].attribute("dur").trim_suffix("s"))
+  ends = moments + [1.0]
+  expect [0, 1, moments.size - 1].all(page => (ends[page + 1] - ends[page]) * duration > 3.4)
+  expect duration <= 32.5
+  mornings
+}
+
+// The mark is an upright line through the second point of the chart's. This takes it off the chart.
+fn check_mark(edit chart: Element, words: Str) {
+  at = chart.children.find_where(child => child.words == words) else panic("the chart has no mark")
+  label = chart.children.remove(at)
+  [top, bottom] = chart.children.remove(at - 1).points() else panic("a mark is straight")
+  point = chart.at(none).all("g")[0].children[0].points()[1]
+  expect top.x == point.x and bottom.x == point.x and top.y < point.y <= bottom.y
+  expect (label.position() - top).length() < 12.0
+  expect label.attribute("text-anchor") == if point.x < 616.0 { "start" } else { "end" }
+}
+
+// Once a road has closed, every dot that's seen in the left panel is on a route that's still open.
+fn check_dots_keep_off(film: Element, day: Day) {
+  closing = film.moments()[1]
+  lanes = drawn_lanes(panels_of(film.at(closing))[0], day)
+  ways = day.plain.groups()
+    .flat_map(group => day.plain.routes(group.home, group.work, day.closed))
+    .map(route => route.flat_map(lane => copy lanes[lane].points))
+
+  dots = dots_of(film.all("g")[0])
+  for dot in dots.filter(dot => dot.changes[2].0 > closing) { expect ways.has(path_of(dot)) }
+  expect dots.any(dot => dot.changes[1].0 < closing)
 }
 
 // The conclusion is all that stands under the title. It's also what a screen reader says.
@@ -111,8 +222,10 @@ fn check_panel(panel: Panel, story: Story, today: Size, listed: [Route]) {
 }
 
 fn caption(story: Story, today: Size) -> Text {
-  if today >= story.days.size - 1 {
-    return "Settled on morning {story.days.size.with_commas()}: no driver can gain alone."
+  if today == 1 and story.change is some(words) { return words }
+  if today >= story.days.size - 1 or (today == 0 and story.change is not none) {
+    number = story.first + min(today, story.days.size - 1)
+    return "Settled on morning {number.with_commas()}: no driver can gain alone."
   }
 
   if today == 0 {
@@ -128,7 +241,7 @@ fn caption(story: Story, today: Size) -> Text {
     "{day.switches.with_commas()} switches, and the last"
   }
 
-  "Morning {(today + 1).with_commas()}: {who} saves {saving} min."
+  "Morning {(story.first + today).with_commas()}: {who} saves {saving} min."
 }
 
 // A label has its road's name, and then a line for each direction.
@@ -201,7 +314,9 @@ fn drawn_lanes(panel: Panel, day: Day) -> Map<Size, Stroke> {
 
 // Right figures would still mislead if they stood by the wrong road, or the wrong road were marked.
 fn check_positions(panels: [Panel], told: [Story]) {
-  open = told[0].days[0]
+  [open, closed] = [told[0], told[told.size - 1]].map(story => copy story.day(story.days.size))
+    else panic("there are two")
+
   lanes = drawn_lanes(panels[0], open)
   for index, panel in panels {
     expect panel.map.all("text").map(name => name.words) == Spot.all.map(spot => Text(spot.letter))
@@ -220,7 +335,7 @@ fn check_positions(panels: [Panel], told: [Story]) {
     if index == 1 { marks.extend(panel.roads.all("path").last_items(1)) }
     expect marks.size == told.size - 1 + index
     for mark in marks {
-      lane = open.plain.links().find_where(link => told[1].days[0].closed == Size(link.road))
+      lane = open.plain.links().find_where(link => closed.closed == Size(link.road))
         else panic("the second panel has a closed road")
 
       expect mark.points().size == lanes[lane].points.size
@@ -261,11 +376,16 @@ fn dots_of(panel: Element) -> List<Element> {
   dots.all("circle")
 }
 
+fn path_of(dot: Element) -> List<Point> {
+  stops = dot.children[0].attribute("values").split(';').map(stop => viewer.point(stop, ','))
+  stops[1..stops.size - 1]
+}
+
 // A dot drives along a route that somebody takes on the morning when it leaves, in its row's color.
 fn check_dot(dot: Element, lanes: Map<Size, Stroke>, panel: Panel, day: Day, listed: [Route]) {
-  stops = dot.children[0].attribute("values").split(';').map(stop => viewer.point(stop, ','))
+  path = path_of(dot)
   flow = day.flows.first_where(flow => {
-    flow.route.flat_map(lane => copy lanes[lane].points) == stops[1..stops.size - 1]
+    flow.route.flat_map(lane => copy lanes[lane].points) == path
   }) else panic("nobody takes the dot's route")
 
   row = panel.rows[listed.find(flow.route) else listed.size]
@@ -389,7 +509,7 @@ fn check_chart(chart: Element, panels: [Panel], told: [Story], mornings: [Size])
     expect (tip.position() - points[points.size - 1]).length() <= 0.15
     for at, morning in mornings {
       day = told[index].day(morning)
-      expect across.has(F64(morning + 1), points[at].x)
+      expect across.has(F64(told[index].first + morning), points[at].x)
       expect up.has(F64(day.total()) / F64(day.commuters()), points[at].y)
       expect up.ticks[up.ticks.size - 1].1 <= points[at].y <= up.ticks[0].1
       expect points[at].x <= grid[0].points()[1].x
@@ -459,4 +579,30 @@ test "with more routes than rows, the quietest are counted together" (small: Sma
 
   expect figures.settled(plain, none, small.habits()).flows.size == 10
   _ = check_film(plain, small.habits())
+}
+
+test "every moment of a change's film agrees with the model" (
+  sketch: Sketch,
+  action: Action,
+  choice: u8,
+  small: SmallHabits,
+) {
+  set_time_limit(120s)
+  if Trial.pick(sketch.model(), action, choice, small.habits()) is some(trial) {
+    _ = check_change_film(trial)
+  }
+}
+
+test "so does the film of a shortcut" (paradox: Paradox, action: Action, small: SmallHabits) {
+  set_time_limit(120s)
+  _ = check_change_film(Trial { plain: paradox.model(), action, road: 4, habits: small.habits() })
+}
+
+test "a sampled film still shows the change, under the report's numbers" {
+  set_time_limit(120s)
+  plain = samples.braess(8000, highway: 9000, shortcut: 0)
+  (action, last) = each((Action.open, 1144), (Action.close, 573))
+  mornings =
+    check_change_film(Trial { plain, action, road: 4, habits: Habits { pace: 7, seed: 1 } })
+  expect mornings.size == 62 and mornings.last() == last
 }

@@ -1,9 +1,12 @@
-// The picture: the town with every road open, beside the town without the road that was chosen.
+// The picture: the town with every road open, beside the town without the road that was chosen. Or
+// else the town in which a road opens or closes, beside the one in which it doesn't.
 import markup
 import unicode
 import vectors { vec2 }
 import ./cars
-import ./chart { Series }
+import ./change { Change }
+import ./change_report
+import ./chart { Mark, Series }
 import ./layout { Layout }
 import ./minutes { Minutes, rounded }
 import ./mornings { Habits, Run }
@@ -43,11 +46,32 @@ data Stage {
 }
 
 pub fn draw(found: Study, habits: Habits) -> Text {
-  town = found.open.settled().network.town
-  panels = panels_for(found, habits)
-  stage = Stage.of(panels, chosen: found.compared().map(pair => pair.0))
   var conclusion: List<Text> = [report.finding(found)]
   if report.warning(found) is some(sentence) { conclusion.push(sentence) }
+  draw_panels(panels_for(found, habits), found.compared().map(pair => pair.0), conclusion)
+}
+
+pub fn draw_change(changed: Change) -> Text {
+  name = Names.of(changed.before.settled().network.town).roads[changed.road]
+  event = "{name} {changed.action.verb}"
+  panels = [
+    Panel { heading: event, color: svg.warm, story: Story.through(changed) },
+    Panel {
+      heading: "{name} {changed.action.otherwise}",
+      color: svg.cool,
+      story: Story.without(changed),
+    },
+  ]
+
+  words = "{event} on morning {changed.morning().with_commas()}"
+  mark = Mark { morning: story.change_morning, words }
+  draw_panels(panels, changed.road, change_report.conclusion(changed), mark)
+}
+
+// `mark` is for the morning on which the chosen road changes, if it does.
+fn draw_panels(panels: [Panel], chosen: Size?, conclusion: [Text], mark: Mark? = none) -> Text {
+  town = panels[0].story.settled().network.town
+  stage = Stage.of(panels, chosen, pause: mark?.morning)
   var parts: List<Html> = [
     svg.text(
       vec2(margin, 44.0),
@@ -56,13 +80,16 @@ pub fn draw(found: Study, habits: Habits) -> Text {
     ),
   ]
 
-  var baseline = finding_baseline - line_height
+  var lines = List<Html>(), baseline = finding_baseline - line_height
   for sentence in conclusion {
     for line in svg.wrapped(sentence, finding_font, width - 2.0 * margin) {
       baseline += line_height
-      parts.push(svg.text(vec2(margin, baseline), finding_font, line))
+      lines.push(svg.text(vec2(margin, baseline), finding_font, line))
     }
   }
+
+  // What a change leads to is held back, so that a class can guess first.
+  parts.push(if mark is none { Html.join(lines) } else { stage.reel.finale(lines) })
 
   // A panel that has no partner goes in the middle.
   panels_top = baseline + 22.0
@@ -76,7 +103,7 @@ pub fn draw(found: Study, habits: Habits) -> Text {
   chart_top = panels_top + stage.panel_height() + 16.0
   series = panels.map(panel => Series { story: panel.story, color: panel.color })
   parts.push(
-    svg.placed(vec2(margin, chart_top), chart.draw(series, stage.reel, width - 2.0 * margin))
+    svg.placed(vec2(margin, chart_top), chart.draw(series, stage.reel, width - 2.0 * margin, mark))
   )
 
   height = chart_top + chart.height + margin
@@ -105,8 +132,8 @@ fn panels_for(found: Study, habits: Habits) -> List<Panel> {
   ]
 }
 
-fn Stage.of(panels: [Panel], chosen: Size?) -> Stage {
-  film = Reel.of(panels.map(panel => panel.story.last_morning()))
+fn Stage.of(panels: [Panel], chosen: Size?, pause: Size?) -> Stage {
+  film = Reel.of(panels.map(panel => panel.story.last_morning()), pause)
   settled = panels.map(panel => copy panel.story.settled())
   shown = panels.flat_map(panel => {
     film.mornings_through(panel.story.last_morning())

@@ -163,3 +163,15 @@ test "any town can be drawn, with no number out of range" (sketch: Sketch) {
   drawing = picture_of(sketch.text())
   expect not drawing.contains("NaN") and not drawing.lower_ascii().contains("infinity")
 }
+
+test "a change's last lines wrap too, with the road's whole name, and the panels make room" {
+  name = "<b>{"W".repeat(150)}"
+  town = samples.read(shortcut_map.replace("The Shortcut", name))
+  still = viewer.read(draw_change(Change.of(town, :open, 4, habits))).at(none)
+  [finale, panel, ..] = still.all("g") else panic("it has lines and panels")
+  expect finale.texts().join("").contains("Opening&lt;b&gt;{"W".repeat(150)}")
+  expect finale.texts().all(line => line.count("W") <= 76)
+
+  lowest = finale.all("text").last() else panic("it has lines")
+  expect panel.attribute("transform").starts_with("translate(24 {lowest.position().y + 22.0})")
+}
