@@ -1,15 +1,21 @@
 // slowroad MAP PICTURE
 //
 // Reads a road map, and reports which road makes the average trip worse by being open. It also
-// saves a picture of the town with and without that road.
+// saves a picture of the town with and without that road. With --open or --close, it shows instead
+// what that one change does to settled traffic.
 import cli
 import io
 import system
+import ./change { Action, Change }
+import ./change_report
 import ./map_file
 import ./mornings { Habits, Pace }
 import ./picture
 import ./report
+import ./routing { Network }
 import ./study { Study }
+import ./town { Town }
+import ./traffic { CutOff, Traffic }
 
 // Finds the road that makes the average trip worse by being open.
 data Options {
@@ -17,10 +23,17 @@ data Options {
   picture: cli.File,   // the SVG file to write
   per_morning: Pace?,  // how many switches a morning may have (1 per 50 commuters, at least 3)
   seed: Int = 1,       // changes which drivers switch first
+  open: Text?,         // let traffic settle without this road, and then open it
+  close: Text?,        // let traffic settle with every road, and then close this one
 }
 
 Options is cli.Cli {
-  map as "MAP", picture as "PICTURE", per_morning as "--per-morning N", seed as "--seed N"
+  map as "MAP",
+  picture as "PICTURE",
+  per_morning as "--per-morning N",
+  seed as "--seed N",
+  open as "--open ROAD",
+  close as "--close ROAD"
 }
 
 // The ways that a run can fail. Each one holds the message for the user.
@@ -41,18 +54,52 @@ fn run(options: Options) {
 
   pace = options.per_morning else mornings.usual_pace(town.commuters())
   habits = Habits { pace, seed: options.seed }
-  found = Study.of(town, habits) catch cut_off {
-    fail Failure.bad_map("there's no route for the commuters {town.journey(cut_off.group)}")
+  (drawing, findings) = if options.open is none and options.close is none {
+    study_roads(town, habits)
+  } else {
+    change_road(town, options, habits)
   }
 
-  drawing = picture.draw(found, habits)
   io.save_or_print(options.picture.path(), add => add(drawing)) catch e {
     fail Failure.write_failed("{e}")
   }
 
-  io.with_stdout(printer => printer(report.text(found, habits))) catch e {
+  io.with_stdout(printer => printer(findings)) catch e {
     fail Failure.write_failed("the report is incomplete: {e.text()}")
   }
+}
+
+// Returns the picture and the report.
+fn study_roads(town: Frozen<Town>, habits: Habits) -> (Text, Text) {
+  found = Study.of(town, habits) catch cut_off { fail no_route(town, cut_off) }
+  (picture.draw(found, habits), report.text(found, habits))
+}
+
+// The same, for --open or --close.
+fn change_road(town: Frozen<Town>, options: Options, habits: Habits) -> (Text, Text) {
+  // A map's own mistakes come before any in these options.
+  _ = Traffic.first_morning(Network { town }) catch cut_off { fail no_route(town, cut_off) }
+
+  (action, name) = match (options.open, options.close) {
+    (some(opening), none) => (Action.open, opening)
+    (none, some(closing)) => (Action.close, closing)
+    else => fail Failure.cannot_start("--open and --close can't be used together")
+  }
+
+  road = town.roads.find_where(road => road.name == name)
+    else fail Failure.cannot_start("the map has no road named \"{name}\"")
+
+  changed = Change.of(town, action, road, habits) catch cut_off {
+    fail Failure.cannot_start(
+      "{name} is the only way for the commuters {town.journey(cut_off.group)}"
+    )
+  }
+
+  (picture.draw_change(changed), change_report.text(changed))
+}
+
+fn no_route(town: Town, cut_off: CutOff) -> Failure {
+  :bad_map("there's no route for the commuters {town.journey(cut_off.group)}")
 }
 
 fn refuse_to_replace_map(map: Path, out: Path) {
