@@ -398,6 +398,23 @@ fn Traffic.move_driver(edit self, from: Size, route: [Size]) {
 }
 
 fn add_drivers(edit flows: List<Flow>, group: Size, route: [Size], drivers: Size) {
+  claim every flow in flows {
+    (flow.group == group and flow.route == route)
+      or any earlier in old flows { earlier.group == flow.group and earlier.route == flow.route }
+  }
+
+  claim every other: Size {
+    members(flows, other) == members(old flows, other) + if other == group { drivers } else { 0 }
+  }
+
+  claim every other: Size {
+    every way: Route {
+      drivers_on(flows, other, way)
+        == drivers_on(old flows, other, way)
+          + if other == group and way == route { drivers } else { 0 }
+    }
+  }
+
   if flows.find_where(flow => flow.group == group and flow.route == route) is some(to) {
     flows[to].drivers += drivers
   } else {
