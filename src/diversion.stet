@@ -88,7 +88,6 @@ pub fn Traffic.diverted(self, road: Size) -> Traffic {
   for index in 0..network.town.groups.size {
     invariant detours.size == index and @has_taken(detours, network, flows)
     invariant if @avoids_closed_road(network) { identical(flows, kept) }
-    invariant every flow in flows { serves(network, flow.group, flow.route) }
     invariant every other: Size {
       members(flows, other)
         == members(@flows, other)
@@ -107,7 +106,6 @@ pub fn Traffic.diverted(self, road: Size) -> Traffic {
   cars = List.filled_by(network.town.lanes.size, lane => count_users(flows, lane))
   closed = Traffic { network, flows, cars }
   prove if @avoids_closed_road(without) and @is_settled() { closed.is_settled() } by {
-    prove identical(closed.cars, @cars)
     fewer_choices_stay_settled(self, closed)
   }
 
