@@ -1,7 +1,7 @@
 #!/usr/bin/env python3
 # Runs the built program on a city of 40 two-way roads and 6,000 commuters. It checks the printed
 # routes against the map with a search of its own, that the picture ends on the same traffic, and
-# that it's XML that can be played.
+# that it's XML that can be played. Then it does the same for opening and closing one road.
 import os
 import random
 import re
@@ -30,8 +30,12 @@ with open("city.map", "w") as file:
     for (home, work), size in GROUPS.items():
         print(f"commuters {home} -> {work}: {size}", file=file)
 
-command = [os.environ["PROGRAM"], "city.map", "city.svg"]
-report = subprocess.run(command, check=True, capture_output=True, encoding="utf-8").stdout
+
+# Returns the report's sections and the picture.
+def run(*options):
+    command = [os.environ["PROGRAM"], "city.map", "city.svg", *options]
+    report = subprocess.run(command, check=True, capture_output=True, encoding="utf-8").stdout
+    return report.split("\n\n"), ElementTree.parse("city.svg")
 
 
 def time(lane, cars):
@@ -110,16 +114,31 @@ def check_panel(panel, table, closed):
     assert texts[texts.index("average trip") - 1] == f"{average} min"
 
 
-_, open_table, _, closed_table, _ = report.split("\n\n")
-picture = ElementTree.parse("city.svg")
+# A browser ignores an animation whose times go backward, or don't pair up with its values.
+def check_animations(picture):
+    animations = [part for part in picture.iter() if part.get("keyTimes")]
+    assert len(animations) > 100
+    for animation in animations:
+        times = [float(share) for share in animation.get("keyTimes").split(";")]
+        assert times == sorted(times) and times[0] == 0 and times[-1] <= 1
+        assert len(times) == len(animation.get("values").split(";"))
+
+
+(_, open_table, _, closed_table, _), picture = run()
+chosen = re.match(r"With (\S+) closed", closed_table)[1]
 open_panel, closed_panel, _ = picture.findall("{*}g")
 check_panel(open_panel, open_table, None)
-check_panel(closed_panel, closed_table, re.match(r"With (\S+) closed", closed_table)[1])
+check_panel(closed_panel, closed_table, chosen)
+check_animations(picture)
 
-# A browser ignores an animation whose times go backward, or don't pair up with its values.
-animations = [part for part in picture.iter() if part.get("keyTimes")]
-assert len(animations) > 100
-for animation in animations:
-    times = [float(share) for share in animation.get("keyTimes").split(";")]
-    assert times == sorted(times) and times[0] == 0 and times[-1] <= 1
-    assert len(times) == len(animation.get("values").split(";"))
+for option, start, closed_before, closed_after in [
+    ("--open", closed_table, chosen, None),
+    ("--close", open_table, None, chosen),
+]:
+    (_, before, after, _, conclusion), picture = run(option, chosen)
+    assert before.splitlines()[1:] == start.splitlines()[1:]
+    last_lines, changed_panel, unchanged_panel, _ = picture.findall("{*}g")
+    check_panel(changed_panel, after, closed_after)
+    check_panel(unchanged_panel, before, closed_before)
+    assert still_texts(last_lines) == conclusion.splitlines()
+    check_animations(picture)
