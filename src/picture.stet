@@ -14,6 +14,7 @@ import ./names { Names }
 import ./reel { Reel }
 import ./report
 import ./route_board { Board }
+import ./routing { Network }
 import ./story { Story }
 import ./street_map { Peaks }
 import ./study { Study }
@@ -117,19 +118,22 @@ fn draw_panels(panels: [Panel], chosen: Size?, conclusion: [Text], mark: Mark? =
   document.xml()
 }
 
-// A study only keeps the end of each closure's run, so the chosen one is run again. The same habits
-// give the same run.
 fn panels_for(found: Study, habits: Habits) -> List<Panel> {
-  open = Story.of(found.open)
   (road, closed) = found.compared()
-    else return [Panel { heading: "Every road open", color: svg.warm, story: open }]
+    else return [Panel { heading: "Every road open", color: svg.warm, story: Story.of(found.open) }]
 
   name = Names.of(closed.network.town).roads[road]
-  run = Run.until_settled(closed.network, habits) catch _ { panic("this run has settled once") }
+  without = retold(closed.network, habits)
   [
-    Panel { heading: "{name} open", color: svg.warm, story: open },
-    Panel { heading: "{name} closed", color: svg.cool, story: Story.of(run) },
+    Panel { heading: "{name} open", color: svg.warm, story: Story.of(found.open) },
+    Panel { heading: "{name} closed", color: svg.cool, story: without },
   ]
+}
+
+// A study only keeps the end of each closure's run, so the chosen one is run again. The same habits
+// give the same run. It can be large, so it's dropped before the other panel's story is made.
+fn retold(network: Network, habits: Habits) -> Story {
+  Story.of(Run.until_settled(network, habits) catch _ { panic("this run has settled once") })
 }
 
 fn Stage.of(panels: [Panel], chosen: Size?, pause: Size?) -> Stage {
