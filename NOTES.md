@@ -51,4 +51,6 @@ None.
 - In the picture's panels, a place's or a road's name that's over 20 columns wide loses its middle. If it would then read the same as another, it gets a number, as in "(2)".
 - The picture's finding and warning have the road's whole name, and wrap if they might not fit. The panels move down to make room.
 - In the film of a change, the right panel keeps the caption of the morning on which its traffic settled. A screen reader is given the report's last two lines from the start.
+- The chart of a change begins at the morning before it. Its axes fit the whole film from the start, so they can hint at the answer.
+- If `--open` or `--close` is given twice, the last one counts.
 - When a road closes in the film, the dots whose route takes it vanish.
