@@ -10,7 +10,8 @@ None.
 - **A road is blamed on one run,** and no more seeds are tried. Rules 13 and 14 say when the report speaks of luck.
 - **Places are drawn where the map puts them,** to scale. If two hide each other, the teacher moves them.
 - **A finding that might not fit wraps,** in every picture, as the warning does.
-- **Times keep their nine decimal places.**
+- **A number that's written in a map has at most nine decimal places.** The times that are worked out from it have no such limit.
+- **Any term can be divided by any whole number from 1 up.** An unusual mix of divisors may be refused, so long as classroom maps have plenty of room. README.md gives the limit.
 - **A map has no limit of size.** README.md gives the measured time of a large one.
 - **The review's fixes stand:** an empty route's time counts the joiner's own car, captions count switches, long names stay distinct, and only a picture or an empty file is replaced.
 
@@ -23,7 +24,7 @@ None.
 6. A closure never looks good because it left somebody with no way to work.
 7. The picture shows the same mornings and trip times as the report, and each morning's own figures on the way there.
 8. A road is said to slow everyone only if, in each group, the quickest trip with it is longer than the slowest trip without it. A change ends "Everyone is slower" just when, in each group, every trip after it is longer than every trip before, and "Everyone is quicker" for the reverse.
-9. A well-formed map on which everybody has a route is always studied to the end, unless rule 19 refuses the options.
+9. A well-formed map on which everybody has a route is always studied to the end, unless its times or its divisors are over their limits, or rule 19 refuses the options.
 10. In settled traffic, the picture never shows an empty route as quicker than one that's taken for the same journey.
 11. No two places, roads or listed routes have the same name in the picture.
 12. Saving the picture never destroys a file that isn't a picture.
@@ -34,6 +35,7 @@ None.
 17. If nobody can gain by the opened road, or nobody used the closed one, nobody ever moves.
 18. The film of a change always shows the morning before it, its own morning and the last, and lingers on each. The report's last two lines only appear on the last.
 19. Both options together, a road that isn't in the map and a road that's some group's only way are refused with exit code 2, and no report or picture. A map's own mistakes come first.
+20. Dividing never rounds a time. Trips that tie on the blackboard tie in the program, and the smallest gain is a gain: in the study, with `--open` and `--close`, and in the picture.
 
 ## Other rules
 - Each switcher is drawn at random from the drivers who can gain, and takes their quickest route. The same map and options always give the same output.
@@ -44,7 +46,7 @@ None.
 - Times are compared exactly, and shown to two decimal places. A difference that would round to 0.00 is shown as "under 0.01".
 - Two `commuters` lines for the same journey make one group. A group with no route while every road is open is a mistake in the map.
 - Names are case-sensitive, and can't contain a colon. Two places can't share a name or a spot, two roads can't share a name, and no road or journey ends where it starts.
-- A map is refused if its roads' times, with every commuter on every road, add up to more than 4 billion minutes.
+- A map is refused if its roads' times, with every commuter on every road, add up to more than 4 billion minutes. That's after dividing, and exact. If its divisors are over their limit too, it may be told of those first.
 - The picture only replaces a file that's empty or begins with `<svg`, as an earlier picture does. Any other file of its name is left alone, with exit code 2.
 - The film loops, and lasts at most about half a minute, so a run of more than 61 mornings is sampled. A viewer that can't animate shows the settled traffic.
 - The dots are a steady sample of the traffic, and not one for each driver. The picture lists the seven busiest routes in full, and counts the rest together. A listed route that nobody takes that morning shows what it would take a driver who moved to it alone, and the longest such time if that depends on who moves.
