@@ -1,8 +1,9 @@
 // What opening or closing a road does to settled traffic, in words and tables.
 import ./change { Change }
-import ./minutes { Minutes, difference, rounded }
+import ./minutes { Minutes, Ticks, difference, rounded }
 import ./report { heading, indented_table, routes_table }
 import ./study { slows_everyone }
+import ./town { Town }
 import ./traffic { Traffic }
 
 pub fn text(changed: Change) -> Text {
@@ -38,7 +39,8 @@ fn first_effect(changed: Change) -> Text {
     // Traffic had settled without the road, so the first switch can only be to a route that has it.
     :open => {
       first = changed.after.first_switch else return "No driver can gain by taking it."
-      "The first driver to take it saves {difference(first.before - first.after)} minutes."
+      saving = changed.after.settled().in_minutes(first.before - first.after)
+      "The first driver to take it saves {difference(saving)} minutes."
     }
     :close => {
       drivers = changed.diverted_drivers()
@@ -53,7 +55,8 @@ fn finding(changed: Change) -> Text {
   before = changed.before.settled()
   after = changed.after.settled()
   subject = "{changed.action.gerund} {road_name(changed)}"
-  (gap, direction) = shift(before.total(), after.total(), before.network.town.commuters())
+  town = before.network.town
+  (gap, direction) = shift(town, before.total(), after.total(), town.commuters())
     else return "{subject} leaves the average trip the same."
 
   everyone = if slows_everyone(after, before) {
@@ -74,9 +77,9 @@ fn journeys_table(before: Traffic, after: Traffic) -> Text {
     (earlier, later) = (before.journey_total(index), after.journey_total(index))
     rows.push([
       town.journey(index),
-      rounded(per_driver(earlier, group.size)),
-      rounded(per_driver(later, group.size)),
-      if shift(earlier, later, group.size) is some((gap, direction)) {
+      rounded(per_driver(town, earlier, group.size)),
+      rounded(per_driver(town, later, group.size)),
+      if shift(town, earlier, later, group.size) is some((gap, direction)) {
         "{gap} {direction}"
       } else {
         "none"
@@ -88,10 +91,12 @@ fn journeys_table(before: Traffic, after: Traffic) -> Text {
 }
 
 // How far these drivers' average trip has moved and which way, given the totals of their trips.
-fn shift(before: i128, after: i128, drivers: Int) -> (Text, Text)? {
+fn shift(town: Town, before: i128, after: i128, drivers: Int) -> (Text, Text)? {
   if after == before { return none }
   direction: Text = if after > before { "longer" } else { "shorter" }
-  (difference(per_driver(after - before, drivers)), direction)
+  (difference(per_driver(town, after - before, drivers)), direction)
 }
 
-fn per_driver(total: i128, drivers: Int) -> Minutes { Minutes.units(Int(total / drivers)) }
+fn per_driver(town: Town, total: i128, drivers: Int) -> Minutes {
+  town.in_minutes(Ticks(total / drivers))
+}

@@ -1,9 +1,9 @@
 // How long a road takes as its traffic grows: a formula such as `5 + n/10 + 0.002 n^2`, where n is
 // the number of cars.
 import scan
-import ./minutes { Minutes }
+import ./minutes { Minutes, Ticks }
 
-data Term { factor: Minutes, power: Size } where factor >= 0
+data Term { factor: Ticks, power: Size } where factor >= 0
 
 pub type Curve { terms: List<Term> }
 
@@ -15,25 +15,39 @@ pub table Problem | message: Str {
 }
 
 // The formula's value, with no limit on its size.
-pub spec fn Curve.exact_time(self, cars: Int) -> Minutes {
+pub spec fn Curve.exact_time(self, cars: Int) -> Ticks {
   claim if cars >= 0 { result >= 0 }
 
   @terms.sum(term => term.factor * cars.power(term.power))
 }
 
 // The time that the road takes with this many cars on it, or none if that's too large to hold.
-pub fn Curve.checked_time(self, cars: Size) -> Minutes? {
+pub fn Curve.checked_time(self, cars: Size) -> Ticks? {
   claim if result is some(time) { time == @exact_time(cars) and time >= 0 }
-  claim if result is none { @exact_time(cars).units > Int.max_value() }
+  claim if result is none { i128(@exact_time(cars)) > i128.max_value() }
 
-  var total: Minutes = 0
-  for term in @terms {
-    if term.factor == 0 { continue }  // Its power may be too large to hold.
-    growth = try cars.checked_pow(term.power)
-    total = try total.checked_add(Minutes.units(try term.factor.units.checked_mul(growth)))
+  var total: i128 = 0
+  for term in @terms { total = try total.checked_add(try term.checked_time(cars)) }
+
+  Ticks(total)
+}
+
+fn Term.checked_time(self, cars: Size) -> i128? {
+  claim terminates
+  claim if result is some(time) { time == Int(@factor) * cars.power(@power) }
+  claim if result is none { Int(@factor) * cars.power(@power) > i128.max_value() }
+
+  var time = i128(@factor), left = @power
+  while left > 0 {
+    invariant time * cars.power(left) == Int(@factor) * cars.power(@power)
+
+    // A power can be huge, so this stops once multiplying changes nothing, or overflows.
+    if time == 0 or cars == 1 { break }
+    time = try time.checked_mul(cars)
+    left -= 1
   }
 
-  total
+  time
 }
 
 const digits = ascii_set("0123456789")
@@ -71,7 +85,7 @@ fn read_term(edit scanner: scan.Scanner) -> Term {
   divisor = if scanner.eat_token("/") { read_whole(edit scanner) } else { 1 }
   if divisor == 0 { fail Problem.divides_by_zero }
   if factor.units % divisor != 0 { fail Problem.inexact }
-  Term { factor: factor.div(divisor, :down), power }
+  Term { factor: Ticks(factor.units / divisor), power }
 }
 
 fn read_whole(edit scanner: scan.Scanner) -> Size {

@@ -1,4 +1,6 @@
-fn time_of(formula: Str, cars: Size) -> Minutes? { parse(formula).checked_time(cars) }
+fn time_of(formula: Str, cars: Size) -> Minutes? {
+  Minutes.units(try Int.of(i128(try parse(formula).checked_time(cars))))
+}
 
 test "each way of writing a term" {
   expect time_of("45", 7) == 45

@@ -234,7 +234,7 @@ fn caption(story: Story, today: Size) -> Text {
 
   day = story.days[today]
   switch = day.last_switch else panic("a later morning has a switch")
-  saving = figures.shown_gap(switch.before, day.trip(switch.joined))
+  saving = figures.shown_gap(Minutes.units(Int(switch.before)), day.trip(switch.joined))
   who = if day.switches == 1 {
     "one driver switches, and"
   } else {

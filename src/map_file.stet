@@ -1,7 +1,7 @@
 // Reads a map file, whose format is in README.md.
 import unicode
 import ./curve
-import ./minutes { Minutes }
+import ./minutes { Minutes, Ticks }
 import ./town { Group, Lane, Place, Road, Town }
 
 // `line` is none for a problem with the map as a whole.
@@ -41,7 +41,7 @@ pub fn parse(text: Str) -> Town {
   }
 
   Draft { title, places, roads, lanes, groups } = take draft
-  Town { title: title else "The Road That Slows Everyone", places, roads, lanes, groups }
+  Town { title: title else "The Road That Slows Everyone", places, roads, lanes, groups, scale: 1 }
 }
 
 fn Draft.read_line(edit self, line: Str) {
@@ -147,7 +147,7 @@ fn Draft.find_place(self, name: Str) -> Size {
 // A lane never gets quicker as it fills, so no trip takes longer than all the lanes do when full.
 fn Draft.has_times_that_fit(self) -> Bool {
   everyone = @groups.sum(group => group.size)
-  var left = longest_trip
+  var left = Ticks(longest_trip.units)
   for lane in @lanes {
     time = @roads[lane.road].curve.checked_time(everyone) else return false
     if time > left { return false }

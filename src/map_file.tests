@@ -17,7 +17,7 @@ test "the textbook map" {
   expect map.places[2] == Place { name: "Farm", x: 3.0, y: -1.6 }
   expect map.lanes[4] == Lane { road: 4, from: 1, to: 2 }
   expect map.groups == [Group { home: 0, work: 3, size: 4000 }]
-  expect map.lane_time(0, 2500) == 25
+  expect map.in_minutes(map.lane_time(0, 2500)) == 25
   expect map.journey(0) == "Home → Work"
   expect map.road_names([0, 4]) == "Mill Lane, The Shortcut"
 }

@@ -1,6 +1,13 @@
-// Travel times. They're exact decimals, so rounding can never turn a tie into a gain.
+// Travel times. They're worked out in whole ticks, so rounding can never turn a tie into a gain.
 
+// A time as a map writes it, or as it's about to be shown.
 pub type Minutes = Decimal(9)
+
+// An exact time. How long a tick is depends on the town's Scale.
+pub type Ticks = distinct i128
+
+// How many ticks make a billionth of a minute, which is the last place of Minutes.
+pub type Scale = i128 where it >= 1
 
 type Hundredths = Decimal(2)
 

@@ -1,5 +1,5 @@
 import ./model { four_places }
-import ./samples { Sketch, Small }
+import ./samples { Sketch, Small, ticks }
 
 fn textbook(closed: Size?) -> Run {
   network = Network { town: samples.read(samples.shortcut_map), closed }
@@ -16,7 +16,9 @@ test "the textbook town settles at 80 minutes with the shortcut, and 65 without"
 test "a run can go on from settled traffic, once a road has opened" {
   run = Run.starting_with(textbook(4).settled().reopened(), Habits { pace: 80, seed: 1 })
   expect run.mornings[0].traffic.cars == [2000, 2000, 2000, 2000, 0]
-  expect run.first_switch?.before == 65 and run.first_switch?.after == 40.01
+  town = run.settled().network.town
+  expect run.first_switch?.before == ticks(town, 65)
+    and run.first_switch?.after == ticks(town, 40.01)
   expect run.mornings.size == 51 and run.settled().average() == 80
 }
 

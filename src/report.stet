@@ -35,7 +35,7 @@ pub fn finding(found: Study) -> Text {
 
   open = found.open.settled()
   name = open.network.town.roads[road].name
-  gap = difference(closed.average() - open.average())
+  gap = average_gap(open, closed)
   if found.verdict is :harmful(_) {
     who = if study.slows_everyone(open, closed) {
       "slows everyone"
@@ -63,7 +63,7 @@ pub fn routes_table(traffic: Traffic) -> Text {
   var rows: List<List<Text>> = [["Journey", "Drivers", "Trip", "Route"]]
   for flow in traffic.flows.sorted_by(flow => (flow.group, -flow.drivers)) {
     if flow.drivers == 0 { continue }
-    trip = rounded(traffic.trip(flow.route))
+    trip = rounded(traffic.in_minutes(traffic.trip(flow.route)))
     rows.push([
       town.journey(flow.group),
       flow.drivers.with_commas(),
@@ -108,7 +108,11 @@ fn unused_note(open: Traffic, closed: Traffic) -> Text {
 fn change(open: Traffic, closed: Traffic) -> Text {
   if closed.total() == open.total() { return "none" }
   direction = if closed.total() < open.total() { "shorter" } else { "longer" }
-  "{difference(closed.average() - open.average())} {direction}"
+  "{average_gap(open, closed)} {direction}"
+}
+
+fn average_gap(open: Traffic, closed: Traffic) -> Text {
+  difference(open.in_minutes(closed.average_ticks() - open.average_ticks()))
 }
 
 pub fn indented_table(rows: [List<Text>], alignments: [unicode.Align]) -> Text {

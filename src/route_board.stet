@@ -87,7 +87,7 @@ fn trip_words(traffic: Traffic, route: Route) -> Text {
     traffic.untaken_trip(traffic.network.town.group_on(route), route)
   }
 
-  "{rounded(time)} min"
+  "{rounded(traffic.in_minutes(time))} min"
 }
 
 data Row { name: List<Text>, color: Text, drivers: Int, trip: Text }

@@ -1,5 +1,5 @@
 // What a route is, and how to find the quickest one.
-import ./minutes { Minutes }
+import ./minutes { Ticks }
 import ./town { Town }
 
 // The lanes that a driver follows, in order.
@@ -31,16 +31,16 @@ pub spec fn Network.is_route(self, lanes: [Size], from: Int, to: Int) -> Bool {
 }
 
 // How long a route takes, given each lane's time.
-pub spec fn length(route: [Size], times: [Minutes]) -> Minutes {
+pub spec fn length(route: [Size], times: [Ticks]) -> Ticks {
   route.sum(lane => times.get(lane) else 0)
 }
 
 // The best way to a place that the search has found so far.
-pub data Way { route: Route, time: Minutes }
+pub data Way { route: Route, time: Ticks }
 
 // Finds the quickest route, given each lane's time. It's the Bellman-Ford algorithm, which is fast
 // enough for a small map, and whose last pass shows that no route is quicker.
-pub fn Network.quickest(self, from: Size, to: Size, times: [Minutes]) -> Way? {
+pub fn Network.quickest(self, from: Size, to: Size, times: [Ticks]) -> Way? {
   require from < @town.places.size, to < @town.places.size, times.size == @town.lanes.size
   proved require every time in times { time >= 0 }
   claim terminates
@@ -82,7 +82,7 @@ pub fn Network.quickest(self, from: Size, to: Size, times: [Minutes]) -> Way? {
 }
 
 // Takes the way through this lane to the place at its end, if that's the best so far.
-fn Network.extend(self, edit ways: List<Way?>, lane: Size, times: [Minutes], from: Size) -> Bool {
+fn Network.extend(self, edit ways: List<Way?>, lane: Size, times: [Ticks], from: Size) -> Bool {
   proved require times.size == @town.lanes.size, lane < times.size
   proved require every time in times { time >= 0 }
   proved require @are_real(ways, from, times)
@@ -95,12 +95,18 @@ fn Network.extend(self, edit ways: List<Way?>, lane: Size, times: [Minutes], fro
   way = ways[ends.from] else return false
   time = way.time + times[lane]
   if ways[ends.to] is some(known) and known.time <= time { return false }
-  ways[ends.to] = Way { route: way.route + [lane], time }
+
+  // This allocates once, where `way.route + [lane]` would copy the route and then grow it.
+  var route = Route()
+  route.reserve(way.route.size + 1)
+  route.extend(way.route)
+  route.push(lane)
+  ways[ends.to] = Way { route, time }
   true
 }
 
 // Whether going through this lane beats the best known way to the place at its end.
-spec fn Network.improves(self, lane: Int, ways: [Way?], times: [Minutes]) -> Bool {
+spec fn Network.improves(self, lane: Int, ways: [Way?], times: [Ticks]) -> Bool {
   if not @is_open(lane) { return false }
   ends = @town.lanes[lane]
   way = time_to(ways, ends.from) else return false
@@ -119,16 +125,16 @@ spec fn unreached(ways: [Way?]) -> Int { ways.count(found => found is none) }
 spec fn time_sum(ways: [Way?]) -> Int {
   claim result >= 0
 
-  ways.sum(found => if found is some(way) { max(way.time.units, 0) } else { 0 })
+  ways.sum(found => if found is some(way) { max(Int(way.time), 0) } else { 0 })
 }
 
-spec fn time_to(ways: [Way?], place: Int) -> Minutes? {
+spec fn time_to(ways: [Way?], place: Int) -> Ticks? {
   if 0 <= place < ways.size and ways[place] is some(way) { way.time } else { none }
 }
 
 // Each way is a route to its place that takes the time it says. The places along it are reached no
 // later, which is why a better way never uses a lane twice.
-spec fn Network.are_real(self, ways: [Way?], from: Int, times: [Minutes]) -> Bool {
+spec fn Network.are_real(self, ways: [Way?], from: Int, times: [Ticks]) -> Bool {
   ways.size == @town.places.size
     and time_to(ways, from) is some(start)
     and start <= 0
@@ -149,7 +155,7 @@ spec fn Network.are_real(self, ways: [Way?], from: Int, times: [Minutes]) -> Boo
 proof fn nothing_is_quicker(
   network: Network,
   ways: [Way?],
-  times: [Minutes],
+  times: [Ticks],
   route: [Size],
   from: Int,
   to: Int,

@@ -1,7 +1,7 @@
 // Maps for the tests: the textbook one, and small generated ones.
 import random
 import ./map_file
-import ./minutes { Minutes }
+import ./minutes { Minutes, Ticks }
 import ./model { Journey, Model, ModelRoad, Spot }
 import ./mornings { Habits }
 import ./town { Town }
@@ -9,6 +9,8 @@ import ./town { Town }
 pub const shortcut_map: Str = embed "../maps/shortcut.map"
 
 pub fn read(text: Str) -> Frozen<Town> { Frozen.of(map_file.parse(text)) }
+
+pub fn ticks(town: Town, time: Minutes) -> Ticks { Ticks(time.units * town.scale) }
 
 // Small numbers, so that ties and roads that take no time are common.
 pub type Small = Int where 0 <= it <= 3

@@ -67,7 +67,7 @@ fn caption(run: Run, morning: Size, number: Size) -> Text {
   today = run.mornings[morning]
   switch =
     today.last_switch else return "Morning {day}: everyone takes a route with the fewest roads."
-  saving = difference(switch.before - switch.after)
+  saving = difference(today.traffic.in_minutes(switch.before - switch.after))
   if today.switches == 1 {
     return "Morning {day}: one driver switches, and saves {saving} min."
   }

@@ -25,7 +25,7 @@ pub fn Peaks.of(shown: [Traffic]) -> Peaks {
 
 // How much longer a lane takes than it would empty.
 fn delay(traffic: Traffic, lane: Size) -> Minutes {
-  traffic.lane_time(lane) - traffic.network.town.lane_time(lane, 0)
+  traffic.in_minutes(traffic.lane_time(lane) - traffic.network.town.lane_time(lane, 0))
 }
 
 pub fn roads(traffic: Traffic, plan: Layout, peaks: Peaks) -> Html {
@@ -81,7 +81,7 @@ fn label(traffic: Traffic, plan: Layout, road: Size) -> Html {
   } else {
     lanes.map(lane => {
       way = if lanes.size > 1 { "{arrow_toward(plan.lanes[lane])} " } else { "" }
-      "{way}{traffic.cars[lane].with_noun("car", "cars")} · {rounded(traffic.lane_time(lane))} min"
+      "{way}{traffic.cars[lane].with_noun("car", "cars")} · {rounded(traffic.lane_minutes(lane))} min"
     })
   }
 

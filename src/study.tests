@@ -49,7 +49,9 @@ fn village(commuters: Int, highway: Minutes, shortcut: Minutes) -> Text {
 
 // Each driver's trip, from the quickest to the slowest.
 fn trips(traffic: Traffic) -> List<Minutes> {
-  traffic.flows.flat_map(flow => List.filled(flow.drivers, traffic.trip(flow.route))).sorted()
+  traffic.flows
+    .flat_map(flow => List.filled(flow.drivers, traffic.in_minutes(traffic.trip(flow.route))))
+    .sorted()
 }
 
 test "everyone is slowed if the luckiest with the road loses to the unluckiest without it" {

@@ -1,6 +1,6 @@
 // The map that the teacher supplies. Places, roads, lanes and groups are known by their indexes.
 import ./curve { Curve }
-import ./minutes { Minutes }
+import ./minutes { Minutes, Scale, Ticks }
 
 // Where a place is drawn. x grows to the right, and y grows upward.
 pub data Place { name: Text, x: F64, y: F64 }
@@ -19,6 +19,7 @@ pub data Town {
   roads: List<Road>,
   lanes: List<Lane>,
   groups: List<Group>,
+  scale: Scale,
 }
   where groups.size > 0,
     every lane in lanes {
@@ -29,16 +30,20 @@ pub data Town {
 pub fn Town.commuters(self) -> Int { @groups.sum(group => group.size) }
 
 // What a lane takes with this many cars on it, by the teacher's formula.
-pub spec fn Town.exact_time(self, lane: Int, cars: Int) -> Minutes {
+pub spec fn Town.exact_time(self, lane: Int, cars: Int) -> Ticks {
   if 0 <= lane < @lanes.size { @roads[@lanes[lane].road].curve.exact_time(cars) } else { 0 }
 }
 
-pub fn Town.lane_time(self, lane: Size, cars: Size) -> Minutes {
+pub fn Town.lane_time(self, lane: Size, cars: Size) -> Ticks {
   claim result == @exact_time(lane, cars) and result >= 0
 
   @roads[@lanes[lane].road].curve.checked_time(cars)
     else panic("a map is only accepted if its times fit with everyone on the road")
 }
+
+// A time to show or draw, and never to compare. Dropping what's beyond nine places doesn't change
+// how it rounds to two.
+pub fn Town.in_minutes(self, time: Ticks) -> Minutes { Minutes.units(Int(i128(time) / @scale)) }
 
 // Names a group's journey, as in "Home → Work".
 pub fn Town.journey(self, group: Size) -> Text {

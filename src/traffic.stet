@@ -2,7 +2,7 @@
 part diversion, potential
 
 import random
-import ./minutes { Minutes }
+import ./minutes { Minutes, Ticks }
 import ./routing { Network, Route }
 import ./town { Town }
 
@@ -84,7 +84,7 @@ pub fn Traffic.first_morning(take network: Network) -> Traffic {
     fails CutOff(cut_off) and is_cut_off(old network, cut_off.group)
   }
 
-  one_each = List<Minutes>.filled(network.town.lanes.size, 1)
+  one_each = List<Ticks>.filled(network.town.lanes.size, 1)
   var flows = List<Flow>()
   for index, group in network.town.groups {
     invariant every flow in flows {
@@ -95,9 +95,7 @@ pub fn Traffic.first_morning(take network: Network) -> Traffic {
 
     way = network.quickest(group.home, group.work, one_each) else fail CutOff { group: index }
     prove every other: Route {
-      if serves(network, index, other) {
-        routing.length(other, one_each).units == 1_000_000_000 * other.size
-      }
+      if serves(network, index, other) { Int(routing.length(other, one_each)) == other.size }
     } by {
       routing.lanes_join(network, other, group.home, group.work)
     }
@@ -116,29 +114,31 @@ fn count_users(flows: [Flow], lane: Size) -> Size {
 }
 
 // What a lane takes, by the teacher's formula, if this many more cars join it.
-spec fn Traffic.exact_lane_time(self, lane: Int, more: Int) -> Minutes {
+spec fn Traffic.exact_lane_time(self, lane: Int, more: Int) -> Ticks {
   @network.town.exact_time(lane, (@cars.get(lane) else 0) + more)
 }
 
-pub spec fn Traffic.exact_trip(self, route: [Size]) -> Minutes {
+pub spec fn Traffic.exact_trip(self, route: [Size]) -> Ticks {
   route.sum(lane => @exact_lane_time(lane, 0))
 }
 
-// All the commuters' trips added up, in the units of Minutes.
+// All the commuters' trips added up, in ticks.
 pub spec fn Traffic.exact_total(self) -> Int {
-  @flows.sum(flow => flow.drivers * @exact_trip(flow.route).units)
+  @flows.sum(flow => flow.drivers * Int(@exact_trip(flow.route)))
 }
 
-pub fn Traffic.lane_time(self, lane: Size) -> Minutes {
+pub fn Traffic.lane_time(self, lane: Size) -> Ticks {
   claim result == @exact_lane_time(lane, 0)
 
   @network.town.lane_time(lane, @cars[lane])
 }
 
-pub fn Traffic.trip(self, route: [Size]) -> Minutes {
+pub fn Traffic.lane_minutes(self, lane: Size) -> Minutes { @in_minutes(@lane_time(lane)) }
+
+pub fn Traffic.trip(self, route: [Size]) -> Ticks {
   claim result == @exact_trip(route)
 
-  var time: Minutes = 0
+  var time: Ticks = 0
   for lane in route { time += @lane_time(lane) }
 
   time
@@ -149,7 +149,7 @@ pub fn Traffic.total(self) -> i128 {
   claim result == @exact_total()
 
   var total: i128 = 0
-  for flow in @flows { total += i128(flow.drivers) * @trip(flow.route).units }
+  for flow in @flows { total += i128(flow.drivers) * i128(@trip(flow.route)) }
 
   total
 }
@@ -158,24 +158,28 @@ pub fn Traffic.total(self) -> i128 {
 pub fn Traffic.journey_total(self, group: Size) -> i128 {
   var total: i128 = 0
   for flow in @flows {
-    if flow.group == group { total += i128(flow.drivers) * @trip(flow.route).units }
+    if flow.group == group { total += i128(flow.drivers) * i128(@trip(flow.route)) }
   }
 
   total
 }
 
-pub fn Traffic.average(self) -> Minutes {
-  claim result.units == @exact_total() / @network.town.groups.sum(group => group.size)
+pub fn Traffic.average_ticks(self) -> Ticks {
+  claim Int(result) == @exact_total() / @network.town.groups.sum(group => group.size)
 
-  Minutes.units(Int(@total() / @network.town.commuters()))
+  Ticks(@total() / @network.town.commuters())
 }
 
+pub fn Traffic.average(self) -> Minutes { @in_minutes(@average_ticks()) }
+
+pub fn Traffic.in_minutes(self, time: Ticks) -> Minutes { @network.town.in_minutes(time) }
+
 // One driver's change of route, with their trip before and after it.
-pub data Switch { group: Size, left: Route, joined: Route, before: Minutes, after: Minutes }
+pub data Switch { group: Size, left: Route, joined: Route, before: Ticks, after: Ticks }
 
 // What a driver's trip would take if they alone moved to another route. They'd be one more car on
 // each lane that they don't use already.
-pub spec fn Traffic.trip_if_moved(self, route: [Size], other: [Size]) -> Minutes {
+pub spec fn Traffic.trip_if_moved(self, route: [Size], other: [Size]) -> Ticks {
   other.sum(lane => @exact_lane_time(lane, if route.has(lane) { 0 } else { 1 }))
 }
 
@@ -215,7 +219,7 @@ pub fn Traffic.reopened(self) -> Traffic {
 
 // The time to show for one of a group's routes if nobody takes it: what it would take a driver who
 // moved there alone. That depends on the roads that they're on already, so this is the longest.
-pub fn Traffic.untaken_trip(self, group: Size, route: [Size]) -> Minutes {
+pub fn Traffic.untaken_trip(self, group: Size, route: [Size]) -> Ticks {
   // The harm would be to call traffic settled, beside an empty route that looks quicker.
   claim if @is_settled() and serves(@network, group, route) {
     every flow in @flows {
@@ -223,7 +227,7 @@ pub fn Traffic.untaken_trip(self, group: Size, route: [Size]) -> Minutes {
     }
   }
 
-  var longest: Minutes = 0
+  var longest: Ticks = 0
   for flow in @flows {
     if flow.group != group or flow.drivers == 0 { continue }
     longest = max(longest, route.sum(lane => @lane_time_for(flow, lane)))
@@ -233,7 +237,7 @@ pub fn Traffic.untaken_trip(self, group: Size, route: [Size]) -> Minutes {
 }
 
 // What a lane would take one of this flow's drivers, counting their own car.
-fn Traffic.lane_time_for(self, flow: Flow, lane: Size) -> Minutes {
+fn Traffic.lane_time_for(self, flow: Flow, lane: Size) -> Ticks {
   claim result == @exact_lane_time(lane, if flow.route.has(lane) { 0 } else { 1 }) and result >= 0
 
   @network.town.lane_time(lane, if flow.route.has(lane) { @cars[lane] } else { @cars[lane] + 1 })

@@ -1,5 +1,5 @@
 import ./model { Link, four_places }
-import ./samples { Sketch }
+import ./samples { Sketch, ticks }
 
 fn textbook(closed: Size? = none) -> Traffic {
   Traffic.first_morning(Network { town: samples.read(samples.shortcut_map), closed })
@@ -33,8 +33,9 @@ fn parallel_roads(first: Str, second: Str, commuters: Int) -> Traffic {
 
 test "a switcher isn't counted twice on the road that they stay on" {
   var traffic = textbook(), rng = random.new(1)
+  (before, after) = (ticks(traffic.network.town, 85), ticks(traffic.network.town, 40.01))
   expect traffic.switch_one(edit rng)
-    == Switch { group: 0, left: [0, 1], joined: [0, 4, 3], before: 85, after: 40.01 }
+    == Switch { group: 0, left: [0, 1], joined: [0, 4, 3], before, after }
   expect traffic.cars == [4000, 3999, 0, 1, 1]
 }
 
@@ -45,7 +46,7 @@ test "nobody switches for a tie, or to a road that's only quicker without them" 
 
 test "the smallest gain is worth a switch" {
   var traffic = parallel_roads("0.1 n", "0.299999999", 3), rng = random.new(1)
-  expect traffic.switch_one(edit rng)?.after == 0.299999999
+  expect traffic.switch_one(edit rng)?.after == ticks(traffic.network.town, 0.299999999)
   expect traffic.switch_one(edit rng) is none
 }
 
@@ -76,9 +77,11 @@ test "every switch, and the end of switching, agree with a model" (sketch: Sketc
 
   while traffic.switch_one(edit rng) is some(switch) {
     driver = drivers.find(switch.left) else panic("nobody was on that route")
-    expect model_trip(links, drivers, driver) == switch.before
+    expect ticks(traffic.network.town, model_trip(links, drivers, driver)) == switch.before
     drivers[driver] = switch.joined
-    expect model_trip(links, drivers, driver) == switch.after < switch.before
+    expect ticks(traffic.network.town, model_trip(links, drivers, driver))
+      == switch.after
+      < switch.before
     expect each_drivers_route(traffic).sorted() == drivers.sorted()
     for lane, cars in traffic.cars { expect cars == drivers.count(route => route.has(lane)) }
   }
