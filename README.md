@@ -72,7 +72,11 @@ Both options together, a road that isn't in the map and a road that's some group
 
 - A **place** has an x and a y, with y upward. They only say where it's drawn, which is to scale, so if two places hide each other, move them apart. Put a place above the lines that use it.
 - A **road** is one-way with `->`, and two-way with `<->`. Each direction has its own traffic, and a closure shuts both.
-- A road's **time** is in minutes, where `n` is the number of cars on it. Add up any terms like those in `5 + n/100 + 0.002 n^2`. Times are exact to nine decimal places, so write `0.333 n` for `n/3`. A term that needs more places, such as `1.5 (n/1000)^4`, can't be written.
+- A road's **time** is in minutes, where `n` is the number of cars on it. Add up any terms like those in `5 + n/100 + 0.002 n^2`. A number that you write can have up to nine decimal places. Times are worked out exactly, and shown to two.
+- Any term can have a **divisor**, a whole number from 1 up, as in `n/60`, `5 + 2n/45` or `10/3 + n^2/3600`. It comes last, and divides its own term alone. There are no brackets, so write `1.5 n^4/1000000000000` for `1.5 (n/1000)^4`.
+- Times have two **limits**, and a map that's over either is refused with exit code 1:
+  - With every commuter on every road, the roads' times can add up to 4 billion minutes.
+  - Multiply that sum (or 1, if it's less) by the number of commuters, and by the least common multiple of the divisors. Up to 10^28 there's always room, and beyond it you may be asked for fewer different divisors, or smaller ones. So a map of 10,000 commuters and 10,000 minutes can use every divisor from 1 to 45 at once, or any ten up to 100. Using a divisor again costs nothing.
 - There can be several lines of **commuters**.
 - A map has no limit of **size**, but every switch of every closure is simulated, and nothing is printed until the end. A grid of 40 two-way roads with 30 groups took 7 seconds with 30,000 commuters, and 32 seconds with 120,000. `--open` and `--close` make just two runs, and took about 3 seconds on such a grid with 120,000, and up to 32 with 1,200,000.
 

@@ -424,3 +424,211 @@ test "a map's own mistakes come before those refusals" with scenarios {
       == CommandResult { exit_code: 1, stderr: "slowroad: {message}\n" }
   })
 }
+
+fn study_report() -> Text {
+  run = run_command("town.map out.svg")
+  expect run.exit_code == 0 and run.stderr == "" and read_file("out.svg") is not none
+  run.stdout
+}
+
+const sixty_a_minute = """
+  title Sixty cars a minute
+  place Home: 0, 0
+  place Mill: 3, 1.6
+  place Farm: 3, -1.6
+  place Work: 6, 0
+  road Mill Lane: Home -> Mill: n/60
+  road North Highway: Mill -> Work: 45
+  road South Highway: Home -> Farm: 45
+  road Farm Lane: Farm -> Work: n/60
+  road The Shortcut: Mill -> Farm: 0
+  commuters Home -> Work: 2400
+  """
+
+test "the textbook map at sixty cars a minute has the blackboard's numbers" with scenarios {
+  with_map(sixty_a_minute, () => {
+    expect study_report() == """
+      Sixty cars a minute
+      2,400 commuters, with up to 48 switches a morning. Times are in minutes.
+
+      With every road open, traffic settles on morning 51:
+        Journey      Drivers   Trip  Route
+        Home → Work    2,400  80.00  Mill Lane, The Shortcut, Farm Lane
+        Average               80.00
+
+      With each road closed in turn:
+        Road           Average         Change  Settled on
+        Mill Lane        85.00    5.00 longer  morning 1
+        North Highway    80.00           none  morning 51  unused when open
+        South Highway    80.00           none  morning 51  unused when open
+        Farm Lane        85.00    5.00 longer  morning 1
+        The Shortcut     65.00  15.00 shorter  morning 26
+
+      With The Shortcut closed:
+        Journey      Drivers   Trip  Route
+        Home → Work    1,200  65.00  Mill Lane, North Highway
+        Home → Work    1,200  65.00  South Highway, Farm Lane
+        Average               65.00
+
+      The Shortcut slows everyone: the average trip is 15.00 minutes longer while it's open.
+
+      """
+  })
+}
+
+test "a road opens on a map with divisors" with scenarios {
+  with_map(sixty_a_minute, () => {
+    expect report_with("--open 'The Shortcut'") == """
+      Sixty cars a minute
+      2,400 commuters, with up to 48 switches a morning. Times are in minutes.
+
+      With The Shortcut closed, traffic settles on morning 26:
+        Journey      Drivers   Trip  Route
+        Home → Work    1,200  65.00  Mill Lane, North Highway
+        Home → Work    1,200  65.00  South Highway, Farm Lane
+        Average               65.00
+
+      The Shortcut opens on morning 27, and traffic settles on morning 77:
+        Journey      Drivers   Trip  Route
+        Home → Work    2,400  80.00  Mill Lane, The Shortcut, Farm Lane
+        Average               80.00
+
+      Each journey's average trip:
+        Journey      Before  After        Change
+        Home → Work   65.00  80.00  15.00 longer
+
+      The first driver to take it saves 24.98 minutes.
+      Opening The Shortcut makes the average trip 15.00 minutes longer. Everyone is slower.
+
+      """
+  })
+}
+
+test "each road can have its own divisor" with scenarios {
+  map = """
+    title Two bridges
+    place Home: 0, 0
+    place Work: 4, 0
+    road Old Bridge: Home -> Work: 10 + n/7
+    road New Bridge: Home -> Work: 20 + n/30
+    commuters Home -> Work: 200
+    """
+  with_map(map, () => {
+    expect study_report() == """
+      Two bridges
+      200 commuters, with up to 4 switches a morning. Times are in minutes.
+
+      With every road open, traffic settles on morning 28:
+        Journey      Drivers   Trip  Route
+        Home → Work      106  23.53  New Bridge
+        Home → Work       94  23.43  Old Bridge
+        Average               23.48
+
+      With each road closed in turn:
+        Road        Average        Change  Settled on
+        Old Bridge    26.67   3.18 longer  morning 1
+        New Bridge    38.57  15.09 longer  morning 1
+
+      With Old Bridge closed:
+        Journey      Drivers   Trip  Route
+        Home → Work      200  26.67  New Bridge
+        Average               26.67
+
+      No road is to blame. Old Bridge is missed least: closing it adds 3.18 minutes to the average trip.
+
+      """
+  })
+}
+
+test "a road closes on a map with a mix of divisors" with scenarios {
+  map = """
+    title Both ways
+    place East: 4, 0
+    place Hill: 2, 2
+    place West: 0, 0
+    road Tunnel: West <-> East: 10/3 + n^2/3600
+    road Up Road: West <-> Hill: 5 + 2n/45
+    road Down Road: Hill <-> East: 2.5 + 0.5 n/11
+    commuters West -> East: 100
+    commuters East -> West: 70
+    """
+  with_map(map, () => {
+    expect report_with("--close Tunnel") == """
+      Both ways
+      170 commuters, with up to 3 switches a morning. Times are in minutes.
+
+      With every road open, traffic settles on morning 1:
+        Journey      Drivers  Trip  Route
+        West → East      100  6.11  Tunnel
+        East → West       70  4.69  Tunnel
+        Average               5.53
+
+      Tunnel closes on morning 2, and traffic settles on morning 2:
+        Journey      Drivers   Trip  Route
+        West → East      100  16.49  Up Road, Down Road
+        East → West       70  13.79  Down Road, Up Road
+        Average               15.38
+
+      Each journey's average trip:
+        Journey      Before  After        Change
+        West → East    6.11  16.49  10.38 longer
+        East → West    4.69  13.79   9.10 longer
+
+      It diverts 170 drivers, and that morning's average trip is 15.38 minutes.
+      Closing Tunnel makes the average trip 9.85 minutes longer. Everyone is slower.
+
+      """
+  })
+}
+
+test "each term can have its own divisor" with scenarios {
+  map = """
+    place Home: 0, 0
+    place Work: 4, 0
+    road Main Street: Home -> Work: n/3 + n/25
+    commuters Home -> Work: 50
+    """
+  with_map(map, () => {
+    expect study_report() == """
+      The Road That Slows Everyone
+      50 commuters, with up to 3 switches a morning. Times are in minutes.
+
+      With every road open, traffic settles on morning 1:
+        Journey      Drivers   Trip  Route
+        Home → Work       50  18.67  Main Street
+        Average               18.67
+
+      With each road closed in turn:
+        Road         Average  Change  Settled on
+        Main Street        -       -  -           cuts off Home → Work
+
+      No road is to blame: each one in use is somebody's only way to work.
+
+      """
+  })
+}
+
+test "a time that can't be divided so is a mistake in the map" with scenarios {
+  looks = "line 5: a travel time looks like 45, n/100 or 5 + 0.1 n + 0.002 n^2"
+  (time, commuters, message) = each(
+    ("n/3 + n/0", 50, "line 5: a travel time can't divide by 0"),
+    ("n/2.5", 50, looks),
+    ("(10 + n)/3", 50, looks),
+    (
+      "n^3/3",
+      4000,
+      "with everyone on every road, the travel times add up to over 4 billion minutes",
+    ),
+    ("n/{"7".repeat(40)}", 50, "line 5: that divisor is too large, so use one of up to 38 digits"),
+    (
+      "1 + n/1000000007 + n/1000000009 + n/1000000021",
+      50,
+      "the travel times can't be kept exact with this mix of divisors, so use fewer different divisors, or smaller ones",
+    ),
+  )
+  with_map(four_places("road R: A -> B: {time}\ncommuters A -> B: {commuters}"), () => {
+    expect run_command("town.map out.svg")
+      == CommandResult { exit_code: 1, stderr: "slowroad: {message}\n" }
+    expect read_file("out.svg") is none
+  })
+}

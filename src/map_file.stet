@@ -1,7 +1,7 @@
 // Reads a map file, whose format is in README.md.
 import unicode
-import ./curve
-import ./minutes { Minutes, Ticks }
+import ./formula { Formula }
+import ./minutes { Minutes, Scale }
 import ./town { Group, Lane, Place, Road, Town }
 
 // `line` is none for a problem with the map as a whole.
@@ -10,17 +10,23 @@ pub data MapError { line: Int?, message: Text }
 // A problem with the line that's being read.
 data LineError { message: Text }
 
-// The search for a route adds a lane's time to a whole trip's, so this is under half of what
-// Minutes can hold.
+// Any time that's shown has to fit in Minutes.
 const longest_trip: Minutes = 4_000_000_000
+
+// The limit on all the commuters' trips added up. The search for a route adds a lane's time to a
+// whole trip's, so this is under half of what Ticks can hold. No map reaches it at a scale of 1.
+const most_ticks: i128 = 10_000_000_000_000_000_000_000_000_000_000_000_000
 
 // Positions are only drawn, so they're read as decimals, which leaves out NaN and infinity.
 type Coordinate = Decimal(9)
 
+// A road's curve has to wait for the scale, which depends on every road.
+data DraftRoad { name: Text, time: Formula }
+
 type Draft {
   title: Text? = none,
   places: List<Place> = [],
-  roads: List<Road> = [],
+  roads: List<DraftRoad> = [],
   lanes: List<Lane> = [],
   groups: List<Group> = [],
 }
@@ -35,13 +41,10 @@ pub fn parse(text: Str) -> Town {
     fail MapError { line: none, message: "the map has no commuters" }
   }
 
-  if not draft.has_times_that_fit() {
-    message = "with everyone on every road, the travel times add up to over 4 billion minutes"
-    fail MapError { line: none, message }
-  }
-
-  Draft { title, places, roads, lanes, groups } = take draft
-  Town { title: title else "The Road That Slows Everyone", places, roads, lanes, groups, scale: 1 }
+  scale = formula.common_scale(draft.roads.map(road => road.time)) else fail awkward_divisors()
+  roads = draft.timed_roads(scale)
+  Draft { title, places, lanes, groups, .. } = take draft
+  Town { title: title else "The Road That Slows Everyone", places, roads, lanes, groups, scale }
 }
 
 fn Draft.read_line(edit self, line: Str) {
@@ -91,7 +94,7 @@ fn Draft.add_place(edit self, fields: [Str]) {
 
 fn Draft.add_road(edit self, fields: [Str]) {
   form = "road Name: From -> To: travel time"
-  [name, ends, formula] = fields else fail expected(form)
+  [name, ends, words] = fields else fail expected(form)
   is_two_way = ends.contains("<->")
   (from, to) = @find_ends(ends, if is_two_way { "<->" } else { "->" }, form)
   if name.is_empty() { fail expected(form) }
@@ -99,10 +102,10 @@ fn Draft.add_road(edit self, fields: [Str]) {
     fail LineError { message: "there's already a road named {name}" }
   }
 
-  time = curve.parse(formula) catch problem { fail LineError { message: problem.message } }
+  time = formula.parse(words) catch problem { fail LineError { message: problem.message } }
   @lanes.push(Lane { road: @roads.size, from, to })
   if is_two_way { @lanes.push(Lane { road: @roads.size, from: to, to: from }) }
-  @roads.push(Road { name, curve: time })
+  @roads.push(DraftRoad { name, time })
 }
 
 fn Draft.add_group(edit self, fields: [Str]) {
@@ -144,17 +147,38 @@ fn Draft.find_place(self, name: Str) -> Size {
     else fail LineError { message: "no line above declares a place named \"{name}\"" }
 }
 
-// A lane never gets quicker as it fills, so no trip takes longer than all the lanes do when full.
-fn Draft.has_times_that_fit(self) -> Bool {
+// Gives each road its curve, and refuses a map whose times could overflow.
+fn Draft.timed_roads(self, scale: Scale) -> List<Road> {
+  // If this limit is itself too many ticks to hold, the divisors are to blame for any overflow.
+  longest = scale.checked_mul(longest_trip.units)
+  overflow = if longest is none { awkward_divisors() } else { long_times() }
+
   everyone = @groups.sum(group => group.size)
-  var left = Ticks(longest_trip.units)
-  for lane in @lanes {
-    time = @roads[lane.road].curve.checked_time(everyone) else return false
-    if time > left { return false }
-    left -= time
+  var roads = List<Road>()
+  for road in @roads {
+    roads.push(Road { name: road.name, curve: road.time.curve(scale) else fail overflow })
   }
 
-  true
+  // A lane never gets quicker as it fills, so no trip takes longer than all the lanes do when full.
+  var full: i128 = 0
+  for lane in @lanes {
+    time = roads[lane.road].curve.checked_time(everyone) else fail overflow
+    full = full.checked_add(i128(time)) else fail overflow
+  }
+
+  if longest is some(most) and full > most { fail long_times() }
+  if full > most_ticks / everyone { fail awkward_divisors() }
+  roads
+}
+
+fn long_times() -> MapError {
+  message = "with everyone on every road, the travel times add up to over 4 billion minutes"
+  MapError { line: none, message }
+}
+
+fn awkward_divisors() -> MapError {
+  message = "the travel times can't be kept exact with this mix of divisors, so use fewer different divisors, or smaller ones"
+  MapError { line: none, message }
 }
 
 fn expected(form: Str) -> LineError { LineError { message: "expected \"{form}\"" } }

@@ -80,6 +80,48 @@ test "a time that overflows is refused, as are times that only add up to too muc
   expect parse("{two_places}{roads}\ncommuters A -> B: 2") fails MapError { line: none, .. }
 }
 
+// The message for a map with a road from A to B for each of these times, or none if it's accepted.
+fn refusal(times: [Text], commuters: Int) -> Text? {
+  roads = List.filled_by(times.size, road => "road R{road}: A -> B: {times[road]}\n").join("")
+  _ = parse("{two_places}{roads}commuters A -> B: {commuters}") catch e { return e.message }
+  none
+}
+
+test "the limit of 4 billion minutes is exact, and comes after dividing" {
+  expect refusal(["n^2/3", "4000000000/3 + 2666666664 + 4/3"], 2) is none
+  expect refusal(["n^2/3", "4000000000/3 + 2666666664 + 4/3 + 0.000000001/7"], 2)
+    == long_times().message
+  expect refusal([each("n^200/3", "9000000000 + 1/39999999999999999997")], 2)
+    == long_times().message
+}
+
+// These are the examples in README.md, with 10,000 commuters and nearly 10,000 minutes.
+test "classroom divisors have plenty of room" {
+  divisors: List<Int> =
+    each(List.filled_by(45, index => index + 1), [59, 61, 67, 71, 73, 79, 83, 89, 97, 99])
+  expect refusal(divisors.map(divisor => "0.000000001 n/{divisor}") + ["9999.99"], 10_000) is none
+}
+
+test "divisors times commuters times minutes can be up to 10^28" {
+  fine = "0.000000001/1{"0".repeat(20)}"
+  expect refusal([fine, "9999.999999999"], 10_000) is none
+  expect refusal([fine, "10000"], 10_000) == awkward_divisors().message
+}
+
+test "a mix of divisors that overflows is refused" {
+  times: List<Text> = each(
+    List.filled_by(110, index => "n/{index + 1}"),
+    ["n/{"9".repeat(38)}", "1"],
+    ["n/{"9".repeat(28)}", "n^9"],
+    ["n/{"9".repeat(28)}", "10", "10"],
+  )
+  expect refusal(times, 2) == awkward_divisors().message
+}
+
+test "a map that needs no more than nine places never meets that limit" {
+  expect refusal(["4000000000"], 1 << 56) is none
+}
+
 test "a damaged map is read or refused, and never panics" (position: u16, piece: Text) {
   at = Int(position) % shortcut.size
   _ = parse("{shortcut[..at]}{piece}{shortcut[at + 1..]}") catch _ { return }
