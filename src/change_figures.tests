@@ -2,8 +2,7 @@
 // takes which route comes from the program.
 import ./change { Action, Change }
 import ./figures { Day, is_everyone_slower, shown_gap }
-import ./minutes { Minutes }
-import ./model { Model }
+import ./model { Model, Parts }
 import ./mornings { Habits }
 import ./samples
 
@@ -76,6 +75,6 @@ fn Trial.finding(self) -> Text {
   line
 }
 
-pub fn way(before: Minutes, after: Minutes) -> Text {
+pub fn way(before: Parts, after: Parts) -> Text {
   if after < before { "shorter" } else { "longer" }
 }

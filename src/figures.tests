@@ -1,7 +1,6 @@
 // Works out the figures that the report and the picture should show. Only who takes which route
 // comes from the program, and the counts, times, rounding and choice of road are the model's own.
-import ./minutes { Minutes }
-import ./model { Model }
+import ./model { Model, Parts, parts_per_minute }
 import ./mornings { Habits, Run }
 import ./routing { Network, Route }
 import ./samples
@@ -37,12 +36,12 @@ pub fn Day.drivers(self, route: Route) -> Int {
   @flows.filter(flow => flow.route == route).sum(flow => flow.drivers)
 }
 
-pub fn Day.lane_time(self, lane: Size) -> Minutes { @plain.links()[lane].time(@cars(lane)) }
+pub fn Day.lane_time(self, lane: Size) -> Parts { @plain.links()[lane].time(@cars(lane)) }
 
-pub fn Day.trip(self, route: Route) -> Minutes { route.sum(lane => @lane_time(lane)) }
+pub fn Day.trip(self, route: Route) -> Parts { route.sum(lane => @lane_time(lane)) }
 
 // Moves one driver of a flow onto this route, and counts the cars again.
-pub fn Day.trip_after_move(self, index: Size, route: Route) -> Minutes {
+pub fn Day.trip_after_move(self, index: Size, route: Route) -> Parts {
   var moved = copy self
   moved.flows[index].drivers -= 1
   moved.flows.push(Flow { group: @flows[index].group, route, drivers: 1 })
@@ -50,9 +49,9 @@ pub fn Day.trip_after_move(self, index: Size, route: Route) -> Minutes {
 }
 
 // Tries this route with one driver of each flow that makes its journey.
-pub fn Day.longest_if_joined(self, route: Route) -> Minutes {
+pub fn Day.longest_if_joined(self, route: Route) -> Parts {
   links = @plain.links()
-  var trips = List<Minutes>()
+  var trips = List<Parts>()
   for index, flow in @flows {
     ends = @plain.groups()[flow.group]
     if (ends.home, ends.work) != (links[route[0]].from, links[route[route.size - 1]].to) {
@@ -68,7 +67,7 @@ pub fn Day.longest_if_joined(self, route: Route) -> Minutes {
 pub fn Day.commuters(self) -> Int { @plain.commuters.sum(line => line.size) }
 
 // This goes lane by lane, where the program goes route by route.
-pub fn Day.total(self) -> Minutes {
+pub fn Day.total(self) -> Parts {
   List.filled_by(@plain.links().size, lane => @lane_time(lane) * @cars(lane)).sum()
 }
 
@@ -89,13 +88,13 @@ pub fn chosen_road(plain: Model, habits: Habits) -> Size? {
 }
 
 // A time, or an equal share of it, to the nearest hundredth. A half goes up.
-pub fn shown(time: Minutes, among: Int = 1) -> Text {
-  hundredths = (time.units + 5_000_000 * among) / (10_000_000 * among)
+pub fn shown(time: Parts, among: Int = 1) -> Text {
+  hundredths = (Int(time) + parts_per_minute / 200 * among) / (parts_per_minute / 100 * among)
   "{(hundredths / 100).with_commas()}.{(hundredths % 100).zero_pad(2)}"
 }
 
-pub fn shown_gap(first: Minutes, second: Minutes, among: Int = 1) -> Text {
-  gap = shown((first - second).abs(), among)
+pub fn shown_gap(first: Parts, second: Parts, among: Int = 1) -> Text {
+  gap = shown(max(first - second, second - first), among)
   if gap == "0.00" { "under 0.01" } else { gap }
 }
 
@@ -169,7 +168,7 @@ pub fn is_everyone_slower(open: Day, closed: Day) -> Bool {
   true
 }
 
-fn Day.trips(self, group: Size) -> List<Minutes> {
+fn Day.trips(self, group: Size) -> List<Parts> {
   @flows.filter(flow => flow.group == group).map(flow => @trip(flow.route))
 }
 

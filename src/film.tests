@@ -4,7 +4,7 @@ import ./change { Action }
 import ./change_figures { Trial }
 import ./figures { Day, shown }
 import ./geometry { Point }
-import ./model { Journey, Link, Model, ModelRoad, Spot }
+import ./model { Journey, Link, Model, ModelRoad, Parts, Spot, as_parts, parts_per_minute }
 import ./mornings { Habits }
 import ./picture
 import ./routing { Route }
@@ -234,7 +234,8 @@ fn caption(story: Story, today: Size) -> Text {
 
   day = story.days[today]
   switch = day.last_switch else panic("a later morning has a switch")
-  saving = figures.shown_gap(Minutes.units(Int(switch.before)), day.trip(switch.joined))
+  before = as_parts(samples.read(day.plain.text()), switch.before)
+  saving = figures.shown_gap(before, day.trip(switch.joined))
   who = if day.switches == 1 {
     "one driver switches, and"
   } else {
@@ -281,7 +282,7 @@ fn arrows(link: Link) -> List<Text> {
 }
 
 // How a lane is drawn, and the traffic that this stands for. A redder color has less blue.
-data Stroke { points: List<Point>, width: F64, blue: F64, cars: Int, delay: Minutes }
+data Stroke { points: List<Point>, width: F64, blue: F64, cars: Int, delay: Parts }
 
 // Finds each open lane's line, and checks that it and its arrowhead go the lane's way.
 fn drawn_lanes(panel: Panel, day: Day) -> Map<Size, Stroke> {
@@ -510,7 +511,7 @@ fn check_chart(chart: Element, panels: [Panel], told: [Story], mornings: [Size])
     for at, morning in mornings {
       day = told[index].day(morning)
       expect across.has(F64(told[index].first + morning), points[at].x)
-      expect up.has(F64(day.total()) / F64(day.commuters()), points[at].y)
+      expect up.has(F64(day.total()) / F64(parts_per_minute * day.commuters()), points[at].y)
       expect up.ticks[up.ticks.size - 1].1 <= points[at].y <= up.ticks[0].1
       expect points[at].x <= grid[0].points()[1].x
     }

@@ -1,5 +1,25 @@
 // A plain model of a town with the places A to D, to compare the program with.
-import ./minutes { Minutes }
+import ./minutes { Minutes, Ticks }
+import ./town { Town }
+
+// The model counts time in parts, which are the same size in every town. Any divisor that it uses
+// goes into `parts_per_unit`, and a unit is the last place of Minutes.
+pub type Parts = distinct Int
+
+const parts_per_unit = 126
+pub const parts_per_minute = parts_per_unit * 1_000_000_000
+
+pub type Divisor = Int where it >= 1 and parts_per_unit % it == 0
+
+fn parts(time: Minutes, divisor: Divisor) -> Parts {
+  Parts(time.units * (parts_per_unit / divisor))
+}
+
+// One of the program's times, with nothing rounded.
+pub fn as_parts(town: Town, time: Ticks) -> Parts {
+  expect (i128(time) * parts_per_unit) % town.scale == 0
+  Parts(Int(i128(time) * parts_per_unit / town.scale))
+}
 
 pub table Spot | letter: Str | x: Int | y: Int {
   a            | "A"         | 0      | 0
@@ -18,6 +38,8 @@ pub data ModelRoad {
   to: Spot,
   fixed: Minutes,
   per_car: Minutes,
+  fixed_divisor: Divisor = 1,
+  per_car_divisor: Divisor = 1,
   is_two_way: Bool = false,
 }
 
@@ -31,7 +53,9 @@ pub fn Model.text(self) -> Text {
   for index, road in @roads {
     arrow = if road.is_two_way { "<->" } else { "->" }
     lines.add("road R{index}: {road.from.letter} {arrow} {road.to.letter}: ")
-    lines.add("{road.fixed} + {road.per_car} n\n")
+    lines.add(
+      "{road.fixed}{over(road.fixed_divisor)} + {road.per_car} n{over(road.per_car_divisor)}\n"
+    )
   }
 
   for line in @commuters {
@@ -39,6 +63,10 @@ pub fn Model.text(self) -> Text {
   }
 
   four_places(lines)
+}
+
+fn over(divisor: Divisor) -> Text {
+  if divisor == 1 { "" } else { "/{divisor}" }
 }
 
 // Lines for the same journey make one group, so these are numbered as the town's groups are.
@@ -49,9 +77,9 @@ pub fn Model.groups(self) -> List<Journey> {
 }
 
 // One direction of a road. A model's links are numbered as its town's lanes are.
-pub data Link { road: Int, from: Spot, to: Spot, fixed: Minutes, per_car: Minutes }
+pub data Link { road: Int, from: Spot, to: Spot, fixed: Parts, per_car: Parts }
 
-pub fn Link.time(self, cars: Int) -> Minutes { @fixed + @per_car * cars }
+pub fn Link.time(self, cars: Int) -> Parts { @fixed + @per_car * cars }
 
 pub fn Model.links(self) -> List<Link> {
   var links = List<Link>()
@@ -60,8 +88,8 @@ pub fn Model.links(self) -> List<Link> {
       road: index,
       from: road.from,
       to: road.to,
-      fixed: road.fixed,
-      per_car: road.per_car,
+      fixed: parts(road.fixed, road.fixed_divisor),
+      per_car: parts(road.per_car, road.per_car_divisor),
     }
 
     links.push(link)

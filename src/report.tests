@@ -147,6 +147,13 @@ test "a change that's too small to show keeps its direction" {
   expect lines.has("R2 | - | - | - | cuts off C → D")
 }
 
+test "a change is rounded once, and not after each average has lost its last places" {
+  // These averages are 0.005 apart to nine places, but really a little less.
+  expect finding_for(two_roads("2/3", "0.671666666 + 0.000000001/3"))
+    .contains("adds under 0.01 minutes")
+  expect finding_for(two_roads("2/3", "2/3 + 1/200")).contains("adds 0.01 minutes")
+}
+
 test "the smallest of those towns fall on both sides of slowing everyone" {
   var findings = List<Text>()
   for commuters in 3..=6 {

@@ -17,7 +17,7 @@ test "the search agrees with trying every route" (
   cars: Small,
 ) {
   closed_road = closed.map(road => Size(road))
-  times = sketch.model().links().map(link => Ticks(link.time(cars).units))
+  times = sketch.model().links().map(link => Ticks(Int(link.time(cars))))
   routes = sketch.model().routes(from, to, closed_road)
   network = Network { town: samples.read(sketch.text()), closed: closed_road }
   found = network.quickest(Int(from), Int(to), times)

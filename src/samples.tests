@@ -2,7 +2,7 @@
 import random
 import ./map_file
 import ./minutes { Minutes, Ticks }
-import ./model { Journey, Model, ModelRoad, Spot }
+import ./model { Divisor, Journey, Model, ModelRoad, Spot }
 import ./mornings { Habits }
 import ./town { Town }
 
@@ -15,8 +15,21 @@ pub fn ticks(town: Town, time: Minutes) -> Ticks { Ticks(time.units * town.scale
 // Small numbers, so that ties and roads that take no time are common.
 pub type Small = Int where 0 <= it <= 3
 
-pub data SketchRoad { from: Spot, to: Spot, is_two_way: Bool, fixed: Small, per_car: Small }
-  where from != to
+const divisors: List<Divisor> = [3, 6, 7, 9]
+
+fn divisor(choice: Small?) -> Divisor {
+  if choice is some(index) { divisors[index] } else { 1 }
+}
+
+pub data SketchRoad {
+  from: Spot,
+  to: Spot,
+  is_two_way: Bool,
+  fixed: Small,
+  per_car: Small,
+  fixed_divisor: Small?,
+  per_car_divisor: Small?,
+} where from != to
 
 fn SketchRoad.road(self) -> ModelRoad {
   ModelRoad {
@@ -24,6 +37,8 @@ fn SketchRoad.road(self) -> ModelRoad {
     to: @to,
     fixed: Minutes(4 * @fixed),
     per_car: Minutes(@per_car),
+    fixed_divisor: divisor(@fixed_divisor),
+    per_car_divisor: divisor(@per_car_divisor),
     is_two_way: @is_two_way,
   }
 }
@@ -62,12 +77,14 @@ pub fn Sketch.text(self) -> Text { @model().text() }
 
 // A sketch seldom has a harmful road, so this is the textbook's shape, with highways that take
 // about as long as a full lane. Its times are in eighths of a minute, so they have to be rounded.
+// If they're all divided again, the same trips tie, but no decimal shows it.
 pub data Paradox {
   commuters: Crowd,
   highway: Small,
   shortcut: Small,
   is_two_way: Bool,
   others: SketchGroup?,
+  divided: Small? = none,
 }
 
 type Crowd = Int where 3 <= it <= 24
@@ -75,6 +92,11 @@ type Crowd = Int where 3 <= it <= 24
 pub fn Paradox.model(self) -> Model {
   var plain = braess(@commuters, highway: @commuters + @highway - 1, shortcut: @shortcut / 2)
   plain.roads[4].is_two_way = @is_two_way
+  for edit road in plain.roads {
+    road.fixed_divisor = divisor(@divided)
+    road.per_car_divisor = divisor(@divided)
+  }
+
   if @others is some(group) { plain.commuters.push(group.journey()) }
   plain
 }

@@ -1,4 +1,4 @@
-import ./model { Link, four_places }
+import ./model { Link, Parts, as_parts, four_places, parts_per_minute }
 import ./samples { Sketch, ticks }
 
 fn textbook(closed: Size? = none) -> Traffic {
@@ -50,6 +50,20 @@ test "the smallest gain is worth a switch" {
   expect traffic.switch_one(edit rng) is none
 }
 
+test "thirds and sevenths tie exactly, though their decimals don't" {
+  (first, second) =
+    each(("n/3", "1"), ("1", "1/3 + 2n/3"), ("n/7", "1/21 + 8n/21"), ("2n/9", "2/3"))
+  var traffic = parallel_roads(first, second, 3), rng = random.new(1)
+  expect traffic.switch_one(edit rng) is none
+}
+
+test "a gain beyond the ninth decimal place is worth a switch" {
+  (first, second) =
+    each(("n/9", "0.333333333"), ("0.666666667", "2n/3"), ("1/100000000003", "1/100000000004"))
+  var traffic = parallel_roads(first, second, 3), rng = random.new(1)
+  expect traffic.switch_one(edit rng) is not none
+}
+
 test "each driver is as likely to be asked as any other" {
   var rng = random.new(1), draws = [0, 0, 0]
   for _ in 0..4000 {
@@ -60,7 +74,7 @@ test "each driver is as likely to be asked as any other" {
 }
 
 // The model keeps a route for each driver, and counts the cars afresh each time.
-fn model_trip(links: [Link], drivers: [Route], driver: Int) -> Minutes {
+fn model_trip(links: [Link], drivers: [Route], driver: Int) -> Parts {
   drivers[driver].sum(lane => links[lane].time(drivers.count(route => route.has(lane))))
 }
 
@@ -77,16 +91,15 @@ test "every switch, and the end of switching, agree with a model" (sketch: Sketc
 
   while traffic.switch_one(edit rng) is some(switch) {
     driver = drivers.find(switch.left) else panic("nobody was on that route")
-    expect ticks(traffic.network.town, model_trip(links, drivers, driver)) == switch.before
+    expect model_trip(links, drivers, driver) == as_parts(traffic.network.town, switch.before)
     drivers[driver] = switch.joined
-    expect ticks(traffic.network.town, model_trip(links, drivers, driver))
-      == switch.after
-      < switch.before
+    expect model_trip(links, drivers, driver) == as_parts(traffic.network.town, switch.after)
+    expect switch.after < switch.before
     expect each_drivers_route(traffic).sorted() == drivers.sorted()
     for lane, cars in traffic.cars { expect cars == drivers.count(route => route.has(lane)) }
   }
 
-  var total: Minutes = 0
+  var total: Parts = 0
   for driver, route in drivers {
     trip = model_trip(links, drivers, driver)
     total += trip
@@ -97,7 +110,7 @@ test "every switch, and the end of switching, agree with a model" (sketch: Sketc
     }
   }
 
-  expect traffic.average() == total.div(drivers.size, :down)
+  expect traffic.average() == Minutes.from_ratio(Int(total), parts_per_minute * drivers.size, :down)
 }
 
 fn settled(map: Str, seed: Int = 1) -> Traffic {

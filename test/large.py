@@ -1,22 +1,25 @@
 #!/usr/bin/env python3
 # Runs the built program on a city of 40 two-way roads and 6,000 commuters. It checks the printed
 # routes against the map with a search of its own, that the picture ends on the same traffic, and
-# that it's XML that can be played. Then it does the same for opening and closing one road.
+# that it's XML that can be played. Then it does the same for opening and closing one road. Most
+# of the roads' times have no exact decimal.
 import os
 import random
 import re
 import subprocess
 from collections import Counter
 from fractions import Fraction
+from itertools import cycle
 from xml.etree import ElementTree
 
 SIDE = 5
 GROUPS = {("P00", "P44"): 3000, ("P04", "P40"): 2000, ("P42", "P02"): 1000}
 
 rng = random.Random(1)
+divisors = cycle([2000, 1500, 1700, 1800, 1900, 2100, 2200, 2300, 2600, 2900, 3100, 3700])
 places = {f"P{x}{y}": (x, y) for x in range(SIDE) for y in range(SIDE)}
 roads = {
-    f"{a}-{b}": (a, b, rng.randint(0, 12), rng.randint(0, 20))
+    f"{a}-{b}": (a, b, rng.randint(0, 12), rng.randint(0, 20), next(divisors))
     for a, (x, y) in places.items()
     for b in (f"P{x + 1}{y}", f"P{x}{y + 1}")
     if b in places
@@ -25,8 +28,8 @@ roads = {
 with open("city.map", "w") as file:
     for name, (x, y) in places.items():
         print(f"place {name}: {x}, {y}", file=file)
-    for name, (a, b, fixed, growth) in roads.items():
-        print(f"road {name}: {a} <-> {b}: {fixed} + {growth} n/2000", file=file)
+    for name, (a, b, fixed, growth, divisor) in roads.items():
+        print(f"road {name}: {a} <-> {b}: {fixed} + {growth} n/{divisor}", file=file)
     for (home, work), size in GROUPS.items():
         print(f"commuters {home} -> {work}: {size}", file=file)
 
@@ -39,12 +42,12 @@ def run(*options):
 
 
 def time(lane, cars):
-    _, _, fixed, growth = roads[lane[0]]
-    return fixed + Fraction(growth * cars, 2000)
+    _, _, fixed, growth, divisor = roads[lane[0]]
+    return fixed + Fraction(growth * cars, divisor)
 
 
 def far_end(road, here):
-    a, b, _, _ = roads[road]
+    a, b, *_ = roads[road]
     return {a: b, b: a}[here]
 
 
@@ -99,7 +102,7 @@ def still_texts(element):
 
 def check_panel(panel, table, closed):
     cars, texts = check_routes(table, closed), still_texts(panel)
-    for road, (a, b, _, _) in roads.items():
+    for road, (a, b, *_) in roads.items():
         below = texts[texts.index(road) + 1 :]
         if road == closed:
             assert below[0] == "closed"
