@@ -91,12 +91,12 @@ fn journeys_table(before: Traffic, after: Traffic) -> Text {
 }
 
 // How far these drivers' average trip has moved and which way, given the totals of their trips.
-fn shift(town: Town, before: i128, after: i128, drivers: Int) -> (Text, Text)? {
+fn shift(town: Town, before: Ticks, after: Ticks, drivers: Int) -> (Text, Text)? {
   if after == before { return none }
   direction: Text = if after > before { "longer" } else { "shorter" }
   (difference(per_driver(town, after - before, drivers)), direction)
 }
 
-fn per_driver(town: Town, total: i128, drivers: Int) -> Minutes {
-  town.in_minutes(Ticks(total / drivers))
+fn per_driver(town: Town, total: Ticks, drivers: Int) -> Minutes {
+  town.in_minutes(total / drivers)
 }

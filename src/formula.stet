@@ -1,7 +1,7 @@
 // A road's time as the map writes it, such as `5 + n/7 + 0.002 n^2`, where n is the number of cars.
 import scan
 import ./curve { Curve }
-import ./minutes { Minutes, Scale, Ticks }
+import ./minutes { Minutes, Scale }
 
 data Term { factor: Minutes, power: Size, divisor: i128 } where factor >= 0, divisor >= 1
 
@@ -14,31 +14,78 @@ pub table Problem | message: Str {
   huge_divisor    | "that divisor is too large, so use one of up to 38 digits"
 }
 
+// At this scale, the term's factor over its divisor is a whole number of ticks.
+spec fn Term.is_whole(self, scale: Int) -> Bool { (@factor.units * scale) % @divisor == 0 }
+
+pub spec fn Formula.is_whole(self, scale: Int) -> Bool {
+  every term in @terms { term.is_whole(scale) }
+}
+
 // The least scale at which every term of these formulas is a whole number of ticks, or none if
 // that's too large to hold. It's 1 if no term needs more than nine decimal places.
 pub fn common_scale(formulas: [Formula]) -> Scale? {
+  claim if result is some(scale) {
+    every formula in formulas { formula.is_whole(scale) }
+  }
+
+  // The harm would be to refuse a map, or to round its averages differently, with no need.
+  claim if every formula in formulas { formula.is_whole(1) } { result == 1 }
+
   var scale: Scale = 1
-  for formula in formulas {
-    for term in formula.terms {
-      denominator = term.divisor / gcd(term.divisor, term.factor.units)
-      scale = try scale.checked_mul(denominator / gcd(denominator, scale))
+  for at, formula in formulas {
+    invariant every done in formulas[..at] { done.is_whole(scale) }
+
+    for index, term in formula.terms {
+      invariant every done in formulas[..at] { done.is_whole(scale) }
+      invariant every done in formula.terms[..index] { done.is_whole(scale) }
+
+      scale = try term.finer_scale(scale)
     }
   }
 
   scale
 }
 
+// The least multiple of a scale that suits this term too.
+fn Term.finer_scale(self, scale: Scale) -> Scale? {
+  claim if result is some(finer) {
+    @is_whole(finer) and every other: Term {
+      if other.is_whole(scale) { other.is_whole(finer) }
+    }
+  }
+
+  claim if @is_whole(1) { result == scale }
+
+  denominator = @divisor / gcd(@divisor, @factor.units)
+  try scale.checked_mul(denominator / gcd(denominator, scale))
+}
+
 // An i128 has no gcd of its own.
 fn gcd(first: i128, second: i128) -> i128 {
+  require first >= 1, second >= 0
+  claim result >= 1 and first % result == 0 and second % result == 0
+  claim if second % first == 0 { result == first }
+
   if second == 0 { first } else { gcd(second, first % second) }
+}
+
+// Each of the curve's terms is exactly the formula's, with nothing rounded.
+pub spec fn Formula.is_exactly(self, found: Curve, scale: Int) -> Bool {
+  found.terms.size == @terms.size and every index, term in @terms {
+    found.terms[index].power == term.power
+      and found.terms[index].factor * term.divisor == term.factor.units * scale
+  }
 }
 
 // Returns none if a term has too many ticks to hold.
 pub fn Formula.curve(self, scale: Scale) -> Curve? {
+  proved require @is_whole(scale)
+  claim if result is some(found) { @is_exactly(found, scale) }
+
   var terms = List<curve.Term>()
   for term in @terms {
     ticks = try i128(term.factor.units).mul_div(scale, term.divisor, :floor)
-    terms.push(curve.Term { factor: Ticks(ticks), power: term.power })
+    terms.push(curve.Term { factor: ticks, power: term.power })
   }
 
   Curve { terms }

@@ -8,7 +8,7 @@ fn time_of(text: Str, cars: Size) -> Minutes? {
 fn ticks_of(text: Str, cars: Size) -> (i128, Scale)? {
   written = parse(text)
   scale = try common_scale([written])
-  (i128(try (try written.curve(scale)).checked_time(cars)), scale)
+  (try (try written.curve(scale)).checked_time(cars), scale)
 }
 
 test "each way of writing a term" {

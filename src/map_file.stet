@@ -1,7 +1,7 @@
 // Reads a map file, whose format is in README.md.
 import unicode
 import ./formula { Formula }
-import ./minutes { Minutes, Scale }
+import ./minutes { Minutes, Scale, Ticks }
 import ./town { Group, Lane, Place, Road, Town }
 
 // `line` is none for a problem with the map as a whole.
@@ -15,7 +15,7 @@ const longest_trip: Minutes = 4_000_000_000
 
 // The limit on all the commuters' trips added up. The search for a route adds a lane's time to a
 // whole trip's, so this is under half of what Ticks can hold. No map reaches it at a scale of 1.
-const most_ticks: i128 = 10_000_000_000_000_000_000_000_000_000_000_000_000
+const most_ticks: Ticks = 10_000_000_000_000_000_000_000_000_000_000_000_000
 
 // Positions are only drawn, so they're read as decimals, which leaves out NaN and infinity.
 type Coordinate = Decimal(9)
@@ -149,6 +149,12 @@ fn Draft.find_place(self, name: Str) -> Size {
 
 // Gives each road its curve, and refuses a map whose times could overflow.
 fn Draft.timed_roads(self, scale: Scale) -> List<Road> {
+  proved require every road in @roads { road.time.is_whole(scale) }
+  claim if succeeds {
+    result.size == @roads.size
+      and every index, road in @roads { road.time.is_exactly(result[index].curve, scale) }
+  }
+
   // If this limit is itself too many ticks to hold, the divisors are to blame for any overflow.
   longest = scale.checked_mul(longest_trip.units)
   overflow = if longest is none { awkward_divisors() } else { long_times() }
@@ -160,10 +166,10 @@ fn Draft.timed_roads(self, scale: Scale) -> List<Road> {
   }
 
   // A lane never gets quicker as it fills, so no trip takes longer than all the lanes do when full.
-  var full: i128 = 0
+  var full: Ticks = 0
   for lane in @lanes {
     time = roads[lane.road].curve.checked_time(everyone) else fail overflow
-    full = full.checked_add(i128(time)) else fail overflow
+    full = full.checked_add(time) else fail overflow
   }
 
   if longest is some(most) and full > most { fail long_times() }

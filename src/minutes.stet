@@ -4,7 +4,7 @@
 pub type Minutes = Decimal(9)
 
 // An exact time. How long a tick is depends on the town's Scale.
-pub type Ticks = distinct i128
+pub type Ticks = i128
 
 // How many ticks make a billionth of a minute, which is the last place of Minutes.
 pub type Scale = i128 where it >= 1

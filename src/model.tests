@@ -17,8 +17,8 @@ fn parts(time: Minutes, divisor: Divisor) -> Parts {
 
 // One of the program's times, with nothing rounded.
 pub fn as_parts(town: Town, time: Ticks) -> Parts {
-  expect (i128(time) * parts_per_unit) % town.scale == 0
-  Parts(Int(i128(time) * parts_per_unit / town.scale))
+  expect (time * parts_per_unit) % town.scale == 0
+  Parts(Int(time * parts_per_unit / town.scale))
 }
 
 pub table Spot | letter: Str | x: Int | y: Int {

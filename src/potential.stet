@@ -13,11 +13,7 @@ pub spec fn Traffic.potential(self) -> Int {
 spec fn stacked(town: Town, lane: Int, cars: Int) -> Int {
   claim result >= 0
 
-  if cars <= 0 {
-    0
-  } else {
-    stacked(town, lane, cars - 1) + Int(town.exact_time(lane, cars))
-  }
+  if cars <= 0 { 0 } else { stacked(town, lane, cars - 1) + town.exact_time(lane, cars) }
 }
 
 proof fn potential_falls(before: Traffic, flow: Flow, switch: Switch, after: Traffic) {
@@ -27,7 +23,7 @@ proof fn potential_falls(before: Traffic, flow: Flow, switch: Switch, after: Tra
     cars == before.cars[lane] - one_if(switch.left.has(lane)) + one_if(switch.joined.has(lane))
   }
 
-  claim after.potential() == before.potential() - Int(switch.before) + Int(switch.after)
+  claim after.potential() == before.potential() - switch.before + switch.after
 
   group = before.network.town.groups[flow.group]
   routing.lanes_join(before.network, switch.left, group.home, group.work)
@@ -67,13 +63,13 @@ proof fn sums_balance(
 // What one lane adds to the trip of a driver who moves from `route` to `other`.
 spec fn Traffic.share(self, route: [Size], other: [Size], lane: Int) -> Int {
   if not (0 <= lane < @cars.size and other.has(lane)) { return 0 }
-  Int(@exact_lane_time(lane, if route.has(lane) { 0 } else { 1 }))
+  @exact_lane_time(lane, if route.has(lane) { 0 } else { 1 })
 }
 
 // A route uses no lane twice, so a sum along it is a sum over the town's lanes.
 proof fn sum_by_lane(traffic: Traffic, route: [Size], other: [Size]) {
   require every lane in other { lane < traffic.cars.size and other.count_of(lane) == 1 }
-  claim Int(traffic.trip_if_moved(route, other))
+  claim traffic.trip_if_moved(route, other)
     == range_list(0, traffic.cars.size).sum(lane => traffic.share(route, other, lane))
 
   if other.last() is some(last) {
@@ -81,8 +77,8 @@ proof fn sum_by_lane(traffic: Traffic, route: [Size], other: [Size]) {
     prove other == rest + [last]
     prove not rest.has(last)
     sum_by_lane(traffic, route, rest)
-    prove Int(traffic.trip_if_moved(route, other))
-      == Int(traffic.trip_if_moved(route, rest)) + traffic.share(route, other, last)
+    prove traffic.trip_if_moved(route, other)
+      == traffic.trip_if_moved(route, rest) + traffic.share(route, other, last)
     sum_differs_at(
       range_list(0, traffic.cars.size),
       last,

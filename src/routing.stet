@@ -31,7 +31,7 @@ pub spec fn Network.is_route(self, lanes: [Size], from: Int, to: Int) -> Bool {
 }
 
 // How long a route takes, given each lane's time.
-pub spec fn length(route: [Size], times: [Ticks]) -> Ticks {
+pub spec fn length(route: [Size], times: [Ticks]) -> Int {
   route.sum(lane => times.get(lane) else 0)
 }
 
@@ -125,10 +125,10 @@ spec fn unreached(ways: [Way?]) -> Int { ways.count(found => found is none) }
 spec fn time_sum(ways: [Way?]) -> Int {
   claim result >= 0
 
-  ways.sum(found => if found is some(way) { max(Int(way.time), 0) } else { 0 })
+  ways.sum(found => if found is some(way) { max(way.time, 0) } else { 0 })
 }
 
-spec fn time_to(ways: [Way?], place: Int) -> Ticks? {
+spec fn time_to(ways: [Way?], place: Int) -> Int? {
   if 0 <= place < ways.size and ways[place] is some(way) { way.time } else { none }
 }
 

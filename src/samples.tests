@@ -10,7 +10,7 @@ pub const shortcut_map: Str = embed "../maps/shortcut.map"
 
 pub fn read(text: Str) -> Frozen<Town> { Frozen.of(map_file.parse(text)) }
 
-pub fn ticks(town: Town, time: Minutes) -> Ticks { Ticks(time.units * town.scale) }
+pub fn ticks(town: Town, time: Minutes) -> Ticks { time.units * town.scale }
 
 // Small numbers, so that ties and roads that take no time are common.
 pub type Small = Int where 0 <= it <= 3

@@ -237,7 +237,7 @@ pub fn slows_everyone(open: Traffic, closed: Traffic) -> Bool {
 // The time that one group's drivers spend on their trips between them, in ticks.
 pub spec fn group_total(traffic: Traffic, flows: [Flow], group: Int) -> Int {
   flows.sum(flow => {
-    if flow.group == group { flow.drivers * Int(traffic.exact_trip(flow.route)) } else { 0 }
+    if flow.group == group { flow.drivers * traffic.exact_trip(flow.route) } else { 0 }
   })
 }
 
@@ -251,11 +251,9 @@ pub proof fn every_group_loses(open: Traffic, closed: Traffic, group: Size) {
   size = open.network.town.groups[group].size
   average = group_total(open, open.flows, group) / size
   prove every without in closed.flows {
-    if without.group == group and without.drivers > 0 {
-      Int(closed.exact_trip(without.route)) < average
-    }
+    if without.group == group and without.drivers > 0 { closed.exact_trip(without.route) < average }
   } by {
-    trip = Int(closed.exact_trip(without.route))
+    trip = closed.exact_trip(without.route)
     prove drivers_on(closed.flows, group, without.route) > 0
     group_total_is_bounded(open, open.flows, group, trip + 1)
   }
@@ -266,11 +264,11 @@ pub proof fn every_group_loses(open: Traffic, closed: Traffic, group: Size) {
 // A bound on each of a group's trips is a bound on their total.
 proof fn group_total_is_bounded(traffic: Traffic, flows: [Flow], group: Int, bound: Int) {
   spec is_floor = every flow in flows {
-    if flow.group == group and flow.drivers > 0 { Int(traffic.exact_trip(flow.route)) >= bound }
+    if flow.group == group and flow.drivers > 0 { traffic.exact_trip(flow.route) >= bound }
   }
 
   spec is_ceiling = every flow in flows {
-    if flow.group == group and flow.drivers > 0 { Int(traffic.exact_trip(flow.route)) <= bound }
+    if flow.group == group and flow.drivers > 0 { traffic.exact_trip(flow.route) <= bound }
   }
 
   claim if is_floor {

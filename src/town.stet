@@ -30,7 +30,7 @@ pub data Town {
 pub fn Town.commuters(self) -> Int { @groups.sum(group => group.size) }
 
 // What a lane takes with this many cars on it, by the teacher's formula.
-pub spec fn Town.exact_time(self, lane: Int, cars: Int) -> Ticks {
+pub spec fn Town.exact_time(self, lane: Int, cars: Int) -> Int {
   if 0 <= lane < @lanes.size { @roads[@lanes[lane].road].curve.exact_time(cars) } else { 0 }
 }
 
@@ -43,7 +43,7 @@ pub fn Town.lane_time(self, lane: Size, cars: Size) -> Ticks {
 
 // A time to show or draw, and never to compare. Dropping what's beyond nine places doesn't change
 // how it rounds to two.
-pub fn Town.in_minutes(self, time: Ticks) -> Minutes { Minutes.units(Int(i128(time) / @scale)) }
+pub fn Town.in_minutes(self, time: Ticks) -> Minutes { Minutes.units(Int(time / @scale)) }
 
 // Names a group's journey, as in "Home → Work".
 pub fn Town.journey(self, group: Size) -> Text {

@@ -95,7 +95,7 @@ pub fn Traffic.first_morning(take network: Network) -> Traffic {
 
     way = network.quickest(group.home, group.work, one_each) else fail CutOff { group: index }
     prove every other: Route {
-      if serves(network, index, other) { Int(routing.length(other, one_each)) == other.size }
+      if serves(network, index, other) { routing.length(other, one_each) == other.size }
     } by {
       routing.lanes_join(network, other, group.home, group.work)
     }
@@ -114,17 +114,17 @@ fn count_users(flows: [Flow], lane: Size) -> Size {
 }
 
 // What a lane takes, by the teacher's formula, if this many more cars join it.
-spec fn Traffic.exact_lane_time(self, lane: Int, more: Int) -> Ticks {
+spec fn Traffic.exact_lane_time(self, lane: Int, more: Int) -> Int {
   @network.town.exact_time(lane, (@cars.get(lane) else 0) + more)
 }
 
-pub spec fn Traffic.exact_trip(self, route: [Size]) -> Ticks {
+pub spec fn Traffic.exact_trip(self, route: [Size]) -> Int {
   route.sum(lane => @exact_lane_time(lane, 0))
 }
 
 // All the commuters' trips added up, in ticks.
 pub spec fn Traffic.exact_total(self) -> Int {
-  @flows.sum(flow => flow.drivers * Int(@exact_trip(flow.route)))
+  @flows.sum(flow => flow.drivers * @exact_trip(flow.route))
 }
 
 pub fn Traffic.lane_time(self, lane: Size) -> Ticks {
@@ -145,32 +145,37 @@ pub fn Traffic.trip(self, route: [Size]) -> Ticks {
 }
 
 // Runs are compared by this, since an average would have to be rounded.
-pub fn Traffic.total(self) -> i128 {
+pub fn Traffic.total(self) -> Ticks {
   claim result == @exact_total()
 
-  var total: i128 = 0
-  for flow in @flows { total += i128(flow.drivers) * i128(@trip(flow.route)) }
+  var total: Ticks = 0
+  for flow in @flows { total += flow.drivers * @trip(flow.route) }
 
   total
 }
 
 // The same for one group's trips.
-pub fn Traffic.journey_total(self, group: Size) -> i128 {
-  var total: i128 = 0
+pub fn Traffic.journey_total(self, group: Size) -> Ticks {
+  var total: Ticks = 0
   for flow in @flows {
-    if flow.group == group { total += i128(flow.drivers) * i128(@trip(flow.route)) }
+    if flow.group == group { total += flow.drivers * @trip(flow.route) }
   }
 
   total
 }
 
 pub fn Traffic.average_ticks(self) -> Ticks {
-  claim Int(result) == @exact_total() / @network.town.groups.sum(group => group.size)
+  claim result == @exact_total() / @network.town.groups.sum(group => group.size)
 
-  Ticks(@total() / @network.town.commuters())
+  @total() / @network.town.commuters()
 }
 
-pub fn Traffic.average(self) -> Minutes { @in_minutes(@average_ticks()) }
+pub fn Traffic.average(self) -> Minutes {
+  claim result.units
+    == @exact_total() / @network.town.groups.sum(group => group.size) / @network.town.scale
+
+  @in_minutes(@average_ticks())
+}
 
 pub fn Traffic.in_minutes(self, time: Ticks) -> Minutes { @network.town.in_minutes(time) }
 
@@ -179,7 +184,7 @@ pub data Switch { group: Size, left: Route, joined: Route, before: Ticks, after:
 
 // What a driver's trip would take if they alone moved to another route. They'd be one more car on
 // each lane that they don't use already.
-pub spec fn Traffic.trip_if_moved(self, route: [Size], other: [Size]) -> Ticks {
+pub spec fn Traffic.trip_if_moved(self, route: [Size], other: [Size]) -> Int {
   other.sum(lane => @exact_lane_time(lane, if route.has(lane) { 0 } else { 1 }))
 }
 
