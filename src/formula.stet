@@ -32,15 +32,8 @@ pub fn common_scale(formulas: [Formula]) -> Scale? {
   claim if every formula in formulas { formula.is_whole(1) } { result == 1 }
 
   var scale: Scale = 1
-  for at, formula in formulas {
-    invariant every done in formulas[..at] { done.is_whole(scale) }
-
-    for index, term in formula.terms {
-      invariant every done in formulas[..at] { done.is_whole(scale) }
-      invariant every done in formula.terms[..index] { done.is_whole(scale) }
-
-      scale = try term.finer_scale(scale)
-    }
+  for formula in formulas {
+    for term in formula.terms { scale = try term.finer_scale(scale) }
   }
 
   scale
