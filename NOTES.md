@@ -44,6 +44,8 @@ None.
 - If every road in use is somebody's only way to work, the picture has one panel.
 - If a map or a closure leaves several groups with no route, the first in the map is named.
 - Times are compared exactly, and shown to two decimal places. A difference that would round to 0.00 is shown as "under 0.01".
+- The study shows the difference of two averages that have each been cut, at nine places or more. So one that's less than a billionth of a minute short of rounding up may be rounded up. Its direction is always exact.
+- A divisor that's too large to read, at about 39 digits, is a mistake on its own line of the map.
 - Two `commuters` lines for the same journey make one group. A group with no route while every road is open is a mistake in the map.
 - Names are case-sensitive, and can't contain a colon. Two places can't share a name or a spot, two roads can't share a name, and no road or journey ends where it starts.
 - A map is refused if its roads' times, with every commuter on every road, add up to more than 4 billion minutes. That's after dividing, and exact. If its divisors are over their limit too, it may be told of those first.

@@ -83,6 +83,7 @@ Both options together, a road that isn't in the map and a road that's some group
 ## What's proved, and what's tested
 
 These are proved for any map, once it has been read:
+- No term of a road's time is rounded when it's divided, and the roads' times and the trips are exact sums of those terms. Rounding them to be shown is only tested.
 - On every morning, each commuter is on exactly one route, which runs unbroken from their home to their work on open roads. The cars on each road are the commuters whose routes use it.
 - A switch moves one driver and nobody else, to their quickest route, and that driver's trip is strictly shorter afterward.
 - A run starts with everyone on a route with the fewest roads. Apart from the morning of `--open` or `--close`, each later morning is the one before it, changed by such switches, one after another, and by nothing else.
@@ -99,10 +100,10 @@ These are proved for any map, once it has been read:
 - On the morning when a road closes, each group's drivers who used it all move to one open route, and none is quicker by the previous morning's times. Nobody else moves. If nobody used it, nobody ever moves.
 
 The proofs stop at the results of the study or the change. These are only tested:
-- Reading the map and the options, the order of the refusals, which files the picture may replace, and that each switcher is drawn at random.
-- The report's words and figures, including that it applies the test for "slows everyone" to the right two runs, that it prints the warning of luck when the study gives it, and the notes on unused roads. On small generated towns, some with a paradox and some that settle by luck, every line is compared with a model that counts the cars and works out the times for itself. The model takes the drivers' routes from the program. Another test checks those by trying every route for every driver.
+- Reading the map and the options, which maps are over the limits on times, the order of the refusals, which files the picture may replace, and that each switcher is drawn at random.
+- The report's words and figures, including that it applies the test for "slows everyone" to the right two runs, that it prints the warning of luck when the study gives it, and the notes on unused roads. On small generated towns, some with divisors, some with a paradox and some that settle by luck, every line is compared with a model that counts the cars and works out the times for itself. The model takes the drivers' routes from the program. Another test checks those by trying every route for every driver.
 - The report of a change, which is compared with that model too: the mornings' numbers, the journeys' averages, how many drivers are diverted, what the first driver saves and that they take the road, and who is said to be slower or quicker. So is its film, with the chart's mark, how long it lingers, when the last two lines appear and that no dot stays on a closed road.
 - The picture, including that its second run of the chosen closure repeats the study's. Tests play the film and compare it with the same model, on every morning that it shows: the finding and its warning, the captions, the averages, each direction's cars and minutes, the roads' widths and colors, the list of routes, the dots' routes and the chart. Other tests check that long names stay distinct, and that the finding and the warning stay whole and clear of the rest, going by Helvetica's widths. The dots' speeds, and that labels don't overlap, are checked on the textbook map alone, and in a cramped map labels and places can overlap. No test uses a real browser.
-- A city of 40 roads. A script checks its printed routes with a search of its own, and that the picture ends on the same traffic, for the study and for both kinds of change.
+- A city of 40 roads, with 12 different divisors. A script checks its printed routes with a search of its own, and that the picture ends on the same traffic, for the study and for both kinds of change.
 
 Overflow and indexes are checked at run time, and the proofs say nothing of a run that such a check stops, or of how long a run takes. A map whose times could overflow is refused, which is only tested.
