@@ -82,28 +82,35 @@ Both options together, a road that isn't in the map and a road that's some group
 
 ## What's proved, and what's tested
 
-These are proved for any map, once it has been read:
-- No term of a road's time is rounded when it's divided, and the roads' times and the trips are exact sums of those terms. Rounding them to be shown is only tested.
-- On every morning, each commuter is on exactly one route, which runs unbroken from their home to their work on open roads. The cars on each road are the commuters whose routes use it.
-- A switch moves one driver and nobody else, to their quickest route, and that driver's trip is strictly shorter afterward.
-- A run starts with everyone on a route with the fewest roads. Apart from the morning of `--open` or `--close`, each later morning is the one before it, changed by such switches, one after another, and by nothing else.
-- Each of those mornings has exactly as many switches as the pace allows, except that the last may have fewer. So neither direction of a road gains or loses more cars than that in a morning.
-- Switching can't go on forever, and a run only ends as settled when no driver has any quicker route, counting their own car on the roads that they'd join.
-- The study refuses a map just when some group has no route with every road open, and it names such a group.
-- A closure gets an average and a morning only from the end of such a run, in which everybody still gets to work. It's ruled out only if the group that it names has no route.
-- The study blames a road just when closing some road that's in use gives a shorter average than the run with all roads open. It picks the one that gives the shortest, and the first in the map if several tie. That's about the runs that were made, since traffic can sometimes settle in more than one way.
-- The study says that its verdict may be luck just when it blames a road, and in the settled traffic without that road, no driver would have a quicker route with every road open. If it blames a road without saying so, some driver would gain by a route that takes that road.
-- The test for "slows everyone" passes just when, in each group, every trip with the road is longer than every trip without it. Every group then spends longer on the road in all.
-- In settled traffic, the time that's worked out for an empty route is never less than any driver's trip for that journey. That it's the right time, and that the picture shows it, are only tested.
-- A road is only opened or closed on traffic that has settled without it, or with every road. The change is refused just when some group has no route without the road, and such a group is named.
-- On the morning when a road opens, everybody keeps their route. Nobody ever moves afterward just when no driver could gain by any route.
-- On the morning when a road closes, each group's drivers who used it all move to one open route, and none is quicker by the previous morning's times. Nobody else moves. If nobody used it, nobody ever moves.
+The rules below are proved for any map that has been read and accepted. A *run* is one town's traffic, from its first morning until it settles. The *pace* is how many switches a morning may have.
 
-The proofs stop at the results of the study or the change. These are only tested:
-- Reading the map and the options, which maps are over the limits on times, the order of the refusals, which files the picture may replace, and that each switcher is drawn at random.
-- The report's words and figures, including that it applies the test for "slows everyone" to the right two runs, that it prints the warning of luck when the study gives it, and the notes on unused roads. On small generated towns, some with divisors, some with a paradox and some that settle by luck, every line is compared with a model that counts the cars and works out the times for itself. The model takes the drivers' routes from the program. Another test checks those by trying every route for every driver.
+**Traffic**
+- Roads' times and trips are worked out exactly, even with divisors.
+- On every morning, each commuter is on exactly one route, which goes unbroken from their home to their work on open roads. The cars on each road are the commuters whose routes use it.
+- A run starts with everyone on a route with the fewest roads. After that, only switches change the traffic, except on the morning when a road opens or closes.
+- Switches happen one at a time. Each moves one driver to their quickest route, and makes that driver's trip strictly shorter.
+- A morning of switching has as many switches as the pace allows, though the last may have fewer. So neither direction of a road gains or loses more cars than that.
+- Switching can't go on forever. Traffic is only called settled when no driver has a quicker route, counting their own car on the roads that they'd join.
+- In settled traffic, the time that's worked out for an empty route is never less than any driver's trip for that journey. That it's the right time is only tested.
+
+**The study**
+- It stops and names a group if that group has no route with every road open. It refuses no other map.
+- Each closure's average and morning come from the end of a whole run, in which everybody still gets to work. A closure is only ruled out if the group that it names has no route.
+- A road is blamed if it's in use and closing it shortens the average trip. Of several such roads, the one whose closure shortens it most is blamed, or the first in the map if they tie. If there's none, no road is blamed. This compares only the runs that were made, and traffic can sometimes settle in more than one way.
+- A blamed road is marked as possible luck if the traffic without it would stay settled with it open. Otherwise it isn't marked, and some driver would gain by taking it.
+- "Slows everyone" is judged rightly for any two runs: in each group, every trip with the road must be longer than every trip without it.
+
+**Opening or closing a road**
+- Traffic settles before the road changes. If some group has no route without the road, the change is refused and such a group is named. Any other road of the map can be changed.
+- On the morning when a road opens, everybody keeps their route. If any driver can then gain, somebody switches. If not, nobody ever moves.
+- On the morning when a road closes, each group's drivers who used it all move to one open route, the quickest by the previous morning's times. Nobody else moves that morning. If nobody used the road, nobody ever moves.
+
+The proofs stop there, and don't reach the printed report or the picture. These are only tested:
+- Reading the map and the options, the usual pace of one switch for every 50 commuters, which maps are over the limits on times, the order of the refusals, which files the picture may replace, and that each switcher is drawn at random.
+- Rounding times to be shown.
+- The report's words and figures. That includes which two runs it compares for "slows everyone", printing the warning of luck, and the notes on unused roads. On small generated towns, some with divisors, some with a paradox and some that settle by luck, every line is compared with a model that counts the cars and works out the times for itself. The model takes the drivers' routes from the program. Another test checks those by trying every route for every driver.
 - The report of a change, which is compared with that model too: the mornings' numbers, the journeys' averages, how many drivers are diverted, what the first driver saves and that they take the road, and who is said to be slower or quicker. So is its film, with the chart's mark, how long it lingers, when the last two lines appear and that no dot stays on a closed road.
 - The picture, including that its second run of the chosen closure repeats the study's. Tests play the film and compare it with the same model, on every morning that it shows: the finding and its warning, the captions, the averages, each direction's cars and minutes, the roads' widths and colors, the list of routes, the dots' routes and the chart. Other tests check that long names stay distinct, and that the finding and the warning stay whole and clear of the rest, going by Helvetica's widths. The dots' speeds, and that labels don't overlap, are checked on the textbook map alone, and in a cramped map labels and places can overlap. No test uses a real browser.
 - A city of 40 roads, with 12 different divisors. A script checks its printed routes with a search of its own, and that the picture ends on the same traffic, for the study and for both kinds of change.
 
-Overflow and indexes are checked at run time, and the proofs say nothing of a run that such a check stops, or of how long a run takes. A map whose times could overflow is refused, which is only tested.
+The proofs don't say how long the program takes, or that it never crashes. It checks as it goes for faults such as a number that's too large, and stops if it finds one. Refusing a map whose times could get that large is only tested.
