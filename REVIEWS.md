@@ -1,5 +1,44 @@
 # Reviews
 
+## 2027-01-08, second review, of commit 4e7c67a
+
+The code is the same as in the review below, whose findings aren't repeated. No report had a wrong figure, and nothing panicked. There are two more bugs, both in the roads' labels in the picture.
+
+### What I tried
+- The ticket's promise that old maps don't change: 700 random maps through this program and the one from before divisors (e67a721), as a study, with `--open` and with `--close`. Every report, picture, message and exit code was the same.
+- 1,500 random towns of 1,000 to 3,000 commuters, each with two seeds and with its roads in reverse order, and 2,500 maps of parallel roads. No parallel road was blamed.
+- Ten pictures in Chromium, including the textbook as a line, a square and an upright diamond. I also stepped four films through two loops there. Each panel always had just one caption, and a change's finding only showed once traffic had settled.
+- Extreme counts, times, divisors, positions, seeds and paces, and names with invisible characters or leading dashes. Every picture was well-formed XML. With 2^56 commuters, I stopped `--open` after 30 s.
+- A save that's cut short, which kept the earlier picture, and notes named as the picture by roundabout paths, which were left alone.
+- A grid of 40 two-way roads with 600 groups: 17 s with 30,000 commuters, and 64 s with 120,000.
+
+### Bugs, worst first
+
+**1. Where two roads cross, each can get the other's label.** This is the textbook drawn as a square, with one more road:
+
+    sed 's/Home: 0, 0/Home: 0, 4/; s/Mill: 3, 1.6/Mill: 4, 4/; s/Farm: 3, -1.6/Farm: 0, 0/; s/Work: 6, 0/Work: 4, 0/; $a road Old Road: Home -> Work: 90' maps/shortcut.map > tmp/square.map
+    tmp/main tmp/square.map tmp/square.svg
+
+- Right: a road's name and figures are on or beside that road, since nothing else on the map says which road is which. README.md allows overlaps in a cramped map, but this has four places far apart, and no label overlaps another.
+- Seen in Chromium, in both panels: "Old Road, 0 cars · 90.00 min" is printed on the shortcut from Mill to Farm, and "The Shortcut" is printed on the old road from Home to Work. So the empty road reads "4,000 cars" on the left and "closed" on the right, and a class would take the wrong road for the one that's blamed.
+
+**2. In settled traffic, the map shows an empty route as quicker than the one that's taken.**
+
+    printf '%s\n' 'place Home: 0, 0' 'place Work: 6, 0' 'road Highway: Home -> Work: 10' 'road Lane: Home -> Work: 12 n' 'commuters Home -> Work: 4' > tmp/empty.map
+    tmp/main tmp/empty.map tmp/empty.svg
+
+- Right: rule 10 of NOTES.md says that the picture never does this. Lane is a whole route, and would take a driver 12 minutes.
+- Seen: under "no driver can gain alone", Highway is labeled "4 cars · 10.00 min", and Lane "0 cars · 0.00 min". The list in the same panel gives Lane 12.00 min. It matters in towns of a few drivers, where one car makes a large difference. If rule 10 is only meant for the list, it should say so.
+
+### Known gaps, for the owner to decide
+- **Towns of thousands also get blame that depends on the order of the map's lines, with no warning.** README.md says that this is "mostly in towns of a few drivers". Of my 1,500 towns, 62 blamed a road. In 22 of those, reversing the road lines switched between blame and "No road is to blame", and none had the warning of luck. Their harm was 0.02 minutes at most. Should so small a harm be blamed without a warning?
+
+      printf '%s\n' 'place Home: 0, 0' 'place Island: 3, 0' 'place Work: 6, 0' 'road West Bridge: Home -> Island: 15 + n/50' 'road East Bridge: Island -> Work: 5 + n/100' 'road West Ferry: Home -> Island: 30' 'road East Ferry: Island -> Work: 10' 'commuters Home -> Work: 2400' > tmp/island.map
+
+  On the blackboard this has no paradox: the trip is 40 minutes with or without West Bridge. The program says "West Bridge does more harm than good", by under 0.01 minutes, because one driver stops short of a tie on the *other* bridge. With the ferries listed first, no road is to blame.
+- **The dots can arrive sooner in the slower town.** README.md says that their speeds are only checked on the textbook map. Take three streets in a row of 6 minutes each, and a bypass of 20. The 18-minute trip takes a dot 3.5 s, and with a street closed, the 20-minute trip takes 3.2 s. Should a longer trip always look longer?
+- **A mistyped folder for the picture costs the whole run.** The grid above worked for its full time, and then gave "no such file or folder", exit code 3 and no report. Should that be found first, or the report still be printed?
+
 ## 2027-01-08, of commit 795aa00
 
 No report had a wrong figure or verdict, and nothing panicked. There are four bugs: one loses a file, and three are in how the picture shows text.
