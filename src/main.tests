@@ -1,4 +1,5 @@
 // These tests run the real main on a simulated machine.
+import sim
 import server/scenarios { CommandResult, read_file, read_file_bytes, run_command, write_file }
 import ./model { four_places }
 import ./samples { shortcut_map }
@@ -115,6 +116,21 @@ test "whatever a file holds, a run only replaces it if it's empty or a picture" 
       expect run == CommandResult { exit_code: 2, stderr: not_a_picture }
       expect read_file_bytes(name) == earlier
     }
+  })
+}
+
+test "notes that are saved under the picture's name during a run are left alone" with scenarios {
+  with_map(shortcut_map, () => {
+    // By this file operation, the map has been read and the picture's name has been found free.
+    (run, _) = sim.pause_at_file_operation(
+      5,
+      1m,
+      () => run_command("town.map town.svg"),
+      _ => write_file("town.svg", "my notes\n"),
+    )
+
+    expect run == CommandResult { exit_code: 2, stderr: not_a_picture }
+    expect read_file("town.svg") == "my notes\n"
   })
 }
 
