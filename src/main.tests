@@ -1,6 +1,8 @@
 // These tests run the real main on a simulated machine.
 import sim
-import server/scenarios { CommandResult, read_file, read_file_bytes, run_command, write_file }
+import server/scenarios {
+  CommandResult, read_file, read_file_bytes, remove_file, run_command, write_file,
+}
 import ./model { four_places }
 import ./samples { shortcut_map }
 
@@ -131,6 +133,49 @@ test "notes that are saved under the picture's name during a run are left alone"
 
     expect run == CommandResult { exit_code: 2, stderr: not_a_picture }
     expect read_file("town.svg") == "my notes\n"
+  })
+}
+
+// Another program saves `arriving` as out.svg, just before one of a run's file operations. This
+// returns what that program replaced, or none if the run had ended by then.
+fn save_meanwhile(command: Str, operation: Int, arriving: Str) -> (CommandResult, Text?) {
+  sim.pause_at_file_operation(
+    operation,
+    1m,
+    () => run_command(command),
+    _ => {
+      replaced = read_file("out.svg") else ""
+      write_file("out.svg", arriving)
+      replaced
+    },
+  )
+}
+
+// Rule 12 in NOTES.md.
+test "whenever a file arrives, it's treated as if it had been there from the start" with scenarios {
+  set_time_limit(120s)
+  command = "town.map out.svg{each("", " --open S")}"
+  earlier: Str? = each(none, "", "<svg>earlier</svg>")
+  arriving = each("my notes\n", "<svg>another run's</svg>")
+  with_map(four_places("road R: A -> B: 1\nroad S: A -> B: 2\ncommuters A -> B: 1"), () => {
+    _ = run_command(command)
+    drawing = read_file("out.svg") else panic("it was saved")
+    write_file("out.svg", arriving)
+    expected = (run_command(command), read_file("out.svg"))
+
+    // This has an item for each file operation, up to the one that puts the picture in place.
+    var is_right = List<Bool>()
+    loop {
+      if earlier is some(text) { write_file("out.svg", text) } else { remove_file("out.svg") }
+      (run, replaced) = save_meanwhile(command, is_right.size + 1, arriving)
+      if replaced is none or replaced == drawing { break }
+      is_right.push((run, read_file("out.svg")) == expected)
+    }
+
+    // A free name can be taken in one step. But to look at a file and replace it takes five more
+    // once it's open, and a change in that instant can't be seen.
+    unseen = if earlier is none { 0 } else { 5 }
+    expect is_right.size > unseen + 5 and is_right[..is_right.size - unseen].all(right => right)
   })
 }
 

@@ -28,6 +28,14 @@ echo earlier > log
 "$PROGRAM" "$here/../maps/shortcut.map" /dev/stdout >> log
 { echo earlier; cat picture.svg out; } | cmp - log
 
+# The picture can also go to a pipe, to an open file, and through a link to a file that's yet to be.
+"$PROGRAM" "$here/../maps/shortcut.map" /dev/fd/3 3>&1 > out | cmp - picture.svg
+"$PROGRAM" "$here/../maps/shortcut.map" /dev/fd/3 3> opened.svg > out
+ln -s linked.svg link
+expect_exit 0 "$PROGRAM" "$here/../maps/shortcut.map" link
+cmp opened.svg picture.svg
+cmp linked.svg picture.svg
+
 expect_exit 2 "$PROGRAM" missing picture.svg
 expect_text err 'no such file or folder'
 
