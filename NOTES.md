@@ -27,7 +27,7 @@ None.
 9. A well-formed map on which everybody has a route is always studied to the end, unless its times or its divisors are over their limits, or rule 19 refuses the options.
 10. In settled traffic, the picture never shows an empty route as quicker than one that's taken for the same journey.
 11. No two places, roads or listed routes have the same name in the picture.
-12. Saving the picture never destroys a file that isn't a picture.
+12. Saving the picture never destroys a file that isn't a picture, even one that appeared during the run.
 13. The warning "That may be luck" appears, in both the report and the picture, just when a road is blamed and the traffic without it would stay settled with it open. It changes no figure, and not which road is blamed. `--open` and `--close` blame no road.
 14. No row of the table shows an unused road changing the average, however slightly, without saying that it's luck.
 15. With `--open` or `--close`, traffic first settles just as it does without the option. The road changes the next morning, in both directions, and that morning has no switches. Every later move is a switch.
@@ -49,7 +49,7 @@ None.
 - Two `commuters` lines for the same journey make one group. A group with no route while every road is open is a mistake in the map.
 - Names are case-sensitive, and can't contain a colon. Two places can't share a name or a spot, two roads can't share a name, and no road or journey ends where it starts.
 - A map is refused if its roads' times, with every commuter on every road, add up to more than 4 billion minutes. That's after dividing, and exact. If its divisors are over their limit too, it may be told of those first.
-- The picture only replaces a file that's empty or begins with `<svg`, as an earlier picture does. Any other file of its name is left alone, with exit code 2.
+- The picture only replaces a file that's empty or begins with `<svg`, as an earlier picture does. Any other file of its name is left alone, with exit code 2 and no report, whether it's there at the start or when the picture is ready.
 - The film loops, and lasts at most about half a minute, so a run of more than 61 mornings is sampled. A viewer that can't animate shows the settled traffic.
 - The dots are a steady sample of the traffic, and not one for each driver. The picture lists the seven busiest routes in full, and counts the rest together. A listed route that nobody takes that morning shows what it would take a driver who moved to it alone, and the longest such time if that depends on who moves.
 - In the picture's panels, a place's or a road's name that's over 20 columns wide loses its middle. If it would then read the same as another, it gets a number, as in "(2)".

@@ -10,7 +10,9 @@ The first report ends with this line. Open the SVG in a browser to watch it happ
 
     The Shortcut slows everyone: the average trip is 15.00 minutes longer while it's open.
 
-The SVG file replaces an earlier picture of that name, but no other kind of file. `--per-morning` is how many switches a morning may have, and `--seed` changes who goes first. The exit code is 1 for a mistake in the map, 2 for a wrong argument or a map that can't be read, and 3 if the output can't be written.
+The SVG file replaces an earlier picture of that name, or an empty file. Any other file is left alone, with exit code 2 and no report, even if it's saved there during the run. The one exception is a save in the instant between the program's last look at an earlier picture, or an empty file, and its replacing it.
+
+`--per-morning` is how many switches a morning may have, and `--seed` changes who goes first. The exit code is 1 for a mistake in the map, 2 for a wrong argument or a map that can't be read, and 3 if the output can't be written.
 
 ## Reading the result
 
@@ -106,7 +108,8 @@ The rules below are proved for any map that has been read and accepted. A *run* 
 - On the morning when a road closes, each group's drivers who used it all move to one open route, the quickest by the previous morning's times. Nobody else moves that morning. If nobody used the road, nobody ever moves.
 
 The proofs stop there, and don't reach the printed report or the picture. These are only tested:
-- Reading the map and the options, the usual pace of one switch for every 50 commuters, which maps are over the limits on times, the order of the refusals, which files the picture may replace, and that each switcher is drawn at random.
+- Reading the map and the options, the usual pace of one switch for every 50 commuters, which maps are over the limits on times, the order of the refusals, and that each switcher is drawn at random.
+- Which files the picture may replace. A test saves another file under its name before each step that a run takes on the disk.
 - Rounding times to be shown.
 - The report's words and figures. That includes which two runs it compares for "slows everyone", printing the warning of luck, and the notes on unused roads. On small generated towns, some with divisors, some with a paradox and some that settle by luck, every line is compared with a model that counts the cars and works out the times for itself. The model takes the drivers' routes from the program. Another test checks those by trying every route for every driver.
 - The report of a change, which is compared with that model too: the mornings' numbers, the journeys' averages, how many drivers are diverted, what the first driver saves and that they take the road, and who is said to be slower or quicker. So is its film, with the chart's mark, how long it lingers, when the last two lines appear and that no dot stays on a closed road.
