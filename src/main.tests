@@ -5,6 +5,7 @@ import server/scenarios {
 }
 import ./model { four_places }
 import ./samples { shortcut_map }
+import ./viewer { Element }
 
 const shortcut_report: Str = embed "../test/shortcut.out"
 const riverside_map: Str = embed "../maps/riverside.map"
@@ -692,4 +693,103 @@ test "a time that can't be divided so is a mistake in the map" with scenarios {
       == CommandResult { exit_code: 1, stderr: "slowroad: {message}\n" }
     expect read_file("out.svg") is none
   })
+}
+
+// Returns a run's picture, once it has checked the report.
+fn film_of(map: Str, options: Str, printed: Str) -> Element {
+  var drawing = ""
+  with_map(map, () => {
+    expect run_command("town.map town.svg {options}") == CommandResult { stdout: printed }
+    drawing = read_file("town.svg") else panic("it was saved")
+  })
+
+  viewer.read(drawing)
+}
+
+// What the left panel has below a road's name, at each moment of the film.
+fn figures_under(film: Element, road: Str, lines: Size) -> List<List<Text>> {
+  film.moments().map(moment => {
+    texts = film.at(moment).texts()
+    at = texts.find(road) else panic("every road has a label")
+    copy texts[at + 1..=at + lines]
+  })
+}
+
+test "an empty road shows what one driver would take" with scenarios {
+  map = """
+    title Four drivers
+    place Home: 0, 0
+    place Work: 6, 0
+    road Highway: Home -> Work: 10
+    road Lane: Home -> Work: 12 n
+    commuters Home -> Work: 4
+
+    """
+  printed = """
+    Four drivers
+    4 commuters, with up to 3 switches a morning. Times are in minutes.
+
+    With every road open, traffic settles on morning 1:
+      Journey      Drivers   Trip  Route
+      Home → Work        4  10.00  Highway
+      Average               10.00
+
+    With each road closed in turn:
+      Road     Average        Change  Settled on
+      Highway    48.00  38.00 longer  morning 1
+      Lane       10.00          none  morning 1   unused when open
+
+    With Highway closed:
+      Journey      Drivers   Trip  Route
+      Home → Work        4  48.00  Lane
+      Average               48.00
+
+    No road is to blame. Highway is missed least: closing it adds 38.00 minutes to the average trip.
+
+    """
+
+  film = film_of(map, "", printed)
+  expect figures_under(film, "Highway", 1) == [["4 cars · 10.00 min"]]
+  expect figures_under(film, "Lane", 1) == [["0 cars · 12.00 min"]]
+}
+
+test "so does each direction of a road that opens, until a driver takes it" with scenarios {
+  map = """
+    title Room for one
+    place Home: 0, 0
+    place Work: 6, 0
+    road Highway: Home -> Work: 10
+    road Lane: Home <-> Work: 3 + 4n
+    commuters Home -> Work: 4
+
+    """
+  printed = """
+    Room for one
+    4 commuters, with up to 3 switches a morning. Times are in minutes.
+
+    With Lane closed, traffic settles on morning 1:
+      Journey      Drivers   Trip  Route
+      Home → Work        4  10.00  Highway
+      Average               10.00
+
+    Lane opens on morning 2, and traffic settles on morning 3:
+      Journey      Drivers   Trip  Route
+      Home → Work        3  10.00  Highway
+      Home → Work        1   7.00  Lane
+      Average                9.25
+
+    Each journey's average trip:
+      Journey      Before  After        Change
+      Home → Work   10.00   9.25  0.75 shorter
+
+    The first driver to take it saves 3.00 minutes.
+    Opening Lane makes the average trip 0.75 minutes shorter.
+
+    """
+
+  film = film_of(map, "--open Lane", printed)
+  expect figures_under(film, "Lane", 2)[1..] == [
+    ["→ 0 cars · 7.00 min", "← 0 cars · 7.00 min"],
+    ["→ 1 car · 7.00 min", "← 0 cars · 7.00 min"],
+  ]
 }
