@@ -76,6 +76,7 @@ fn check_frames(film: Element, told: [Story]) -> List<Size> {
   for index, story in told {
     check_panel(still[index], story, story.days.size - 1, listed)
     check_looks_settled(still[index].rows)
+    check_map_looks_settled(still[index].roads.all("g"), story.day(story.days.size))
   }
 
   moments = film.moments()
@@ -245,7 +246,8 @@ fn caption(story: Story, today: Size) -> Text {
   "Morning {(story.first + today).with_commas()}: {who} saves {saving} min."
 }
 
-// A label has its road's name, and then a line for each direction.
+// A label has its road's name, and then a line for each direction. An empty one has the time that
+// one driver would take.
 fn check_labels(labels: [Element], day: Day) {
   expect labels.size == day.plain.roads.size
   for road, label in labels {
@@ -258,7 +260,8 @@ fn check_labels(labels: [Element], day: Day) {
     var expected: List<Text> = ["R{road}"]
     for lane, link in day.plain.links() {
       if link.road != road { continue }
-      load = "{day.cars(lane).with_noun("car", "cars")} · {shown(day.lane_time(lane))} min"
+      time = if day.cars(lane) == 0 { link.time(1) } else { day.lane_time(lane) }
+      load = "{day.cars(lane).with_noun("car", "cars")} · {shown(time)} min"
       if day.plain.roads[road].is_two_way {
         arrow = lines[expected.size].cut(' ').0
         expect arrows(link).has(arrow)
@@ -462,6 +465,27 @@ fn check_looks_settled(rows: [Element]) {
       expect viewer.number(empty[2].cut(' ').0) >= viewer.number(taken[2].cut(' ').0)
     }
   }
+}
+
+// Nor does a way along empty roads, to somebody who adds up its labels on the map.
+fn check_map_looks_settled(labels: [Element], day: Day) {
+  links = day.plain.links()
+  for flow in day.flows.filter(flow => flow.drivers > 0) {
+    group = day.plain.groups()[flow.group]
+    for route in day.plain.routes(group.home, group.work, day.closed) {
+      if route.any(lane => day.cars(lane) > 0) { continue }
+
+      // A label is rounded to a hundredth.
+      most = route.sum(lane => labeled_minutes(labels, links, lane) + 0.0051)
+      expect most >= F64(day.trip(flow.route)) / F64(parts_per_minute)
+    }
+  }
+}
+
+fn labeled_minutes(labels: [Element], links: [Link], lane: Size) -> F64 {
+  road = links[lane].road
+  line = labels[road].texts()[links[..=lane].count(link => link.road == road)]
+  viewer.number(line.trim_suffix(" min").cut_last(' ').1 else panic("it ends with a time"))
 }
 
 // The first and last places in a route's name.

@@ -110,7 +110,7 @@ def check_panel(panel, table, closed):
         arrows = "→←" if places[a][1] == places[b][1] else "↑↓"
         for line, arrow, lane in zip(below, arrows, [(road, a), (road, b)]):
             load = "1 car" if cars[lane] == 1 else f"{cars[lane]:,} cars"
-            assert line == f"{arrow} {load} · {shown(time(lane, cars[lane]))} min"
+            assert line == f"{arrow} {load} · {shown(time(lane, cars[lane] or 1))} min"
 
     average = shown(sum(n * time(lane, n) for lane, n in cars.items()) / sum(GROUPS.values()))
     assert table.split()[-1] == average
