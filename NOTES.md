@@ -25,7 +25,7 @@ None.
 7. The picture shows the same mornings and trip times as the report, and each morning's own figures on the way there.
 8. A road is said to slow everyone only if, in each group, the quickest trip with it is longer than the slowest trip without it. A change ends "Everyone is slower" just when, in each group, every trip after it is longer than every trip before, and "Everyone is quicker" for the reverse.
 9. A well-formed map on which everybody has a route is always studied to the end, unless its times or its divisors are over their limits, or rule 19 refuses the options.
-10. In settled traffic, the picture never shows an empty route as quicker than one that's taken for the same journey.
+10. In settled traffic, the picture never shows an empty route as quicker than one that's taken for the same journey, in the list or by the labels of empty roads. On every morning, an open direction with no cars is labeled with what one driver would take, though its color and width are an empty road's.
 11. No two places, roads or listed routes have the same name in the picture.
 12. Saving the picture never destroys a file that isn't a picture, even one that appeared during the run.
 13. The warning "That may be luck" appears, in both the report and the picture, just when a road is blamed and the traffic without it would stay settled with it open. It changes no figure, and not which road is blamed. `--open` and `--close` blame no road.

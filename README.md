@@ -16,7 +16,7 @@ The SVG file replaces an earlier picture of that name, or an empty file. Any oth
 
 ## Reading the result
 
-Every run of the study starts with each group on a route with the fewest roads. A morning has one switch for every 50 commuters, and at least 3, unless you set `--per-morning`. The picture compares the road in use whose closure shortens the average trip most, or else the one that's missed least. In its list of routes, one that nobody takes shows the time for a driver who joined it, counting their own car.
+Every run of the study starts with each group on a route with the fewest roads. A morning has one switch for every 50 commuters, and at least 3, unless you set `--per-morning`. The picture compares the road in use whose closure shortens the average trip most, or else the one that's missed least. In its list of routes, one that nobody takes shows the time for a driver who joined it, counting their own car. Likewise on the map, a direction with no cars shows what one driver would take.
 
 Traffic can settle in more than one way, and each run finds just one. So a blamed road may have this line under its finding, in the report and the picture:
 

@@ -133,7 +133,14 @@ pub fn Traffic.lane_time(self, lane: Size) -> Ticks {
   @network.town.lane_time(lane, @cars[lane])
 }
 
-pub fn Traffic.lane_minutes(self, lane: Size) -> Minutes { @in_minutes(@lane_time(lane)) }
+// What a lane takes its drivers, or if it has none, what it would take one.
+pub fn Traffic.driven_time(self, lane: Size) -> Ticks {
+  claim result == @exact_lane_time(lane, if @cars[lane] == 0 { 1 } else { 0 })
+
+  @network.town.lane_time(lane, max(@cars[lane], 1))
+}
+
+pub fn Traffic.lane_minutes(self, lane: Size) -> Minutes { @in_minutes(@driven_time(lane)) }
 
 pub fn Traffic.trip(self, route: [Size]) -> Ticks {
   claim result == @exact_trip(route)
