@@ -4,6 +4,7 @@ import server/scenarios {
   CommandResult, read_file, read_file_bytes, remove_file, run_command, write_file,
 }
 import ./model { four_places }
+import ./ruler
 import ./samples { shortcut_map }
 import ./viewer { Element }
 
@@ -792,4 +793,66 @@ test "so does each direction of a road that opens, until a driver takes it" with
     ["→ 0 cars · 7.00 min", "← 0 cars · 7.00 min"],
     ["→ 1 car · 7.00 min", "← 0 cars · 7.00 min"],
   ]
+}
+
+// The rows of a panel's list of routes.
+fn rows_of(panel: Element) -> List<Element> { panel.all("g")[2].all("g")[0].all("g") }
+
+test "names in capitals stop short of their figures, and a title stays in the picture"
+    with scenarios {
+  map = """
+    title WHY A NEW MOTORWAY MADE EVERY COMMUTER SLOWER: ECON 101, WEEK 4, WEDNESDAY GROUP
+    place HAMMERSMITH: 0, 0
+    place WESTMINSTER: 3, 1.6
+    place MONUMENT: 3, -1.6
+    place CANARY WHARF: 6, 0
+    road Mill Lane: HAMMERSMITH -> WESTMINSTER: n/100
+    road North Highway: WESTMINSTER -> CANARY WHARF: 45
+    road South Highway: HAMMERSMITH -> MONUMENT: 45
+    road Farm Lane: MONUMENT -> CANARY WHARF: n/100
+    road The Shortcut: WESTMINSTER -> MONUMENT: 0
+    commuters HAMMERSMITH -> CANARY WHARF: 4000
+
+    """
+  printed = """
+    WHY A NEW MOTORWAY MADE EVERY COMMUTER SLOWER: ECON 101, WEEK 4, WEDNESDAY GROUP
+    4,000 commuters, with up to 80 switches a morning. Times are in minutes.
+
+    With every road open, traffic settles on morning 51:
+      Journey                     Drivers   Trip  Route
+      HAMMERSMITH → CANARY WHARF    4,000  80.00  Mill Lane, The Shortcut, Farm Lane
+      Average                              80.00
+
+    With each road closed in turn:
+      Road           Average         Change  Settled on
+      Mill Lane        85.00    5.00 longer  morning 1
+      North Highway    80.00           none  morning 51  unused when open
+      South Highway    80.00           none  morning 51  unused when open
+      Farm Lane        85.00    5.00 longer  morning 1
+      The Shortcut     65.00  15.00 shorter  morning 26
+
+    With The Shortcut closed:
+      Journey                     Drivers   Trip  Route
+      HAMMERSMITH → CANARY WHARF    2,000  65.00  Mill Lane, North Highway
+      HAMMERSMITH → CANARY WHARF    2,000  65.00  South Highway, Farm Lane
+      Average                              65.00
+
+    The Shortcut slows everyone: the average trip is 15.00 minutes longer while it's open.
+
+    """
+
+  film = film_of(map, "", printed)
+  still = film.at(none)
+  for panel in still.all("g")[..2] {
+    cells = rows_of(panel)[0].all("text")
+    (lines, drivers) = (cells[..cells.size - 2], cells[cells.size - 2])
+    expect lines.all(line => ruler.right(line) < ruler.left(drivers))
+    expect lines.map(line => line.words).join(" ")
+      == "HAMMERSMITH → WESTMINSTER → MONUMENT → CANARY WHARF"
+  }
+
+  title = still.all("text")[0]
+  expect ruler.right(title) <= 1280.0
+  expect title.words.starts_with("WHY A NEW MOTORWAY MADE EVERY COMMUTER SLOWER: ECON 101, WEEK 4,")
+    and title.words.ends_with("…")
 }
