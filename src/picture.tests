@@ -1,6 +1,7 @@
 import ./model { four_places }
 import ./samples { Sketch, Small, SmallHabits, shortcut_map }
-import ./viewer
+import ./ruler
+import ./viewer { Element }
 
 const habits = Habits { pace: 80, seed: 1 }
 
@@ -152,6 +153,78 @@ test "no two places, roads or routes read the same, wherever their names differ"
     expect unicode.display_width(name) <= 20
     expect (name == names[index]) == (unicode.display_width(names[index]) <= 20)
   }
+}
+
+// No name runs into a figure, out of its place's box or off the picture.
+fn check_room(still: Element) {
+  expect ruler.right(still.all("text")[0]) <= width - margin
+  for panel in still.all("g").filter(group => group.all("g").size == 3) {
+    [streets, readout, board] = panel.all("g") else panic("a panel has three groups")
+    expect ruler.right(panel.all("text")[0]) + 4.0 < ruler.left(readout.all("text")[1])
+    for index, name in streets.all("text") {
+      expect ruler.width(name) + 4.0 < viewer.number(streets.all("rect")[index].attribute("width"))
+    }
+
+    var routes = List<Text>()
+    for row in board.all("g")[0].all("g") {
+      cells = row.all("text")
+      (lines, figures) = (cells[..cells.size - 2], cells[cells.size - 2..])
+      expect lines.all(line => figures.all(cell => ruler.right(line) + 4.0 < ruler.left(cell)))
+      routes.push(lines.map(line => line.words).join(" "))
+    }
+
+    expect routes.size >= 2 and Set.of(routes).size == routes.size
+  }
+}
+
+const letters: List<Text> = ["W", "@", "M", "O", "m", "x", "i", "&", "é", "Щ", "ю", "道", "😀"]
+
+type Letter = Int where 0 <= it < letters.size
+type Digits = Int where 0 <= it <= 16
+
+// The names differ only in one digit. Nobody switches, so there can be any number of commuters.
+fn check_names(letter: Str, before: Int, after: Int, crowd: Digits, delay: Digits) {
+  names = List.filled_by(6, at => "{letter.repeat(before)}{at}{letter.repeat(after)}")
+  var map = "title {names.join(" ")}\n"
+  for at, name in names[..4] { map.add("place {name}: {at}, 0\n") }
+  for at, name in names {
+    map.add("road {name}: {names[at / 2]} -> {names[at / 2 + 1]}: {Int(10).pow(delay / 2) + at}\n")
+  }
+
+  for work in names[1..4] {
+    map.add("commuters {names[0]} -> {work}: {Int(10).pow(crowd)}\n")
+  }
+
+  check_room(viewer.read(picture_of(map)).at(none))
+  check_room(viewer.read(draw_change(Change.of(samples.read(map), :open, 1, habits))).at(none))
+}
+
+test "whatever the letters and the figures, each name has room and routes stay distinct" (
+  letter: Letter,
+  before: Padding,
+  after: Padding,
+  crowd: Digits,
+  delay: Digits,
+) {
+  set_time_limit(120s)
+  check_names(letters[letter], before, after, crowd, delay)
+}
+
+test "so do the widest names, beside the longest figures" {
+  set_time_limit(120s)
+  check_names(each("@", "W", "Щ", "道"), each(9, 19), 10, crowd: 16, delay: 16)
+}
+
+test "a title is only shortened if it doesn't fit, and then by no more than it has to be" {
+  set_time_limit(120s)
+  (letter, most) = each(("W", 50), ("E", 71), ("e", 85))
+  titles = [most, most + 1].map(count => {
+    map = four_places("title {letter.repeat(count)}\nroad R: A -> B: 0\ncommuters A -> B: 1")
+    viewer.read(picture_of(map)).all("text")[0]
+  })
+
+  expect titles[0].words == letter.repeat(most) and titles[1].words.ends_with("{letter}…")
+  expect titles.all(title => width - margin - 26.0 < ruler.right(title) <= width - margin)
 }
 
 test "names can't add markup" {
