@@ -3,6 +3,7 @@ import unicode
 import vectors { vec2 }
 import ./geometry { Arc, Point, Rect }
 import ./names { Names }
+import ./svg { Font }
 import ./town { Town }
 
 // Everything lies in a box of `size`. A town with many roads gets a larger one, which is drawn at
@@ -18,6 +19,8 @@ pub data Layout {
 }
 
 pub const line_height = 14.0
+pub const place_font = Font { size: 13, is_bold: true, anchor: :middle }
+pub const road_font = Font { size: 12, is_bold: true, anchor: :middle }
 
 const margin = vec2(52.0, 36.0)
 const clearance = 26.0
@@ -55,20 +58,22 @@ pub fn Layout.of(town: Town, space: Point) -> Layout {
   road_points = layout.roads.flat_map(arc => arc.samples(24))
   for index, name in names.roads {
     lines = 1 + town.lanes_of(index).size
-    label_size = vec2(max(text_width(name), 126.0), F64(lines) * line_height)
+    label_size = vec2(max(road_font.width(name), 126.0), F64(lines) * line_height)
     layout.labels.push(layout.clearest_label(layout.roads[index], label_size, road_points))
   }
 
   layout
 }
 
-// A guess, since the viewer chooses the font.
-fn text_width(text: Str) -> F64 { 7.2 * F64(unicode.display_width(text)) }
+// A place's box goes by its number of letters, and grows if they're wide ones.
+fn box_width(name: Str) -> F64 {
+  max(7.2 * F64(unicode.display_width(name)) + 20.0, place_font.width(name) + 12.0)
+}
 
 // Scales the teacher's positions to fill the box, keeping their proportions.
 fn fit_places(town: Town, names: Names, size: Point) -> List<Rect> {
   spots = town.places.map(place => vec2(place.x, -place.y))
-  sizes = names.places.map(name => vec2(text_width(name) + 20.0, 26.0))
+  sizes = names.places.map(name => vec2(box_width(name), 26.0))
   var low = spots[0], high = spots[0], border = margin
   for index, spot in spots {
     low = low.min(spot)

@@ -1,7 +1,6 @@
 // The picture: the town with every road open, beside the town without the road that was chosen. Or
 // else the town in which a road opens or closes, beside the one in which it doesn't.
 import markup
-import unicode
 import vectors { vec2 }
 import ./cars
 import ./change { Change }
@@ -27,6 +26,9 @@ const margin = 24.0
 const padding = 18.0
 const panel_width = 604.0
 const width = 2.0 * panel_width + 3.0 * margin
+const title_font = Font { size: 26, is_bold: true }
+const heading_font = Font { size: 20, is_bold: true }
+const average_font = Font { size: 30, is_bold: true, anchor: :end }
 const finding_baseline = 74.0
 const finding_font = Font { size: 17 }
 const line_height = 24.0
@@ -34,7 +36,8 @@ const map_top = 72.0
 const map_height = 350.0
 const board_top = map_top + map_height + 4.0
 
-data Panel { heading: Text, color: Text, story: Story }
+// A heading is a subject and what is said of it, as in "The Shortcut" and "closed".
+data Panel { subject: Text, state: Text, color: Text, story: Story }
 
 // What both panels share.
 data Stage {
@@ -54,17 +57,22 @@ pub fn draw(found: Study, habits: Habits) -> Text {
 
 pub fn draw_change(changed: Change) -> Text {
   name = Names.of(changed.before.settled().network.town).roads[changed.road]
-  event = "{name} {changed.action.verb}"
   panels = [
-    Panel { heading: event, color: svg.warm, story: Story.through(changed) },
     Panel {
-      heading: "{name} {changed.action.otherwise}",
+      subject: name,
+      state: changed.action.verb,
+      color: svg.warm,
+      story: Story.through(changed),
+    },
+    Panel {
+      subject: name,
+      state: changed.action.otherwise,
       color: svg.cool,
       story: Story.without(changed),
     },
   ]
 
-  words = "{event} on morning {changed.morning().with_commas()}"
+  words = "{name} {changed.action.verb} on morning {changed.morning().with_commas()}"
   mark = Mark { morning: story.change_morning, words }
   draw_panels(panels, changed.road, change_report.conclusion(changed), mark)
 }
@@ -76,8 +84,8 @@ fn draw_panels(panels: [Panel], chosen: Size?, conclusion: [Text], mark: Mark? =
   var parts: List<Html> = [
     svg.text(
       vec2(margin, 44.0),
-      Font { size: 26, is_bold: true },
-      unicode.truncate(town.title, 80, "…"),
+      title_font,
+      svg.shortened(town.title, title_font, width - 2.0 * margin),
     ),
   ]
 
@@ -119,14 +127,15 @@ fn draw_panels(panels: [Panel], chosen: Size?, conclusion: [Text], mark: Mark? =
 }
 
 fn panels_for(found: Study, habits: Habits) -> List<Panel> {
-  (road, closed) = found.compared()
-    else return [Panel { heading: "Every road open", color: svg.warm, story: Story.of(found.open) }]
+  (road, closed) = found.compared() else return [
+    Panel { subject: "Every road", state: "open", color: svg.warm, story: Story.of(found.open) },
+  ]
 
   name = Names.of(closed.network.town).roads[road]
   without = retold(closed.network, habits)
   [
-    Panel { heading: "{name} open", color: svg.warm, story: Story.of(found.open) },
-    Panel { heading: "{name} closed", color: svg.cool, story: without },
+    Panel { subject: name, state: "open", color: svg.warm, story: Story.of(found.open) },
+    Panel { subject: name, state: "closed", color: svg.cool, story: without },
   ]
 }
 
@@ -148,7 +157,7 @@ fn Stage.of(panels: [Panel], chosen: Size?, pause: Size?) -> Stage {
     reel: film,
     plan: Layout.of(settled[0].network.town, vec2(panel_width, map_height)),
     peaks: Peaks.of(shown),
-    board: Board.of(settled, shown),
+    board: Board.of(settled, shown, panel_width - 2.0 * padding),
     typical_trip: settled[0].average(),
     chosen,
   }
@@ -163,10 +172,7 @@ fn Panel.draw(self, stage: Stage) -> List<Html> {
     last,
     morning => street_map.roads(@story.traffic_on(morning), stage.plan, stage.peaks),
   )
-  board = stage.reel.flipbook(
-    last,
-    morning => stage.board.draw(@story.traffic_on(morning), panel_width - 2.0 * padding),
-  )
+  board = stage.reel.flipbook(last, morning => stage.board.draw(@story.traffic_on(morning)))
   dots = cars.draw(@story, stage.reel, stage.plan, stage.board, stage.typical_trip)
   places = street_map.places(@story.settled().network.town, stage.plan)
   [
@@ -177,25 +183,35 @@ fn Panel.draw(self, stage: Stage) -> List<Html> {
       "white",
       stroke: svg.rule,
     ),
-    svg.text(vec2(padding, 34.0), Font { size: 20, color: @color, is_bold: true }, @heading),
+    svg.text(vec2(padding, 34.0), Font { ..heading_font, color: @color }, @heading(stage.reel)),
     svg.placed(vec2(0.0, map_top), [glow, roads, dots, places], scale: 1.0 / stage.plan.zoom),
     stage.reel.flipbook(last, morning => @readout(morning)),
     svg.placed(vec2(padding, board_top), [board]),
   ]
 }
 
+// The heading stops short of the average trip, on every morning that's shown.
+fn Panel.heading(self, film: Reel) -> Text {
+  figures = film.mornings_through(@story.last_morning())
+      .map(morning => average_font.width(@average(morning)))
+      .max()
+    else panic("a film has a morning")
+
+  room = panel_width - 3.0 * padding - figures - heading_font.width(" {@state}")
+  "{names.fitted(@subject, heading_font, room)} {@state}"
+}
+
+fn Panel.average(self, morning: Size) -> Text {
+  "{rounded(@story.traffic_on(morning).average())} min"
+}
+
 // What happened on a morning, and its average trip.
 fn Panel.readout(self, morning: Size) -> Html {
-  average = "{rounded(@story.traffic_on(morning).average())} min"
   right = panel_width - padding
   small = Font { size: 14, color: svg.faint_ink }
   Html.join([
     svg.text(vec2(padding, 57.0), small, @story.scenes[morning].caption),
-    svg.text(
-      vec2(right, 38.0),
-      Font { size: 30, color: @color, is_bold: true, anchor: :end },
-      average,
-    ),
+    svg.text(vec2(right, 38.0), Font { ..average_font, color: @color }, @average(morning)),
     svg.text(vec2(right, 57.0), Font { ..small, anchor: :end }, "average trip"),
   ])
 }

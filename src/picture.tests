@@ -1,3 +1,4 @@
+import unicode
 import ./model { four_places }
 import ./samples { Sketch, Small, SmallHabits, shortcut_map }
 import ./ruler

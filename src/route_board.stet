@@ -1,6 +1,5 @@
 // The list below each map: the main routes, each with a color, its drivers and its trip time.
 import markup
-import unicode
 import vectors { vec2 }
 import ./minutes { rounded }
 import ./names { Names }
@@ -16,14 +15,19 @@ const colors: List<Text> = [
 
 const other_color = "#78716c"
 const line_height = 22.0
-const name_columns = 52
+const row_font = Font { size: 13 }
+
+// How far a row's name begins from its left edge, and its number of drivers ends from the right.
+const name_indent = 24.0
+const drivers_indent = 96.0
+const name_gap = 10.0
 
 // A route keeps its row and its color on every morning, in both panels. `names` has the lines of
 // each route's name.
-pub data Board { routes: List<Route>, names: List<List<Text>>, has_others: Bool }
+pub data Board { routes: List<Route>, names: List<List<Text>>, has_others: Bool, width: F64 }
 
 // Lists the routes that matter most: the busiest in settled traffic, and then on the way there.
-pub fn Board.of(settled: [Traffic], shown: [Traffic]) -> Board {
+pub fn Board.of(settled: [Traffic], shown: [Traffic], width: F64) -> Board {
   var ranks = Map<Route, (Int, Int)>()
   for traffic in shown {
     for flow in traffic.flows {
@@ -36,11 +40,19 @@ pub fn Board.of(settled: [Traffic], shown: [Traffic]) -> Board {
   ranked = ranks.entry_list().sorted_by(entry => (-entry.value.0, -entry.value.1))
   routes = ranked.first_items(colors.size).map(entry => entry.key)
   town = settled[0].network.town
-  short = Names.of(town)
+
+  // No row can have more drivers than the town has, and all digits are as wide.
+  room = width
+    - name_indent
+    - name_gap
+    - row_font.width("{town.commuters().with_commas()} drivers")
+    - drivers_indent
+  short = Names.of(town).within(row_font, room - max(row_font.width("→ "), row_font.width("by ")))
   Board {
     routes,
-    names: routes.map(route => wrapped(steps(town, short, route))),
+    names: routes.map(route => wrapped(steps(town, short, route, room), room)),
     has_others: ranked.size > colors.size,
+    width,
   }
 }
 
@@ -56,7 +68,7 @@ pub fn Board.height(self) -> F64 {
   line_height * F64(@names.sum(lines => lines.size) + if @has_others { 1 } else { 0 })
 }
 
-pub fn Board.draw(self, traffic: Traffic, width: F64) -> Html {
+pub fn Board.draw(self, traffic: Traffic) -> Html {
   town = traffic.network.town
   var rows = List.filled_by(@routes.size, row => Row {
     name: @names[row],
@@ -72,7 +84,7 @@ pub fn Board.draw(self, traffic: Traffic, width: F64) -> Html {
 
   var parts = List<Html>(), top = 0.0
   for row in rows {
-    parts.push(svg.placed(vec2(0.0, top), row.draw(width, town.commuters())))
+    parts.push(svg.placed(vec2(0.0, top), row.draw(@width, town.commuters())))
     top += row.height()
   }
 
@@ -96,11 +108,11 @@ fn Row.height(self) -> F64 { line_height * F64(@name.size) }
 
 // The bar behind a row is its share of all the commuters.
 fn Row.draw(self, width: F64, commuters: Int) -> List<Html> {
-  font = Font { size: 13, color: if @drivers == 0 { "#8b93a0" } else { svg.ink } }
+  font = Font { ..row_font, color: if @drivers == 0 { "#8b93a0" } else { svg.ink } }
   bar_size = vec2(width * F64(@drivers) / F64(commuters), @height() - 2.0)
   bar = svg.rect(vec2(0.0, 0.0), bar_size, 4, @color)
   lines = List.filled_by(@name.size, line => {
-    svg.text(vec2(24.0, 14.5 + line_height * F64(line)), font, @name[line])
+    svg.text(vec2(name_indent, 14.5 + line_height * F64(line)), font, @name[line])
   })
 
   [
@@ -108,7 +120,7 @@ fn Row.draw(self, width: F64, commuters: Int) -> List<Html> {
     svg.rect(vec2(6.0, 5.0), vec2(10.0, 10.0), 5, @color),
     Html.join(lines),
     svg.text(
-      vec2(width - 96.0, 14.5),
+      vec2(width - drivers_indent, 14.5),
       Font { ..font, anchor: :end },
       @drivers.with_noun("driver", "drivers"),
     ),
@@ -116,32 +128,29 @@ fn Row.draw(self, width: F64, commuters: Int) -> List<Html> {
   ]
 }
 
-// Names a route by its places, and by a road only where there's a choice of them.
-fn steps(town: Town, short: Names, route: Route) -> List<Text> {
+// Names a route by its places, and by a road only where there's a choice of them. Each part fits
+// in `room`.
+fn steps(town: Town, short: Names, route: Route, room: F64) -> List<Text> {
   var found: List<Text> = [short.places[town.lanes[route[0]].from]]
   for id in route {
     lane = town.lanes[id]
-    var step = "→ {short.places[lane.to]}"
+    var step: List<Text> = ["→ {short.places[lane.to]}"]
     if town.lanes.count(other => other.from == lane.from and other.to == lane.to) > 1 {
-      step.add(" by {short.roads[lane.road]}")
+      step.push("by {short.roads[lane.road]}")
     }
 
-    found.push(step)
+    found.append(wrapped(step, room))
   }
 
   found
 }
 
-// A route's name is never cut, since any step may be the one that tells it from another.
-fn wrapped(parts: [Text]) -> List<Text> {
+// No step of a route is left out, since any may be the one that tells it from another.
+fn wrapped(parts: [Text], room: F64) -> List<Text> {
   var lines: List<Text> = [parts[0]]
   for part in parts[1..] {
     longer = "{lines[lines.size - 1]} {part}"
-    if unicode.display_width(longer) <= name_columns {
-      lines[lines.size - 1] = longer
-    } else {
-      lines.push(part)
-    }
+    if row_font.width(longer) <= room { lines[lines.size - 1] = longer } else { lines.push(part) }
   }
 
   lines

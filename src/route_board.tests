@@ -9,14 +9,14 @@ fn run_of(map: Str, closed: Size? = none) -> Run {
 }
 
 fn board_for(run: Run) -> Board {
-  Board.of([run.settled()], run.mornings.map(morning => morning.traffic))
+  Board.of([run.settled()], run.mornings.map(morning => morning.traffic), 500.0)
 }
 
 test "the route that wins comes first, and is marked closed in the other panel" {
   open = run_of(samples.shortcut_map)
   board = board_for(open)
   expect board.routes == [[0, 4, 3], [0, 1]] and not board.has_others
-  drawing = board.draw(open.settled(), 500.0).into_text()
+  drawing = board.draw(open.settled()).into_text()
   expect [
     ">Home → Mill → Farm → Work<",
     ">4,000 drivers<",
@@ -24,16 +24,14 @@ test "the route that wins comes first, and is marked closed in the other panel" 
     ">0 drivers<",
     ">85.00 min<",
   ].all(words => drawing.contains(words))
-  expect board.draw(run_of(samples.shortcut_map, closed: 4).settled(), 500.0)
-    .text()
-    .contains(">closed<")
+  expect board.draw(run_of(samples.shortcut_map, closed: 4).settled()).text().contains(">closed<")
 }
 
 test "routes beyond the colors are counted together, and parallel roads are told apart" {
   var lines = "commuters A -> B: 30\n"
   for road in 0..10 { lines.add("road R{road}: A -> B: n\n") }
   run = run_of(four_places(lines))
-  drawing = board_for(run).draw(run.settled(), 500.0).into_text()
+  drawing = board_for(run).draw(run.settled()).into_text()
   expect drawing.count(">3 drivers<") == 7 and drawing.count(">9 drivers<") == 1
   expect drawing.contains(">A → B by R0<") and drawing.contains(">Other routes<")
 }
@@ -41,7 +39,7 @@ test "routes beyond the colors are counted together, and parallel roads are told
 test "a route that nobody takes counts the car of a driver who would join it" {
   run = run_of(four_places("road R: A -> B: 30 n\nroad S: A -> B: 25\ncommuters A -> B: 2"))
   expect run.settled().cars == [0, 2]
-  drawing = board_for(run).draw(run.settled(), 500.0).into_text()
+  drawing = board_for(run).draw(run.settled()).into_text()
   expect drawing.contains(">25.00 min<") and drawing.contains(">30.00 min<")
 }
 
@@ -52,8 +50,8 @@ test "a long route goes on to another line, and the rows below make room" {
       .replace("Farm", "Windy Hill Farm Shop")
   )
   board = board_for(run)
-  rows = viewer.read("<g>{board.draw(run.settled(), 500.0).text()}</g>").all("g")
-  expect rows[0].texts()[..2] == ["Home → The Old Flour Mill → Windy Hill Farm Shop", "→ Work"]
+  rows = viewer.read("<g>{board.draw(run.settled()).text()}</g>").all("g")
+  expect rows[0].texts()[..2] == ["Home → The Old Flour Mill", "→ Windy Hill Farm Shop → Work"]
   expect rows[0].all("text")[..2].map(line => line.position().y) == [14.5, 36.5]
   expect rows[1].attribute("transform").starts_with("translate(0 44)") and board.height() == 66.0
 }

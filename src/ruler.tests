@@ -20,31 +20,41 @@ const bold = [
 
 // The regular and bold widths of the other characters that the tests use.
 table beyond_ascii(c: Char) -> (Int, Int) {
-  '·' => (278, 278)
-  '→' => (1000, 1000)
-  '←' => (1000, 1000)
-  '↑' => (500, 500)
-  '↓' => (500, 500)
-  '…' => (1000, 1000)
-  'é' => (556, 556)
-  'í' => (278, 278)
-  'Ж' => (923, 904)
-  'Щ' => (938, 1019)
-  'ю' => (750, 854)
-  'д' => (583, 635)
+  '·'  => (278, 278)
+  '→'  => (1000, 1000)
+  '←'  => (1000, 1000)
+  '↑'  => (500, 500)
+  '↓'  => (500, 500)
+  '…'  => (1000, 1000)
+  'é'  => (556, 556)
+  'í'  => (278, 278)
+  'Ж'  => (923, 904)
+  'Щ'  => (938, 1019)
+  'ю'  => (750, 854)
+  'д'  => (583, 635)
   '道' => (1000, 1000)
   '😀' => (1250, 1250)
   else => panic("the tests have no width for this character")
 }
 
 pub fn unescaped(words: Str) -> Text {
-  words.replace("&#39;", "'").replace("&quot;", "\"").replace("&lt;", "<").replace("&gt;", ">").replace("&amp;", "&")
+  words
+    .replace("&#39;", "'")
+    .replace("&quot;", "\"")
+    .replace("&lt;", "<")
+    .replace("&gt;", ">")
+    .replace("&amp;", "&")
 }
 
 pub fn width(text: Element) -> F64 {
   is_bold = text.attribute("font-weight") == "700"
   thousandths = unescaped(text.words).char_list().sum(c => {
-    widths = if c is ' '..='~' { (regular[Int(c) - 32], bold[Int(c) - 32]) } else { beyond_ascii(c) }
+    widths = if c is ' '..='~' {
+      (regular[Int(c) - 32], bold[Int(c) - 32])
+    } else {
+      beyond_ascii(c)
+    }
+
     if is_bold { widths.1 } else { widths.0 }
   })
 

@@ -2,7 +2,7 @@
 import markup
 import vectors { vec2, vec3 }
 import ./geometry { Arc, Point }
-import ./layout { Layout, line_height }
+import ./layout { Layout, line_height, place_font, road_font }
 import ./minutes { Minutes, rounded }
 import ./svg { Font }
 import ./town { Town }
@@ -86,8 +86,7 @@ fn label(traffic: Traffic, plan: Layout, road: Size) -> Html {
   }
 
   top = vec2(plan.labels[road].center.x, plan.labels[road].corner().y + 11.0)
-  name_font = Font { size: 12, is_bold: true, anchor: :middle }
-  var parts: List<Html> = [svg.text(top, name_font, plan.names.roads[road])]
+  var parts: List<Html> = [svg.text(top, road_font, plan.names.roads[road])]
   for index, line in lines {
     at = top + vec2(0.0, line_height * F64(index + 1))
     parts.push(svg.text(at, Font { size: 12, color: svg.faint_ink, anchor: :middle }, line))
@@ -117,7 +116,7 @@ pub fn places(town: Town, plan: Layout) -> Html {
     is_end = town.groups.any(group => group.home == index or group.work == index)
     (fill, color) = if is_end { (svg.ink, "white") } else { ("white", svg.ink) }
     parts.push(svg.rect(box.corner(), box.size, 13, fill, stroke: svg.ink))
-    font = Font { size: 13, color, is_bold: true, anchor: :middle }
+    font = Font { ..place_font, color }
     parts.push(svg.text(box.center + vec2(0.0, 4.5), font, plan.names.places[index]))
   }
 

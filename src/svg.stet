@@ -3,6 +3,7 @@ import markup
 import unicode
 import unicode/wrapping
 import ./geometry { Point }
+import ./helvetica
 
 pub const ink = "#1f2937"
 pub const faint_ink = "#5b6472"
@@ -25,10 +26,10 @@ pub fn text(at: Point, font: Font, words: Str) -> Html {
 // too.
 pub fn wrapped(words: Str, font: Font, width: F64) -> List<Text> {
   var lines = List<Text>()
-  for row in wrapping.at_spaces(words, width, word => font.width(word)) {
+  for row in wrapping.at_spaces(words, width, word => font.most_width(word)) {
     var line = ""
     for letter in unicode.graphemes(row) {
-      if font.width(line + letter) > width { lines.push(replace(edit line, "")) }
+      if font.most_width(line + letter) > width { lines.push(replace(edit line, "")) }
       line.add(letter)
     }
 
@@ -38,7 +39,23 @@ pub fn wrapped(words: Str, font: Font, width: F64) -> List<Text> {
   lines
 }
 
-fn Font.width(self, words: Str) -> F64 { F64(@size) * words.char_list().sum(c => ems(c)) }
+// Words that are too wide lose their end.
+pub fn shortened(words: Str, font: Font, width: F64) -> Text {
+  if font.width(words) <= width { return words }
+  var kept = "", room = width - font.width("…")
+  for letter in unicode.graphemes(words) {
+    room -= font.width(letter)
+    if room < 0.0 { break }
+    kept.add(letter)
+  }
+
+  "{kept.trim_end()}…"
+}
+
+pub fn Font.width(self, words: Str) -> F64 { F64(@size) * helvetica.ems(words, @is_bold) }
+
+// Wrapping a sentence early loses nothing, so it allows for a wider font than Helvetica.
+fn Font.most_width(self, words: Str) -> F64 { F64(@size) * words.char_list().sum(c => ems(c)) }
 
 // A character's width as a share of the font's size. The viewer picks the font, so these are
 // generous.
