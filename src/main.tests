@@ -4,6 +4,7 @@ import server/scenarios {
   CommandResult, read_file, read_file_bytes, remove_file, run_command, write_file,
 }
 import ./model { four_places }
+import ./reading
 import ./ruler
 import ./samples { shortcut_map }
 import ./viewer { Element }
@@ -855,4 +856,110 @@ test "names in capitals stop short of their figures, and a title stays in the pi
   expect ruler.right(title) <= 1280.0
   expect title.words.starts_with("WHY A NEW MOTORWAY MADE EVERY COMMUTER SLOWER: ECON 101, WEEK 4,")
     and title.words.ends_with("…")
+}
+
+// The first listed route's places, from left to right as they're seen, in each panel.
+fn check_first_route(film: Element, places: [Text]) {
+  for panel in film.at(none).all("g")[..2] {
+    expect reading.line(rows_of(panel)[0].texts()[0])
+      == places.map(place => reading.name(place)).join(" → ")
+  }
+}
+
+test "a route with Hebrew names leads from home to work" with scenarios {
+  map = """
+    title Hebrew names
+    place בית: 0, 0
+    place טחנה: 3, 1.6
+    place חווה: 3, -1.6
+    place עבודה: 6, 0
+    road Mill Lane: בית -> טחנה: n/100
+    road North Highway: טחנה -> עבודה: 45
+    road South Highway: בית -> חווה: 45
+    road Farm Lane: חווה -> עבודה: n/100
+    road The Shortcut: טחנה -> חווה: 0
+    commuters בית -> עבודה: 4000
+
+    """
+  printed = """
+    Hebrew names
+    4,000 commuters, with up to 80 switches a morning. Times are in minutes.
+
+    With every road open, traffic settles on morning 51:
+      Journey      Drivers   Trip  Route
+      בית → עבודה    4,000  80.00  Mill Lane, The Shortcut, Farm Lane
+      Average               80.00
+
+    With each road closed in turn:
+      Road           Average         Change  Settled on
+      Mill Lane        85.00    5.00 longer  morning 1
+      North Highway    80.00           none  morning 51  unused when open
+      South Highway    80.00           none  morning 51  unused when open
+      Farm Lane        85.00    5.00 longer  morning 1
+      The Shortcut     65.00  15.00 shorter  morning 26
+
+    With The Shortcut closed:
+      Journey      Drivers   Trip  Route
+      בית → עבודה    2,000  65.00  Mill Lane, North Highway
+      בית → עבודה    2,000  65.00  South Highway, Farm Lane
+      Average               65.00
+
+    The Shortcut slows everyone: the average trip is 15.00 minutes longer while it's open.
+
+    """
+
+  film = film_of(map, "", printed)
+  check_first_route(film, [
+    "בית",
+    "טחנה",
+    "חווה",
+    "עבודה",
+  ])
+}
+
+test "so does one that mixes Arabic and English" with scenarios {
+  map = """
+    title Mixed names
+    place Home: 0, 0
+    place طاحونة: 3, 1.6
+    place مزرعة: 3, -1.6
+    place Work: 6, 0
+    road Mill Lane: Home -> طاحونة: n/100
+    road North Highway: طاحونة -> Work: 45
+    road South Highway: Home -> مزرعة: 45
+    road Farm Lane: مزرعة -> Work: n/100
+    road The Shortcut: طاحونة -> مزرعة: 0
+    commuters Home -> Work: 4000
+
+    """
+  printed = """
+    Mixed names
+    4,000 commuters, with up to 80 switches a morning. Times are in minutes.
+
+    With every road open, traffic settles on morning 51:
+      Journey      Drivers   Trip  Route
+      Home → Work    4,000  80.00  Mill Lane, The Shortcut, Farm Lane
+      Average               80.00
+
+    With each road closed in turn:
+      Road           Average         Change  Settled on
+      Mill Lane        85.00    5.00 longer  morning 1
+      North Highway    80.00           none  morning 51  unused when open
+      South Highway    80.00           none  morning 51  unused when open
+      Farm Lane        85.00    5.00 longer  morning 1
+      The Shortcut     65.00  15.00 shorter  morning 26
+
+    With The Shortcut closed:
+      Journey      Drivers   Trip  Route
+      Home → Work    2,000  65.00  Mill Lane, North Highway
+      Home → Work    2,000  65.00  South Highway, Farm Lane
+      Average               65.00
+
+    The Shortcut slows everyone: the average trip is 15.00 minutes longer while it's open.
+
+    """
+
+  film = film_of(map, "", printed)
+  (mill, farm) = ("طاحونة", "مزرعة")
+  check_first_route(film, ["Home", mill, farm, "Work"])
 }
