@@ -1,6 +1,7 @@
 import unicode
 import ./model { four_places }
 import ./samples { Sketch, Small, SmallHabits, shortcut_map }
+import ./reading
 import ./ruler
 import ./viewer { Element }
 
@@ -153,6 +154,46 @@ test "no two places, roads or routes read the same, wherever their names differ"
   for index, name in wording.roads {
     expect unicode.display_width(name) <= 20
     expect (name == names[index]) == (unicode.display_width(names[index]) <= 20)
+  }
+}
+
+table Piece       | text: Str {
+  latin           | "a"
+  chinese         | "道"
+  hebrew          | "\u{5d0}\u{5d1}"
+  hebrew_ligature | "\u{fb4f}"
+  arabic          | "\u{627}\u{628}"
+  arabic_form     | "\u{fefb}"
+  thaana          | "\u{780}"
+  adlam           | "\u{1e900}"
+  digits          | "12"
+  arabic_digits   | "\u{661}\u{662}"
+  mark            | "!"
+}
+
+data MixedName { first: Piece, second: Piece? }
+
+test "whatever the alphabets, a route is seen home first, with each name in its own direction" (
+  mixed: [MixedName; 7],
+) {
+  set_time_limit(120s)
+
+  // The dots keep the names distinct, and have no direction.
+  names = List<Text>.filled_by(7, at => {
+    "{mixed[at].first.text} {mixed[at].second?.text else ""}{".".repeat(at + 1)}"
+  })
+
+  seen = names.map(name => reading.name(name))
+  routes = [(3, 5), (3, 6), (4, 5), (4, 6)].map(((first, second)) => {
+    "{seen[0]} → {seen[1]} by {seen[first]} → {seen[2]} by {seen[second]}"
+  })
+
+  board =
+    viewer.read(picture_of(ladder(names[..3], roads: names[3..]))).at(none).all("g")[0].all("g")[2]
+  rows = board.all("g")[0].all("g").map(row => row.texts())
+  expect rows.size >= 2
+  for cells in rows {
+    expect routes.has(cells[..cells.size - 2].map(line => reading.line(line)).join(" "))
   }
 }
 
