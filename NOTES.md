@@ -37,6 +37,7 @@ None.
 19. Both options together, a road that isn't in the map and a road that's some group's only way are refused with exit code 2, and no report or picture. A map's own mistakes come first.
 20. Dividing never rounds a time. Trips that tie on the blackboard tie in the program, and the smallest gain is a gain: in the study, with `--open` and `--close`, and in the picture.
 21. By Helvetica's widths, a listed route's name stops short of its figures, and the title stays inside the picture.
+22. A listed route reads from left to right, home first, whatever the alphabets, with each name in its own direction.
 
 ## Other rules
 - Each switcher is drawn at random from the drivers who can gain, and takes their quickest route. The same map and options always give the same output.
@@ -55,6 +56,7 @@ None.
 - The dots are a steady sample of the traffic, and not one for each driver. The picture lists the seven busiest routes in full, and counts the rest together. A listed route that nobody takes that morning shows what it would take a driver who moved to it alone, and the longest such time if that depends on who moves.
 - In the picture's panels, a place's or a road's name that's over 20 columns wide loses its middle. If it would then read the same as another, it gets a number, as in "(2)".
 - A listed route that's too wide goes on to more lines, and keeps every step. Only a name that's too wide for a line by itself loses more of its middle, with a number if it needs one. So does a road's name in a heading that would reach the average trip. A title that's too wide loses its end, and a place's box grows to hold its name.
+- In the list, a name's own direction is that of its first letter.
 - The picture's finding and warning have the road's whole name, and wrap if they might not fit. The panels move down to make room.
 - In the film of a change, the right panel keeps the caption of the morning on which its traffic settled. A screen reader is given the report's last two lines from the start.
 - The chart of a change begins at the morning before it. Its axes fit the whole film from the start, so they can hint at the answer.

@@ -131,18 +131,31 @@ fn Row.draw(self, width: F64, commuters: Int) -> List<Html> {
 // Names a route by its places, and by a road only where there's a choice of them. Each part fits
 // in `room`.
 fn steps(town: Town, short: Names, route: Route, room: F64) -> List<Text> {
-  var found: List<Text> = [short.places[town.lanes[route[0]].from]]
+  var found: List<Text> = [isolated(short.places[town.lanes[route[0]].from])]
   for id in route {
     lane = town.lanes[id]
-    var step: List<Text> = ["→ {short.places[lane.to]}"]
+    var step: List<Text> = ["→ {isolated(short.places[lane.to])}"]
     if town.lanes.count(other => other.from == lane.from and other.to == lane.to) > 1 {
-      step.push("by {short.roads[lane.road]}")
+      step.push("by {isolated(short.roads[lane.road])}")
     }
 
     found.append(wrapped(step, room))
   }
 
   found
+}
+
+// A viewer would read right-to-left names as one phrase, and turn the route around. Between these
+// invisible marks, a name has its own direction and no effect on its neighbors. A map can't have
+// such marks of its own.
+fn isolated(name: Str) -> Text {
+  if name.chars.any(c => is_right_to_left(c)) { "\u{2068}{name}\u{2069}" } else { name }
+}
+
+// Unicode keeps these blocks for right-to-left alphabets and their digits.
+fn is_right_to_left(c: Char) -> Bool {
+  c is '\u{590}'..='\u{8ff}' | '\u{fb1d}'..='\u{fdff}' | '\u{fe70}'..='\u{fefc}'
+    | '\u{10800}'..='\u{10fff}' | '\u{1e800}'..='\u{1efff}'
 }
 
 // No step of a route is left out, since any may be the one that tells it from another.

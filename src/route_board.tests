@@ -1,3 +1,4 @@
+import ./map_file
 import ./model { four_places }
 import ./mornings { Habits, Run }
 import ./routing { Network }
@@ -54,4 +55,15 @@ test "a long route goes on to another line, and the rows below make room" {
   expect rows[0].texts()[..2] == ["Home → The Old Flour Mill", "→ Windy Hill Farm Shop → Work"]
   expect rows[0].all("text")[..2].map(line => line.position().y) == [14.5, 36.5]
   expect rows[1].attribute("transform").starts_with("translate(0 44)") and board.height() == 66.0
+}
+
+test "the marks around a name take no room" {
+  expect row_font.width(isolated("\u{5d0}")) == row_font.width("\u{5d0}")
+}
+
+test "a map can't undo them with marks of its own" {
+  mark = each("\u{2066}", "\u{2067}", "\u{2068}", "\u{2069}", "\u{202e}", "\u{200f}", "\u{61c}")
+  expect map_file.parse(
+    samples.shortcut_map.replace("Farm", "Fa{mark}rm")
+  ) fails map_file.MapError { .. }
 }
