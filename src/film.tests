@@ -10,6 +10,7 @@ import ./picture
 import ./routing { Route }
 import ./samples { Paradox, Sketch, SmallHabits }
 import ./study { Study }
+import ./tracing
 import ./viewer { Element }
 import ./minutes { Minutes }
 
@@ -331,7 +332,8 @@ fn check_positions(panels: [Panel], told: [Story]) {
     // A label is 126 pixels wide and up to 42 high, with a gap of 18 between it and its road.
     labels = panel.roads.all("g")
     for lane, link in open.plain.links() {
-      expect distance(labels[link.road].all("text")[1].position(), lanes[lane].points) < 100.0
+      expect tracing.distance(labels[link.road].all("text")[1].position(), lanes[lane].points)
+        < 100.0
     }
 
     // The chosen road glows in both panels, and is the dashed line in the second.
@@ -346,18 +348,6 @@ fn check_positions(panels: [Panel], told: [Story]) {
       for at, point in mark.points() { expect (point - lanes[lane].points[at]).length() < 6.5 }
     }
   }
-}
-
-// How far a point is from a line with these corners.
-fn distance(point: Point, corners: [Point]) -> F64 {
-  var least = F64.infinity()
-  for at in 1..corners.size {
-    (start, way) = (corners[at - 1], corners[at] - corners[at - 1])
-    along = ((point - start).dot(way) / way.dot(way)).clamp(0.0, 1.0)
-    least = min(least, (start + way * along - point).length())
-  }
-
-  least
 }
 
 // The picture says that a wider road has more cars, and that a redder one is slowed more by them.

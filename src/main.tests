@@ -7,6 +7,7 @@ import ./model { four_places }
 import ./reading
 import ./ruler
 import ./samples { shortcut_map }
+import ./tracing
 import ./viewer { Element }
 
 const shortcut_report: Str = embed "../test/shortcut.out"
@@ -962,4 +963,95 @@ test "so does one that mixes Arabic and English" with scenarios {
   film = film_of(map, "", printed)
   (mill, farm) = ("طاحونة", "مزرعة")
   check_first_route(film, ["Home", mill, farm, "Work"])
+}
+
+const square_town = """
+  title A square town
+  place Home: 0, 4
+  place Mill: 4, 4
+  place Farm: 0, 0
+  place Work: 4, 0
+  road Mill Lane: Home -> Mill: n/100
+  road North Highway: Mill -> Work: 45
+  road South Highway: Home -> Farm: 45
+  road Farm Lane: Farm -> Work: n/100
+  road The Shortcut: Mill -> Farm: 0
+  road Old Road: Home -> Work: 90
+  commuters Home -> Work: 4000
+
+  """
+
+// There's room in the square town, so no label needs a line.
+fn check_square_labels(film: Element) {
+  for moment in film.moments() {
+    maps = film.at(moment)
+      .all("g")
+      .filter(group => group.all("g").size == 3)
+      .map(panel => panel.all("g")[0])
+    expect maps.map(map => tracing.check_labels(map)) == [0, 0]
+  }
+}
+
+test "roads that cross keep their own labels" with scenarios {
+  set_time_limit(120s)
+  printed = """
+    A square town
+    4,000 commuters, with up to 80 switches a morning. Times are in minutes.
+
+    With every road open, traffic settles on morning 51:
+      Journey      Drivers   Trip  Route
+      Home → Work    4,000  80.00  Mill Lane, The Shortcut, Farm Lane
+      Average               80.00
+
+    With each road closed in turn:
+      Road           Average         Change  Settled on
+      Mill Lane        85.00    5.00 longer  morning 51
+      North Highway    80.00           none  morning 51  unused when open
+      South Highway    80.00           none  morning 51  unused when open
+      Farm Lane        85.00    5.00 longer  morning 51
+      The Shortcut     65.00  15.00 shorter  morning 51
+      Old Road         80.00           none  morning 51  unused when open
+
+    With The Shortcut closed:
+      Journey      Drivers   Trip  Route
+      Home → Work    2,000  65.00  Mill Lane, North Highway
+      Home → Work    2,000  65.00  South Highway, Farm Lane
+      Average               65.00
+
+    The Shortcut slows everyone: the average trip is 15.00 minutes longer while it's open.
+
+    """
+
+  film = film_of(square_town, "", printed)
+  check_square_labels(film)
+}
+
+test "so do they when one of them opens" with scenarios {
+  set_time_limit(120s)
+  printed = """
+    A square town
+    4,000 commuters, with up to 80 switches a morning. Times are in minutes.
+
+    With The Shortcut closed, traffic settles on morning 51:
+      Journey      Drivers   Trip  Route
+      Home → Work    2,000  65.00  Mill Lane, North Highway
+      Home → Work    2,000  65.00  South Highway, Farm Lane
+      Average               65.00
+
+    The Shortcut opens on morning 52, and traffic settles on morning 102:
+      Journey      Drivers   Trip  Route
+      Home → Work    4,000  80.00  Mill Lane, The Shortcut, Farm Lane
+      Average               80.00
+
+    Each journey's average trip:
+      Journey      Before  After        Change
+      Home → Work   65.00  80.00  15.00 longer
+
+    The first driver to take it saves 24.99 minutes.
+    Opening The Shortcut makes the average trip 15.00 minutes longer. Everyone is slower.
+
+    """
+
+  film = film_of(square_town, "--open 'The Shortcut'", printed)
+  check_square_labels(film)
 }
