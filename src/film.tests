@@ -336,6 +336,8 @@ fn check_positions(panels: [Panel], told: [Story]) {
         < 100.0
     }
 
+    _ = tracing.check_labels(panel.map)
+
     // The chosen road glows in both panels, and is the dashed line in the second.
     var marks = panel.map.all("path")
     if index == 1 { marks.extend(panel.roads.all("path").last_items(1)) }

@@ -1,8 +1,10 @@
+import random
 import unicode
 import ./model { four_places }
 import ./samples { Sketch, Small, SmallHabits, shortcut_map }
 import ./reading
 import ./ruler
+import ./tracing
 import ./viewer { Element }
 
 const habits = Habits { pace: 80, seed: 1 }
@@ -267,6 +269,116 @@ test "a title is only shortened if it doesn't fit, and then by no more than it h
 
   expect titles[0].words == letter.repeat(most) and titles[1].words.ends_with("{letter}…")
   expect titles.all(title => width - margin - 26.0 < ruler.right(title) <= width - margin)
+}
+
+// Places on a small grid, so that roads often cross, run side by side or line up.
+fn tangled_town(seed: Int, places: Size, roads: Size) -> Text {
+  var rng = random.new(seed), map = ""
+  for at, cell in rng.sample(List.filled_by(25, cell => cell), places) {
+    map.add("place P{at}: {cell % 5}, {cell / 5}\n")
+  }
+
+  for road in 0..roads {
+    ends = if road == 0 { [0, 1] } else { rng.sample(List.filled_by(places, at => at), 2) }
+    arrow = if rng.chance(0.4) { "<->" } else { "->" }
+    map.add("road R{road}{"o".repeat(rng.below(18))}: P{ends[0]} {arrow} P{ends[1]}: 1\n")
+  }
+
+  map + "commuters P0 -> P1: 1000\n"
+}
+
+// Checks the labels with the last road closed and open, and returns how many have a line.
+fn check_tracing(map: Str) -> Int {
+  town = samples.read(map)
+  still = viewer.read(draw_change(Change.of(town, :close, town.roads.size - 1, habits))).at(none)
+  still.all("g")[1..3].sum(panel => tracing.check_labels(panel.all("g")[0]))
+}
+
+type Places = Int where 2 <= it <= 8
+type Roads = Int where 2 <= it <= 16
+
+test "in any town, each label can be traced to its own road" (
+  seed: u16,
+  places: Places,
+  roads: Roads,
+) {
+  set_time_limit(120s)
+  _ = check_tracing(tangled_town(seed, places, roads))
+}
+
+test "a road that bends around a place doesn't cover a short one beside it" {
+  short = "road Short: A <-> B: 1\n"
+  others = """
+    road R1: D -> A: 1
+    road R2: G -> E: 1
+    road R3: B -> C: 1
+    road R4: A -> C: 1
+    road Long: A <-> D: 1
+
+    """
+  _ = check_tracing("""
+    place A: 0, 0
+    place B: 1, 0
+    place C: 1, 2
+    place D: 3, 4
+    place E: 3, 2
+    place F: 2, 4
+    place G: 4, 4
+    {each(short + others, others + short)}
+    road R6: E -> F: 1
+    commuters A -> B: 100
+    """)
+}
+
+test "nor do two roads cover half of a third each" {
+  _ = check_tracing("""
+    place A: 1, 0
+    place B: 0, 3
+    place C: 0, 1
+    place D: 4, 1
+    place E: 1, 4
+    place F: 1, 3
+    place G: 2, 0
+    road R0: A <-> B: 1
+    road R1: B <-> G: 1
+    road R2: A <-> F: 1
+    road R3: G -> A: 1
+    road R4: F -> A: 1
+    commuters A -> B: 100
+    """)
+}
+
+test "a road whose ends are drawn at one point still gets a label" {
+  drawing = picture_of("""
+    place A: 0, 0
+    place B: 0.000000001, 0
+    place C: 9000000000, 0
+    road Short: A -> B: 1
+    road Twin: A -> B: 1
+    road Long: B -> C: 1
+    commuters A -> C: 2
+    """)
+  expect drawing.contains(">Twin<") and not drawing.contains("NaN")
+}
+
+test "a label in a crowd leaves some of its own road in sight" {
+  ends = [
+    "A -> B", "C -> B", "C <-> B", "A -> B", "B -> A", "A -> B", "B <-> A", "A -> C", "C -> A",
+    "B -> A", "A <-> B",
+  ]
+  roads = List.filled_by(ends.size, road => "road R{road}: {ends[road]}: 1\n").join("")
+  _ = check_tracing("place A: 3, 1\nplace B: 4, 1\nplace C: 2, 4\n{roads}commuters A -> B: 100")
+}
+
+test "many roads between two places don't cover each other" {
+  set_time_limit(120s)
+  _ = check_tracing(tangled_town(each(1..=3), places: 2, roads: 20))
+}
+
+test "a label only gets a line in a town that's short of room" {
+  set_time_limit(120s)
+  expect check_tracing(shortcut_map) == 0
+  expect check_tracing(tangled_town(1, places: 6, roads: 16)) > 0
 }
 
 test "names can't add markup" {
