@@ -38,6 +38,7 @@ None.
 20. Dividing never rounds a time. Trips that tie on the blackboard tie in the program, and the smallest gain is a gain: in the study, with `--open` and `--close`, and in the picture.
 21. By Helvetica's widths, a listed route's name stops short of its figures, and the title stays inside the picture.
 22. A listed route reads from left to right, home first, whatever the alphabets, with each name in its own direction.
+23. Every label can be traced to its own road. Its middle is nearer to that road than to any other, or else a thin line joins it to the road.
 
 ## Other rules
 - Each switcher is drawn at random from the drivers who can gain, and takes their quickest route. The same map and options always give the same output.
@@ -54,6 +55,7 @@ None.
 - The picture only replaces a file that's empty or begins with `<svg`, as an earlier picture does. Any other file of its name is left alone, with exit code 2 and no report, whether it's there at the start or when the picture is ready.
 - The film loops, and lasts at most about half a minute, so a run of more than 61 mornings is sampled. A viewer that can't animate shows the settled traffic.
 - The dots are a steady sample of the traffic, and not one for each driver. The picture lists the seven busiest routes in full, and counts the rest together. A listed route that nobody takes that morning shows what it would take a driver who moved to it alone, and the longest such time if that depends on who moves.
+- A label goes beside its road, where it's clearly nearest to it and clear of places, arrowheads and other labels. Failing that, it goes beside the road with a line if it would hide nothing there, or else on the road itself. If there's no room there either, it goes where it hides least. A close call gets a line too.
 - In the picture's panels, a place's or a road's name that's over 20 columns wide loses its middle. If it would then read the same as another, it gets a number, as in "(2)".
 - A listed route that's too wide goes on to more lines, and keeps every step. Only a name that's too wide for a line by itself loses more of its middle, with a number if it needs one. So does a road's name in a heading that would reach the average trip. A title that's too wide loses its end, and a place's box grows to hold its name.
 - In the list, a name's own direction is that of its first letter.

@@ -30,6 +30,8 @@ In the table, "unused when open, so the change is luck" marks a road that nobody
 
 ## Reading the picture
 
+A label's middle is nearer to its own road than to any other, and where roads cross it may sit on the road itself. Where there's no room for that, a thin line joins it to a dot on its road. With more than about 20 roads between the same two places, or places that nearly hide each other, the roads themselves can be drawn on top of each other.
+
 A listed route reads from left to right, home first, whatever the alphabets. A Hebrew or Arabic name keeps its own direction within it.
 
 A route's name stops short of its figures, and the title stays inside the picture. A long route goes on to another line, and a name or a title that still doesn't fit is shortened with "…". That goes by Helvetica's widths, which Arial shares, with a generous guess for accents, other alphabets and symbols. In a viewer that uses a wider font, words can still run together.
@@ -119,7 +121,7 @@ The proofs stop there, and don't reach the printed report or the picture. These 
 - Rounding times to be shown.
 - The report's words and figures. That includes which two runs it compares for "slows everyone", printing the warning of luck, and the notes on unused roads. On small generated towns, some with divisors, some with a paradox and some that settle by luck, every line is compared with a model that counts the cars and works out the times for itself. The model takes the drivers' routes from the program. Another test checks those by trying every route for every driver.
 - The report of a change, which is compared with that model too: the mornings' numbers, the journeys' averages, how many drivers are diverted, what the first driver saves and that they take the road, and who is said to be slower or quicker. So is its film, with the chart's mark, how long it lingers, when the last two lines appear and that no dot stays on a closed road.
-- The picture, including that its second run of the chosen closure repeats the study's. Tests play the film and compare it with the same model, on every morning that it shows: the finding and its warning, the captions, the averages, each direction's cars and minutes, the roads' widths and colors, the list of routes, the dots' routes and the chart. Other tests go by Helvetica's widths. They check that long names stay distinct, that the title, the headings, the places' names and the listed routes fit, and that the finding and the warning stay whole and clear of the rest. A model of Unicode's rules for mixed directions checks that routes are seen home first. The dots' speeds, and that labels don't overlap, are checked on the textbook map alone, and in a cramped map labels and places can overlap. No test uses a real browser.
+- The picture, including that its second run of the chosen closure repeats the study's. Tests play the film and compare it with the same model, on every morning that it shows: the finding and its warning, the captions, the averages, each direction's cars and minutes, the roads' widths and colors, the list of routes, the dots' routes and the chart. Other tests go by Helvetica's widths. They check that long names stay distinct, that the title, the headings, the places' names and the listed routes fit, and that the finding and the warning stay whole and clear of the rest. A model of Unicode's rules for mixed directions checks that routes are seen home first. On random tangled towns, a test traces each label to its road. The dots' speeds, and that labels don't overlap, are checked on the textbook map alone, and in a cramped map labels and places can overlap. No test uses a real browser.
 - A city of 40 roads, with 12 different divisors. A script checks its printed routes with a search of its own, and that the picture ends on the same traffic, for the study and for both kinds of change.
 
 The proofs don't say how long the program takes, or that it never crashes. It checks as it goes for faults such as a number that's too large, and stops if it finds one. Refusing a map whose times could get that large is only tested.

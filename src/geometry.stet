@@ -12,6 +12,8 @@ pub fn Rect.distance_to(self, point: Point) -> F64 {
   ((point - @center).abs() - @size * 0.5).max(vec2(0.0, 0.0)).length()
 }
 
+pub fn Rect.nearest_to(self, point: Point) -> Point { point.max(@corner()).min(@corner() + @size) }
+
 pub fn Rect.area(self) -> F64 { @size.x * @size.y }
 
 pub fn Rect.shared_area(self, other: Rect) -> F64 {
@@ -31,6 +33,9 @@ pub fn Arc.at(self, along: F64) -> Point {
   @from.mix(@to, along) + @right() * (4.0 * along * (1.0 - along) * @bend)
 }
 
+// No part of the arc is farther than this from its middle.
+pub fn Arc.radius(self) -> F64 { (@from - @at(0.5)).length() }
+
 pub fn Arc.reversed(self) -> Arc { Arc { from: @to, to: @from, bend: -@bend } }
 
 pub fn Arc.shifted_right(self, distance: F64) -> Arc {
@@ -47,6 +52,19 @@ pub fn Arc.outline(self) -> List<Point> {
   @samples(if @bend == 0.0 { 1 } else { 20 })
 }
 
+// How far a point is from a line with these corners.
+pub fn distance_to_line(point: Point, corners: [Point]) -> F64 {
+  var least = F64.infinity()
+  for at in 1..corners.size {
+    way = corners[at] - corners[at - 1]
+    heading = way.normalize_or_zero()
+    along = (point - corners[at - 1]).dot(heading).clamp(0.0, way.length())
+    least = min(least, (corners[at - 1] + heading * along - point).length())
+  }
+
+  least
+}
+
 test "an arc bends to the driver's right, and covers the same ground reversed" {
   eastward = Arc { from: vec2(0.0, 0.0), to: vec2(100.0, 0.0), bend: 20.0 }
   expect eastward.samples(2) == [vec2(0.0, 0.0), vec2(50.0, 20.0), vec2(100.0, 0.0)]
@@ -58,4 +76,10 @@ test "distances and overlaps of boxes" {
   expect square.distance_to(vec2(1.0, 1.0)) == 0.0 and square.distance_to(vec2(5.0, 6.0)) == 5.0
   expect square.shared_area(Rect { ..square, center: vec2(3.0, 2.0) }) == 2.0
   expect square.shared_area(Rect { ..square, center: vec2(5.0, 5.0) }) == 0.0
+}
+
+test "a line's nearest point may be along it or at an end, even if it has no length" {
+  corners = [vec2(0.0, 0.0), vec2(10.0, 0.0), vec2(10.0, 0.0)]
+  expect distance_to_line(vec2(4.0, 2.0), corners) == 2.0
+  expect distance_to_line(vec2(13.0, 4.0), corners) == 5.0
 }

@@ -35,7 +35,7 @@ fn widths(c: Char) -> (Int, Int)? {
     '"' => (355, 474)
     '*' => (389, 389)
     '^' => (469, 584)
-    'z' => (500, 500)
+    'z' | '↑' | '↓' => (500, 500)
     'J' | 'c' | 'k' | 's' | 'v' | 'x' | 'y' => (500, 556)
     '0'..='9' | '#' | '$' | '_' | 'a' | 'e' | '–' => (556, 556)
     '?' | 'L' | 'b' | 'd' | 'g' | 'h' | 'n' | 'o' | 'p' | 'q' | 'u' => (556, 611)

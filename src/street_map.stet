@@ -1,7 +1,7 @@
 // Draws a town's roads as they are on one morning, and its places.
 import markup
 import vectors { vec2, vec3 }
-import ./geometry { Arc, Point }
+import ./geometry { Arc, Point, Rect }
 import ./layout { Layout, line_height, place_font, road_font }
 import ./minutes { Minutes, rounded }
 import ./svg { Font }
@@ -85,14 +85,32 @@ fn label(traffic: Traffic, plan: Layout, road: Size) -> Html {
     })
   }
 
-  top = vec2(plan.labels[road].center.x, plan.labels[road].corner().y + 11.0)
-  var parts: List<Html> = [svg.text(top, road_font, plan.names.roads[road])]
-  for index, line in lines {
-    at = top + vec2(0.0, line_height * F64(index + 1))
-    parts.push(svg.text(at, Font { size: 12, color: svg.faint_ink, anchor: :middle }, line))
+  // The words are centered in their box, even when a closed road needs fewer lines.
+  figure_font = Font { size: 12, color: svg.faint_ink, anchor: :middle }
+  var parts = List<Html>(), boxes = List<Rect>()
+  for index, line in [plan.names.roads[road]] + lines {
+    font = if index == 0 { road_font } else { figure_font }
+    center =
+      plan.labels[road].center + vec2(0.0, line_height * (F64(index) - F64(lines.size) / 2.0))
+    parts.push(svg.text(center + vec2(0.0, 4.0), font, line))
+
+    // A name's width may be a generous guess, which would leave a leader short of it.
+    width = min(font.width(line), figure_font.width(lines[0]))
+    boxes.push(Rect { center, size: vec2(width + 4.0, line_height) })
   }
 
+  if plan.anchors[road] is some(anchor) { parts.insert(0, leader(boxes, anchor)) }
   "<g stroke=\"white\" stroke-width=\"3\" paint-order=\"stroke\">{parts}</g>"
+}
+
+// A thin line from the nearest of a label's words to its road. It may cross others, so it ends in a
+// dot.
+fn leader(words: [Rect], anchor: Point) -> Html {
+  nearest = words.min_by(box => box.distance_to(anchor)) else panic("a label has words")
+  Html.join([
+    svg.line([nearest.nearest_to(anchor), anchor], svg.ink, 0.8),
+    svg.rect(anchor - vec2(2.0, 2.0), vec2(4.0, 4.0), 2, svg.ink),
+  ])
 }
 
 fn arrow_toward(arc: Arc) -> Str {
