@@ -14,6 +14,13 @@ None.
 - **Any term can be divided by any whole number from 1 up.** An unusual mix of divisors may be refused, so long as classroom maps have plenty of room. README.md gives the limit.
 - **A map has no limit of size.** README.md gives the measured time of a large one.
 - **The review's fixes stand:** an empty route's time counts the joiner's own car, captions count switches, long names stay distinct, and only a picture or an empty file is replaced.
+- **Any file that begins with `<svg` counts as an earlier picture,** even the teacher's own drawing.
+- **The limit of 4 billion minutes counts a two-way road twice.**
+- **A harm of a few hundredths of a minute is blamed like any other.** In a town of any size, it can come from one driver stopping short of a tie, and can change with the order of the map's lines.
+- **The dots' speeds are only a guide.** The figures give the times.
+- **Labels can overlap** where several roads join the same two places.
+- **Names that differ only in their number of spaces look alike** in the picture.
+- **A missing folder for the picture is only found after the run.**
 
 ## Rules that must always hold
 1. Every commuter follows exactly one connected route, from their home to their work, on open roads.
@@ -26,7 +33,7 @@ None.
 8. A road is said to slow everyone only if, in each group, the quickest trip with it is longer than the slowest trip without it. A change ends "Everyone is slower" just when, in each group, every trip after it is longer than every trip before, and "Everyone is quicker" for the reverse.
 9. A well-formed map on which everybody has a route is always studied to the end, unless its times or its divisors are over their limits, or rule 19 refuses the options.
 10. In settled traffic, the picture never shows an empty route as quicker than one that's taken for the same journey, in the list or by the labels of empty roads. On every morning, an open direction with no cars is labeled with what one driver would take, though its color and width are an empty road's.
-11. No two places, roads or listed routes have the same name in the picture.
+11. No two places, roads or listed routes have the same name in the picture, apart from their number of spaces.
 12. Saving the picture never destroys a file that isn't a picture, even one that appeared during the run.
 13. The warning "That may be luck" appears, in both the report and the picture, just when a road is blamed and the traffic without it would stay settled with it open. It changes no figure, and not which road is blamed. `--open` and `--close` blame no road.
 14. No row of the table shows an unused road changing the average, however slightly, without saying that it's luck.
@@ -52,7 +59,7 @@ None.
 - Two `commuters` lines for the same journey make one group. A group with no route while every road is open is a mistake in the map.
 - Names are case-sensitive, and can't contain a colon. Two places can't share a name or a spot, two roads can't share a name, and no road or journey ends where it starts.
 - A map is refused if its roads' times, with every commuter on every road, add up to more than 4 billion minutes. That's after dividing, and exact. If its divisors are over their limit too, it may be told of those first.
-- The picture only replaces a file that's empty or begins with `<svg`, as an earlier picture does. Any other file of its name is left alone, with exit code 2 and no report, whether it's there at the start or when the picture is ready.
+- A file under the picture's name is judged before the run, and again when the picture is ready. So one that's there from the start is refused at once, even if it would have gone by then.
 - The film loops, and lasts at most about half a minute, so a run of more than 61 mornings is sampled. A viewer that can't animate shows the settled traffic.
 - The dots are a steady sample of the traffic, and not one for each driver. The picture lists the seven busiest routes in full, and counts the rest together. A listed route that nobody takes that morning shows what it would take a driver who moved to it alone, and the longest such time if that depends on who moves.
 - A label goes beside its road, where it's clearly nearest to it and clear of places, arrowheads and other labels. Failing that, it goes beside the road with a line if it would hide nothing there, or else on the road itself. If there's no room there either, it goes where it hides least. A close call gets a line too.

@@ -10,9 +10,9 @@ The first report ends with this line. Open the SVG in a browser to watch it happ
 
     The Shortcut slows everyone: the average trip is 15.00 minutes longer while it's open.
 
-The SVG file replaces an earlier picture of that name, or an empty file. Any other file is left alone, with exit code 2 and no report, even if it's saved there during the run. The one exception is a save in the instant between the program's last look at an earlier picture, or an empty file, and its replacing it.
+The SVG file replaces an earlier picture of that name, or an empty file. Any file that begins with `<svg` counts as an earlier picture, even your own drawing. Any other file is left alone, with exit code 2 and no report, even if it's saved there during the run. The one exception is a save in the instant between the program's last look at an earlier picture, or an empty file, and its replacing it.
 
-`--per-morning` is how many switches a morning may have, and `--seed` changes who goes first. The exit code is 1 for a mistake in the map, 2 for a wrong argument or a map that can't be read, and 3 if the output can't be written.
+`--per-morning` is how many switches a morning may have, and `--seed` changes who goes first. The exit code is 1 for a mistake in the map, 2 for a wrong argument or a map that can't be read, and 3 if the output can't be written. A missing folder for the picture is only found after the run, and then there's no report.
 
 ## Reading the result
 
@@ -24,17 +24,21 @@ Traffic can settle in more than one way, and each run finds just one. So a blame
 
 It means that the quicker traffic without the road would be just as settled with the road open. As always, a driver counts their own car on the roads that they'd join, and a tie is no gain. So the delay may come from how this run happened to settle, and not from the road.
 
-A verdict without that line can still change with `--seed` or the order of the map's lines, mostly in towns of a few drivers.
+A verdict without that line can still change with `--seed` or the order of the map's lines. In a town of any size, a harm of a few hundredths of a minute can come from one driver stopping short of a tie, and can change with the order of the map's lines.
 
 In the table, "unused when open, so the change is luck" marks a road that nobody takes, but whose closure happened to settle on a different average. Such a road is never blamed.
 
 ## Reading the picture
 
-A label's middle is nearer to its own road than to any other, and where roads cross it may sit on the road itself. Where there's no room for that, a thin line joins it to a dot on its road. With more than about 20 roads between the same two places, or places that nearly hide each other, the roads themselves can be drawn on top of each other.
+A label's middle is nearer to its own road than to any other, and where roads cross it may sit on the road itself. Where there's no room for that, a thin line joins it to a dot on its road. With more than about 20 roads between the same two places, or places that nearly hide each other, the roads themselves can be drawn on top of each other. Labels can overlap where several roads join the same two places.
+
+The dots' speeds are only a guide. The figures give the times.
 
 A listed route reads from left to right, home first, whatever the alphabets. A Hebrew or Arabic name keeps its own direction within it.
 
 A route's name stops short of its figures, and the title stays inside the picture. A long route goes on to another line, and a name or a title that still doesn't fit is shortened with "…". That goes by Helvetica's widths, which Arial shares, with a generous guess for accents, other alphabets and symbols. In a viewer that uses a wider font, words can still run together.
+
+Names that differ only in their number of spaces look alike in the picture.
 
 ## Opening or closing a road on settled traffic
 
@@ -85,7 +89,7 @@ Both options together, a road that isn't in the map and a road that's some group
 - A road's **time** is in minutes, where `n` is the number of cars on it. Add up any terms like those in `5 + n/100 + 0.002 n^2`. A number that you write can have up to nine decimal places. Times are worked out exactly, and shown to two.
 - Any term can have a **divisor**, a whole number from 1 up, as in `n/60`, `5 + 2n/45` or `10/3 + n^2/3600`. It comes last, and divides its own term alone. There are no brackets, so write `1.5 n^4/1000000000000` for `1.5 (n/1000)^4`.
 - Times have two **limits**, and a map that's over either is refused with exit code 1:
-  - With every commuter on every road, the roads' times can add up to 4 billion minutes.
+  - With every commuter on every road, the roads' times can add up to 4 billion minutes. A two-way road counts twice.
   - Multiply that sum (or 1, if it's less) by the number of commuters, and by the least common multiple of the divisors. Up to 10^28 there's always room, and beyond it you may be asked for fewer different divisors, or smaller ones. So a map of 10,000 commuters and 10,000 minutes can use every divisor from 1 to 45 at once, or any ten up to 100. Using a divisor again costs nothing.
 - There can be several lines of **commuters**.
 - A map has no limit of **size**, but every switch of every closure is simulated, and nothing is printed until the end. A grid of 40 two-way roads with 30 groups took 7 seconds with 30,000 commuters, and 32 seconds with 120,000. `--open` and `--close` make just two runs, and took about 3 seconds on such a grid with 120,000, and up to 32 with 1,200,000.
