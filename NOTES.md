@@ -1,7 +1,7 @@
 # Notes
 
 ## Open questions about the spec
-None.
+- **Is one instant's exception to rule 12 acceptable?** A free name is taken in one step. An earlier picture or an empty file is looked at and then replaced, so notes that are saved over it between those two would be lost. Closing that gap would need leave to write other files in the picture's folder, which the program doesn't have.
 
 ### Decided by the owner
 - **Drivers start** on a route with the fewest roads, on the first morning of every run. Traffic doesn't start again when `--open` or `--close` changes a road.
