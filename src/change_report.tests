@@ -50,7 +50,7 @@ fn checked_report(trial: Trial) -> List<Text> {
   lines = cells(text(trial.run()))
   expect lines == expected_report(trial)
 
-  // Rule 17 in NOTES.md.
+  // Rule 13 in NOTES.md.
   if lines.has("No driver can gain by taking it.") or lines.has("Nobody was using it.") {
     expect trial.days_after().map(day => day.flows) == [trial.before().flows]
   }
