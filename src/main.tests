@@ -3,6 +3,7 @@ import sim
 import server/scenarios {
   CommandResult, read_file, read_file_bytes, remove_file, run_command, write_file,
 }
+import ./command { Output, output_of, with_map }
 import ./model { four_places }
 import ./reading
 import ./ruler
@@ -16,22 +17,13 @@ const riverside_map: Str = embed "../maps/riverside.map"
 const not_a_picture =
   "slowroad: PICTURE names a file that isn't an earlier picture, so it was left alone\n"
 
-// Runs a test's commands on a machine that has this map in town.map.
-fn with_map(map: Str, scene: fn()) {
-  scenarios.run(main, autostart: false, files: [("town.map", map)], scene)
-}
-
 test "the textbook map's whole report" with scenarios {
-  with_map(shortcut_map, () => {
-    expect run_command("town.map out.svg") == CommandResult { stdout: shortcut_report }
-  })
+  expect output_of(shortcut_map).report == shortcut_report
 }
 
 test "the pace changes how many mornings it takes" with scenarios {
-  with_map(shortcut_map, () => {
-    expect run_command("town.map out.svg --per-morning 1000 --seed 7").stdout
-      .contains("settles on morning 5:")
-  })
+  expect output_of(shortcut_map, "--per-morning 1000 --seed 7").report
+    .contains("settles on morning 5:")
 }
 
 // The report and the picture are compared with a model in their own tests, for given habits.
@@ -42,17 +34,13 @@ test "both options reach the report and the picture" with scenarios {
     ("--per-morning 30 --seed 3", Habits { pace: 30, seed: 3 }),
   )
   found = Study.of(samples.read(riverside_map), habits)
-  with_map(riverside_map, () => {
-    expect run_command("town.map out.svg {options}")
-      == CommandResult { stdout: report.text(found, habits) }
-    expect read_file("out.svg") == picture.draw(found, habits)
-  })
+  expect output_of(riverside_map, options)
+    == Output { report: report.text(found, habits), picture: picture.draw(found, habits) }
 }
 
 test "a closure that strands somebody has no trip time" with scenarios {
-  with_map(shortcut_map + "commuters Mill -> Farm: 1", () => {
-    expect run_command("town.map out.svg").stdout.contains("cuts off Mill → Farm")
-  })
+  expect output_of(shortcut_map + "commuters Mill -> Farm: 1").report
+    .contains("cuts off Mill → Farm")
 }
 
 test "a wrong map exits with 1" with scenarios {
@@ -189,14 +177,6 @@ test "a picture that can't be saved exits with 3" with scenarios {
   })
 }
 
-// Returns the report, once it has checked that a picture was saved too.
-fn report_with(options: Str) -> Text {
-  run = run_command("town.map out.svg {options}")
-  expect run.exit_code == 0 and run.stderr == ""
-  expect read_file("out.svg") is some(svg) and svg.contains(" stays ")
-  run.stdout
-}
-
 const both_directions = """
   title Both directions
   place Ash: 0, 0
@@ -215,8 +195,8 @@ const both_directions = """
   """
 
 test "the textbook's shortcut opens on settled traffic, and everyone is slower" with scenarios {
-  with_map(shortcut_map.replace(" on the way to work", ""), () => {
-    expect report_with("--open 'The Shortcut'") == """
+  expect output_of(shortcut_map.replace(" on the way to work", ""), "--open 'The Shortcut'").report
+    == """
       A new shortcut
       4,000 commuters, with up to 80 switches a morning. Times are in minutes.
 
@@ -239,7 +219,6 @@ test "the textbook's shortcut opens on settled traffic, and everyone is slower" 
       Opening The Shortcut makes the average trip 15.00 minutes longer. Everyone is slower.
 
       """
-  })
 }
 
 test "a shortcut closes, and everyone is quicker after a worse morning" with scenarios {
@@ -256,31 +235,29 @@ test "a shortcut closes, and everyone is quicker after a worse morning" with sce
     road The Shortcut: Mill -> Farm: 0
     commuters Home -> Work: 400
     """
-  with_map(map, () => {
-    expect report_with("--close 'The Shortcut' --per-morning 20") == """
-      The shortcut is dug up
-      400 commuters, with up to 20 switches a morning. Times are in minutes.
+  expect output_of(map, "--close 'The Shortcut' --per-morning 20").report == """
+    The shortcut is dug up
+    400 commuters, with up to 20 switches a morning. Times are in minutes.
 
-      With every road open, traffic settles on morning 21:
-        Journey      Drivers   Trip  Route
-        Home → Work      400  80.00  Mill Lane, The Shortcut, Farm Lane
-        Average               80.00
+    With every road open, traffic settles on morning 21:
+      Journey      Drivers   Trip  Route
+      Home → Work      400  80.00  Mill Lane, The Shortcut, Farm Lane
+      Average               80.00
 
-      The Shortcut closes on morning 22, and traffic settles on morning 32:
-        Journey      Drivers   Trip  Route
-        Home → Work      210  66.00  South Highway, Farm Lane
-        Home → Work      190  66.00  Mill Lane, North Highway
-        Average               66.00
+    The Shortcut closes on morning 22, and traffic settles on morning 32:
+      Journey      Drivers   Trip  Route
+      Home → Work      210  66.00  South Highway, Farm Lane
+      Home → Work      190  66.00  Mill Lane, North Highway
+      Average               66.00
 
-      Each journey's average trip:
-        Journey      Before  After         Change
-        Home → Work   80.00  66.00  14.00 shorter
+    Each journey's average trip:
+      Journey      Before  After         Change
+      Home → Work   80.00  66.00  14.00 shorter
 
-      It diverts 400 drivers, and that morning's average trip is 85.00 minutes.
-      Closing The Shortcut makes the average trip 14.00 minutes shorter. Everyone is quicker.
+    It diverts 400 drivers, and that morning's average trip is 85.00 minutes.
+    Closing The Shortcut makes the average trip 14.00 minutes shorter. Everyone is quicker.
 
-      """
-  })
+    """
 }
 
 test "an opening can have winners and losers" with scenarios {
@@ -298,70 +275,66 @@ test "an opening can have winners and losers" with scenarios {
     commuters Bay -> Dale: 8
     commuters Cove -> Dale: 1
     """
-  with_map(map, () => {
-    expect report_with("--open 'New Link' --per-morning 1") == """
-      Winners and losers
-      12 commuters, with up to 1 switch a morning. Times are in minutes.
+  expect output_of(map, "--open 'New Link' --per-morning 1").report == """
+    Winners and losers
+    12 commuters, with up to 1 switch a morning. Times are in minutes.
 
-      With New Link closed, traffic settles on morning 1:
-        Journey      Drivers   Trip  Route
-        Ash → Dale         3  30.00  Old Road
-        Bay → Dale         8  21.00  Bay Bridge
-        Cove → Dale        1   7.00  Cove Lane
-        Average               22.08
+    With New Link closed, traffic settles on morning 1:
+      Journey      Drivers   Trip  Route
+      Ash → Dale         3  30.00  Old Road
+      Bay → Dale         8  21.00  Bay Bridge
+      Cove → Dale        1   7.00  Cove Lane
+      Average               22.08
 
-      New Link opens on morning 2, and traffic settles on morning 5:
-        Journey      Drivers   Trip  Route
-        Ash → Dale         3  29.00  New Link, Bay Bridge
-        Bay → Dale         8  27.00  Bay Bridge
-        Cove → Dale        1   7.00  Cove Lane
-        Average               25.83
+    New Link opens on morning 2, and traffic settles on morning 5:
+      Journey      Drivers   Trip  Route
+      Ash → Dale         3  29.00  New Link, Bay Bridge
+      Bay → Dale         8  27.00  Bay Bridge
+      Cove → Dale        1   7.00  Cove Lane
+      Average               25.83
 
-      Each journey's average trip:
-        Journey      Before  After        Change
-        Ash → Dale    30.00  29.00  1.00 shorter
-        Bay → Dale    21.00  27.00   6.00 longer
-        Cove → Dale    7.00   7.00          none
+    Each journey's average trip:
+      Journey      Before  After        Change
+      Ash → Dale    30.00  29.00  1.00 shorter
+      Bay → Dale    21.00  27.00   6.00 longer
+      Cove → Dale    7.00   7.00          none
 
-      The first driver to take it saves 5.00 minutes.
-      Opening New Link makes the average trip 3.75 minutes longer.
+    The first driver to take it saves 5.00 minutes.
+    Opening New Link makes the average trip 3.75 minutes longer.
 
-      """
-  })
+    """
 }
 
 test "a closure diverts both directions at once, whatever the pace" with scenarios {
-  with_map(both_directions, () => {
-    expect report_with("--close 'Main Street'") == """
-      Both directions
-      8 commuters, with up to 3 switches a morning. Times are in minutes.
+  expect output_of(both_directions, "--close 'Main Street'").report == """
+    Both directions
+    8 commuters, with up to 3 switches a morning. Times are in minutes.
 
-      With every road open, traffic settles on morning 1:
-        Journey      Drivers  Trip  Route
-        Ash → Dale         5  7.00  Main Street
-        Dale → Ash         2  4.00  Main Street
-        Cove → Dale        1  6.00  Park Way, Mill Lane
-        Average               6.13
+    With every road open, traffic settles on morning 1:
+      Journey      Drivers  Trip  Route
+      Ash → Dale         5  7.00  Main Street
+      Dale → Ash         2  4.00  Main Street
+      Cove → Dale        1  6.00  Park Way, Mill Lane
+      Average               6.13
 
-      Main Street closes on morning 2, and traffic settles on morning 3:
-        Journey      Drivers   Trip  Route
-        Ash → Dale         4  20.00  High Street, Mill Lane
-        Ash → Dale         1  20.00  Ring Road
-        Dale → Ash         2  13.00  Mill Lane, High Street
-        Cove → Dale        1  10.00  Park Way, Mill Lane
-        Average               17.00
+    Main Street closes on morning 2, and traffic settles on morning 3:
+      Journey      Drivers   Trip  Route
+      Ash → Dale         4  20.00  High Street, Mill Lane
+      Ash → Dale         1  20.00  Ring Road
+      Dale → Ash         2  13.00  Mill Lane, High Street
+      Cove → Dale        1  10.00  Park Way, Mill Lane
+      Average               17.00
 
-      Each journey's average trip:
-        Journey      Before  After        Change
-        Ash → Dale     7.00  20.00  13.00 longer
-        Dale → Ash     4.00  13.00   9.00 longer
-        Cove → Dale    6.00  10.00   4.00 longer
+    Each journey's average trip:
+      Journey      Before  After        Change
+      Ash → Dale     7.00  20.00  13.00 longer
+      Dale → Ash     4.00  13.00   9.00 longer
+      Cove → Dale    6.00  10.00   4.00 longer
 
-      It diverts 7 drivers, and that morning's average trip is 19.00 minutes.
-      Closing Main Street makes the average trip 10.88 minutes longer. Everyone is slower.
+    It diverts 7 drivers, and that morning's average trip is 19.00 minutes.
+    Closing Main Street makes the average trip 10.88 minutes longer. Everyone is slower.
 
-      """
-  })
+    """
 }
 
 test "if nobody can gain by the road, traffic settles on the morning when it opens" with scenarios {
@@ -379,33 +352,31 @@ test "if nobody can gain by the road, traffic settles on the morning when it ope
     commuters Ash -> Dale: 1
     commuters Bay -> Dale: 1
     """
-  with_map(map, () => {
-    expect report_with("--open 'Mill Lane'") == """
-      Two drivers
-      2 commuters, with up to 3 switches a morning. Times are in minutes.
+  expect output_of(map, "--open 'Mill Lane'").report == """
+    Two drivers
+    2 commuters, with up to 3 switches a morning. Times are in minutes.
 
-      With Mill Lane closed, traffic settles on morning 1:
-        Journey     Drivers   Trip  Route
-        Ash → Dale        1  15.00  Park Way, Low Road
-        Bay → Dale        1  10.00  High Street
-        Average              12.50
+    With Mill Lane closed, traffic settles on morning 1:
+      Journey     Drivers   Trip  Route
+      Ash → Dale        1  15.00  Park Way, Low Road
+      Bay → Dale        1  10.00  High Street
+      Average              12.50
 
-      Mill Lane opens on morning 2, and traffic settles on morning 2:
-        Journey     Drivers   Trip  Route
-        Ash → Dale        1  15.00  Park Way, Low Road
-        Bay → Dale        1  10.00  High Street
-        Average              12.50
+    Mill Lane opens on morning 2, and traffic settles on morning 2:
+      Journey     Drivers   Trip  Route
+      Ash → Dale        1  15.00  Park Way, Low Road
+      Bay → Dale        1  10.00  High Street
+      Average              12.50
 
-      Each journey's average trip:
-        Journey     Before  After  Change
-        Ash → Dale   15.00  15.00    none
-        Bay → Dale   10.00  10.00    none
+    Each journey's average trip:
+      Journey     Before  After  Change
+      Ash → Dale   15.00  15.00    none
+      Bay → Dale   10.00  10.00    none
 
-      No driver can gain by taking it.
-      Opening Mill Lane leaves the average trip the same.
+    No driver can gain by taking it.
+    Opening Mill Lane leaves the average trip the same.
 
-      """
-  })
+    """
 }
 
 test "nobody moves when an empty road closes" with scenarios {
@@ -423,44 +394,40 @@ test "nobody moves when an empty road closes" with scenarios {
     commuters Ash -> Cove: 2
     commuters Dale -> Cove: 2
     """
-  with_map(map, () => {
-    expect report_with("--close 'Mill Lane'") == """
-      An empty road
-      4 commuters, with up to 3 switches a morning. Times are in minutes.
+  expect output_of(map, "--close 'Mill Lane'").report == """
+    An empty road
+    4 commuters, with up to 3 switches a morning. Times are in minutes.
 
-      With every road open, traffic settles on morning 3:
-        Journey      Drivers   Trip  Route
-        Ash → Cove         2   6.00  Park Way, High Street
-        Dale → Cove        2  10.00  Cross Street, High Street
-        Average                8.00
+    With every road open, traffic settles on morning 3:
+      Journey      Drivers   Trip  Route
+      Ash → Cove         2   6.00  Park Way, High Street
+      Dale → Cove        2  10.00  Cross Street, High Street
+      Average                8.00
 
-      Mill Lane closes on morning 4, and traffic settles on morning 4:
-        Journey      Drivers   Trip  Route
-        Ash → Cove         2   6.00  Park Way, High Street
-        Dale → Cove        2  10.00  Cross Street, High Street
-        Average                8.00
+    Mill Lane closes on morning 4, and traffic settles on morning 4:
+      Journey      Drivers   Trip  Route
+      Ash → Cove         2   6.00  Park Way, High Street
+      Dale → Cove        2  10.00  Cross Street, High Street
+      Average                8.00
 
-      Each journey's average trip:
-        Journey      Before  After  Change
-        Ash → Cove     6.00   6.00    none
-        Dale → Cove   10.00  10.00    none
+    Each journey's average trip:
+      Journey      Before  After  Change
+      Ash → Cove     6.00   6.00    none
+      Dale → Cove   10.00  10.00    none
 
-      Nobody was using it.
-      Closing Mill Lane leaves the average trip the same.
+    Nobody was using it.
+    Closing Mill Lane leaves the average trip the same.
 
-      """
-  })
+    """
 }
 
 test "the seed and the pace reach a change's report and picture" with scenarios {
   action = each(Action.all)
   town = samples.read(riverside_map)
   changed = Change.of(town, action, 1, Habits { pace: 30, seed: 3 })
-  with_map(riverside_map, () => {
-    expect report_with("--{action.name} '{town.roads[1].name}' --per-morning 30 --seed 3")
-      == change_report.text(changed)
-    expect read_file("out.svg") == picture.draw_change(changed)
-  })
+  options = "--{action.name} '{town.roads[1].name}' --per-morning 30 --seed 3"
+  expect output_of(riverside_map, options)
+    == Output { report: change_report.text(changed), picture: picture.draw_change(changed) }
 }
 
 test "a change that can't be made exits with 2, and has no report or picture" with scenarios {
@@ -490,12 +457,6 @@ test "a map's own mistakes come before those refusals" with scenarios {
   })
 }
 
-fn study_report() -> Text {
-  run = run_command("town.map out.svg")
-  expect run.exit_code == 0 and run.stderr == "" and read_file("out.svg") is not none
-  run.stdout
-}
-
 const sixty_a_minute = """
   title Sixty cars a minute
   place Home: 0, 0
@@ -511,62 +472,58 @@ const sixty_a_minute = """
   """
 
 test "the textbook map at sixty cars a minute has the blackboard's numbers" with scenarios {
-  with_map(sixty_a_minute, () => {
-    expect study_report() == """
-      Sixty cars a minute
-      2,400 commuters, with up to 48 switches a morning. Times are in minutes.
+  expect output_of(sixty_a_minute).report == """
+    Sixty cars a minute
+    2,400 commuters, with up to 48 switches a morning. Times are in minutes.
 
-      With every road open, traffic settles on morning 51:
-        Journey      Drivers   Trip  Route
-        Home → Work    2,400  80.00  Mill Lane, The Shortcut, Farm Lane
-        Average               80.00
+    With every road open, traffic settles on morning 51:
+      Journey      Drivers   Trip  Route
+      Home → Work    2,400  80.00  Mill Lane, The Shortcut, Farm Lane
+      Average               80.00
 
-      With each road closed in turn:
-        Road           Average         Change  Settled on
-        Mill Lane        85.00    5.00 longer  morning 1
-        North Highway    80.00           none  morning 51  unused when open
-        South Highway    80.00           none  morning 51  unused when open
-        Farm Lane        85.00    5.00 longer  morning 1
-        The Shortcut     65.00  15.00 shorter  morning 26
+    With each road closed in turn:
+      Road           Average         Change  Settled on
+      Mill Lane        85.00    5.00 longer  morning 1
+      North Highway    80.00           none  morning 51  unused when open
+      South Highway    80.00           none  morning 51  unused when open
+      Farm Lane        85.00    5.00 longer  morning 1
+      The Shortcut     65.00  15.00 shorter  morning 26
 
-      With The Shortcut closed:
-        Journey      Drivers   Trip  Route
-        Home → Work    1,200  65.00  Mill Lane, North Highway
-        Home → Work    1,200  65.00  South Highway, Farm Lane
-        Average               65.00
+    With The Shortcut closed:
+      Journey      Drivers   Trip  Route
+      Home → Work    1,200  65.00  Mill Lane, North Highway
+      Home → Work    1,200  65.00  South Highway, Farm Lane
+      Average               65.00
 
-      The Shortcut slows everyone: the average trip is 15.00 minutes longer while it's open.
+    The Shortcut slows everyone: the average trip is 15.00 minutes longer while it's open.
 
-      """
-  })
+    """
 }
 
 test "a road opens on a map with divisors" with scenarios {
-  with_map(sixty_a_minute, () => {
-    expect report_with("--open 'The Shortcut'") == """
-      Sixty cars a minute
-      2,400 commuters, with up to 48 switches a morning. Times are in minutes.
+  expect output_of(sixty_a_minute, "--open 'The Shortcut'").report == """
+    Sixty cars a minute
+    2,400 commuters, with up to 48 switches a morning. Times are in minutes.
 
-      With The Shortcut closed, traffic settles on morning 26:
-        Journey      Drivers   Trip  Route
-        Home → Work    1,200  65.00  Mill Lane, North Highway
-        Home → Work    1,200  65.00  South Highway, Farm Lane
-        Average               65.00
+    With The Shortcut closed, traffic settles on morning 26:
+      Journey      Drivers   Trip  Route
+      Home → Work    1,200  65.00  Mill Lane, North Highway
+      Home → Work    1,200  65.00  South Highway, Farm Lane
+      Average               65.00
 
-      The Shortcut opens on morning 27, and traffic settles on morning 77:
-        Journey      Drivers   Trip  Route
-        Home → Work    2,400  80.00  Mill Lane, The Shortcut, Farm Lane
-        Average               80.00
+    The Shortcut opens on morning 27, and traffic settles on morning 77:
+      Journey      Drivers   Trip  Route
+      Home → Work    2,400  80.00  Mill Lane, The Shortcut, Farm Lane
+      Average               80.00
 
-      Each journey's average trip:
-        Journey      Before  After        Change
-        Home → Work   65.00  80.00  15.00 longer
+    Each journey's average trip:
+      Journey      Before  After        Change
+      Home → Work   65.00  80.00  15.00 longer
 
-      The first driver to take it saves 24.98 minutes.
-      Opening The Shortcut makes the average trip 15.00 minutes longer. Everyone is slower.
+    The first driver to take it saves 24.98 minutes.
+    Opening The Shortcut makes the average trip 15.00 minutes longer. Everyone is slower.
 
-      """
-  })
+    """
 }
 
 test "each road can have its own divisor" with scenarios {
@@ -578,31 +535,29 @@ test "each road can have its own divisor" with scenarios {
     road New Bridge: Home -> Work: 20 + n/30
     commuters Home -> Work: 200
     """
-  with_map(map, () => {
-    expect study_report() == """
-      Two bridges
-      200 commuters, with up to 4 switches a morning. Times are in minutes.
+  expect output_of(map).report == """
+    Two bridges
+    200 commuters, with up to 4 switches a morning. Times are in minutes.
 
-      With every road open, traffic settles on morning 28:
-        Journey      Drivers   Trip  Route
-        Home → Work      106  23.53  New Bridge
-        Home → Work       94  23.43  Old Bridge
-        Average               23.48
+    With every road open, traffic settles on morning 28:
+      Journey      Drivers   Trip  Route
+      Home → Work      106  23.53  New Bridge
+      Home → Work       94  23.43  Old Bridge
+      Average               23.48
 
-      With each road closed in turn:
-        Road        Average        Change  Settled on
-        Old Bridge    26.67   3.18 longer  morning 1
-        New Bridge    38.57  15.09 longer  morning 1
+    With each road closed in turn:
+      Road        Average        Change  Settled on
+      Old Bridge    26.67   3.18 longer  morning 1
+      New Bridge    38.57  15.09 longer  morning 1
 
-      With Old Bridge closed:
-        Journey      Drivers   Trip  Route
-        Home → Work      200  26.67  New Bridge
-        Average               26.67
+    With Old Bridge closed:
+      Journey      Drivers   Trip  Route
+      Home → Work      200  26.67  New Bridge
+      Average               26.67
 
-      No road is to blame. Old Bridge is missed least: closing it adds 3.18 minutes to the average trip.
+    No road is to blame. Old Bridge is missed least: closing it adds 3.18 minutes to the average trip.
 
-      """
-  })
+    """
 }
 
 test "a road closes on a map with a mix of divisors" with scenarios {
@@ -617,33 +572,31 @@ test "a road closes on a map with a mix of divisors" with scenarios {
     commuters West -> East: 100
     commuters East -> West: 70
     """
-  with_map(map, () => {
-    expect report_with("--close Tunnel") == """
-      Both ways
-      170 commuters, with up to 3 switches a morning. Times are in minutes.
+  expect output_of(map, "--close Tunnel").report == """
+    Both ways
+    170 commuters, with up to 3 switches a morning. Times are in minutes.
 
-      With every road open, traffic settles on morning 1:
-        Journey      Drivers  Trip  Route
-        West → East      100  6.11  Tunnel
-        East → West       70  4.69  Tunnel
-        Average               5.53
+    With every road open, traffic settles on morning 1:
+      Journey      Drivers  Trip  Route
+      West → East      100  6.11  Tunnel
+      East → West       70  4.69  Tunnel
+      Average               5.53
 
-      Tunnel closes on morning 2, and traffic settles on morning 2:
-        Journey      Drivers   Trip  Route
-        West → East      100  16.49  Up Road, Down Road
-        East → West       70  13.79  Down Road, Up Road
-        Average               15.38
+    Tunnel closes on morning 2, and traffic settles on morning 2:
+      Journey      Drivers   Trip  Route
+      West → East      100  16.49  Up Road, Down Road
+      East → West       70  13.79  Down Road, Up Road
+      Average               15.38
 
-      Each journey's average trip:
-        Journey      Before  After        Change
-        West → East    6.11  16.49  10.38 longer
-        East → West    4.69  13.79   9.10 longer
+    Each journey's average trip:
+      Journey      Before  After        Change
+      West → East    6.11  16.49  10.38 longer
+      East → West    4.69  13.79   9.10 longer
 
-      It diverts 170 drivers, and that morning's average trip is 15.38 minutes.
-      Closing Tunnel makes the average trip 9.85 minutes longer. Everyone is slower.
+    It diverts 170 drivers, and that morning's average trip is 15.38 minutes.
+    Closing Tunnel makes the average trip 9.85 minutes longer. Everyone is slower.
 
-      """
-  })
+    """
 }
 
 test "each term can have its own divisor" with scenarios {
@@ -653,24 +606,22 @@ test "each term can have its own divisor" with scenarios {
     road Main Street: Home -> Work: n/3 + n/25
     commuters Home -> Work: 50
     """
-  with_map(map, () => {
-    expect study_report() == """
-      The Road That Slows Everyone
-      50 commuters, with up to 3 switches a morning. Times are in minutes.
+  expect output_of(map).report == """
+    The Road That Slows Everyone
+    50 commuters, with up to 3 switches a morning. Times are in minutes.
 
-      With every road open, traffic settles on morning 1:
-        Journey      Drivers   Trip  Route
-        Home → Work       50  18.67  Main Street
-        Average               18.67
+    With every road open, traffic settles on morning 1:
+      Journey      Drivers   Trip  Route
+      Home → Work       50  18.67  Main Street
+      Average               18.67
 
-      With each road closed in turn:
-        Road         Average  Change  Settled on
-        Main Street        -       -  -           cuts off Home → Work
+    With each road closed in turn:
+      Road         Average  Change  Settled on
+      Main Street        -       -  -           cuts off Home → Work
 
-      No road is to blame: each one in use is somebody's only way to work.
+    No road is to blame: each one in use is somebody's only way to work.
 
-      """
-  })
+    """
 }
 
 test "a time that can't be divided so is a mistake in the map" with scenarios {
@@ -696,17 +647,6 @@ test "a time that can't be divided so is a mistake in the map" with scenarios {
       == CommandResult { exit_code: 1, stderr: "slowroad: {message}\n" }
     expect read_file("out.svg") is none
   })
-}
-
-// Returns a run's picture, once it has checked the report.
-fn film_of(map: Str, options: Str, printed: Str) -> Element {
-  var drawing = ""
-  with_map(map, () => {
-    expect run_command("town.map town.svg {options}") == CommandResult { stdout: printed }
-    drawing = read_file("town.svg") else panic("it was saved")
-  })
-
-  viewer.read(drawing)
 }
 
 // What the left panel has below a road's name, at each moment of the film.
@@ -751,7 +691,9 @@ test "an empty road shows what one driver would take" with scenarios {
 
     """
 
-  film = film_of(map, "", printed)
+  output = output_of(map)
+  expect output.report == printed
+  film = viewer.read(output.picture)
   expect figures_under(film, "Highway", 1) == [["4 cars · 10.00 min"]]
   expect figures_under(film, "Lane", 1) == [["0 cars · 12.00 min"]]
 }
@@ -790,7 +732,9 @@ test "so does each direction of a road that opens, until a driver takes it" with
 
     """
 
-  film = film_of(map, "--open Lane", printed)
+  output = output_of(map, "--open Lane")
+  expect output.report == printed
+  film = viewer.read(output.picture)
   expect figures_under(film, "Lane", 2)[1..] == [
     ["→ 0 cars · 7.00 min", "← 0 cars · 7.00 min"],
     ["→ 1 car · 7.00 min", "← 0 cars · 7.00 min"],
@@ -843,7 +787,9 @@ test "names in capitals stop short of their figures, and a title stays in the pi
 
     """
 
-  film = film_of(map, "", printed)
+  output = output_of(map)
+  expect output.report == printed
+  film = viewer.read(output.picture)
   still = film.at(none)
   for panel in still.all("g")[..2] {
     cells = rows_of(panel)[0].all("text")
@@ -909,7 +855,9 @@ test "a route with Hebrew names leads from home to work" with scenarios {
 
     """
 
-  film = film_of(map, "", printed)
+  output = output_of(map)
+  expect output.report == printed
+  film = viewer.read(output.picture)
   check_first_route(film, [
     "בית",
     "טחנה",
@@ -960,7 +908,9 @@ test "so does one that mixes Arabic and English" with scenarios {
 
     """
 
-  film = film_of(map, "", printed)
+  output = output_of(map)
+  expect output.report == printed
+  film = viewer.read(output.picture)
   (mill, farm) = ("طاحونة", "مزرعة")
   check_first_route(film, ["Home", mill, farm, "Work"])
 }
@@ -1022,7 +972,9 @@ test "roads that cross keep their own labels" with scenarios {
 
     """
 
-  film = film_of(square_town, "", printed)
+  output = output_of(square_town)
+  expect output.report == printed
+  film = viewer.read(output.picture)
   check_square_labels(film)
 }
 
@@ -1052,6 +1004,8 @@ test "so do they when one of them opens" with scenarios {
 
     """
 
-  film = film_of(square_town, "--open 'The Shortcut'", printed)
+  output = output_of(square_town, "--open 'The Shortcut'")
+  expect output.report == printed
+  film = viewer.read(output.picture)
   check_square_labels(film)
 }
