@@ -7,6 +7,7 @@ import ./mornings { Habits }
 import ./town { Town }
 
 pub const shortcut_map: Str = embed "../maps/shortcut.map"
+pub const riverside_map: Str = embed "../maps/riverside.map"
 
 pub fn read(text: Str) -> Frozen<Town> { Frozen.of(map_file.parse(text)) }
 
