@@ -7,14 +7,13 @@ import ./command { Output, output_of, with_map }
 import ./model { four_places }
 import ./reading
 import ./ruler
-import ./samples { riverside_map, shortcut_map }
+import ./samples { edited, riverside_map, shortcut_map }
+import ./textbook { Renamed }
 import ./tracing
 import ./viewer { Element }
 
-const shortcut_report: Str = embed "../test/shortcut.out"
-
 test "the textbook map's whole report" with scenarios {
-  expect output_of(shortcut_map).report == shortcut_report
+  expect output_of(shortcut_map).report == textbook.study_report
 }
 
 test "the pace changes how many mornings it takes" with scenarios {
@@ -84,46 +83,16 @@ const both_directions = """
   """
 
 test "the textbook's shortcut opens on settled traffic, and everyone is slower" with scenarios {
-  expect output_of(shortcut_map.replace(" on the way to work", ""), "--open 'The Shortcut'").report
-    == """
-      A new shortcut
-      4,000 commuters, with up to 80 switches a morning. Times are in minutes.
-
-      With The Shortcut closed, traffic settles on morning 26:
-        Journey      Drivers   Trip  Route
-        Home → Work    2,000  65.00  Mill Lane, North Highway
-        Home → Work    2,000  65.00  South Highway, Farm Lane
-        Average               65.00
-
-      The Shortcut opens on morning 27, and traffic settles on morning 77:
-        Journey      Drivers   Trip  Route
-        Home → Work    4,000  80.00  Mill Lane, The Shortcut, Farm Lane
-        Average               80.00
-
-      Each journey's average trip:
-        Journey      Before  After        Change
-        Home → Work   65.00  80.00  15.00 longer
-
-      The first driver to take it saves 24.99 minutes.
-      Opening The Shortcut makes the average trip 15.00 minutes longer. Everyone is slower.
-
-      """
+  expect output_of(shortcut_map, "--open 'The Shortcut'").report == textbook.opening_report
 }
 
 test "a shortcut closes, and everyone is quicker after a worse morning" with scenarios {
-  map = """
-    title The shortcut is dug up
-    place Home: 0, 0
-    place Mill: 3, 1.6
-    place Farm: 3, -1.6
-    place Work: 6, 0
-    road Mill Lane: Home -> Mill: n/10
-    road North Highway: Mill -> Work: 47
-    road South Highway: Home -> Farm: 45
-    road Farm Lane: Farm -> Work: n/10
-    road The Shortcut: Mill -> Farm: 0
-    commuters Home -> Work: 400
-    """
+  map = edited(shortcut_map, [
+    (textbook.title, "The shortcut is dug up"),
+    ("n/100", "n/10"),
+    ("Mill -> Work: 45", "Mill -> Work: 47"),
+    ("4000", "400"),
+  ])
   expect output_of(map, "--close 'The Shortcut' --per-morning 20").report == """
     The shortcut is dug up
     400 commuters, with up to 20 switches a morning. Times are in minutes.
@@ -346,73 +315,20 @@ test "a map's own mistakes come before those refusals" with scenarios {
   })
 }
 
-const sixty_a_minute = """
-  title Sixty cars a minute
-  place Home: 0, 0
-  place Mill: 3, 1.6
-  place Farm: 3, -1.6
-  place Work: 6, 0
-  road Mill Lane: Home -> Mill: n/60
-  road North Highway: Mill -> Work: 45
-  road South Highway: Home -> Farm: 45
-  road Farm Lane: Farm -> Work: n/60
-  road The Shortcut: Mill -> Farm: 0
-  commuters Home -> Work: 2400
-  """
+fn sixty_a_minute() -> Text { edited(shortcut_map, [("n/100", "n/60"), ("4000", "2400")]) }
+
+// At sixty cars a minute, fewer drivers make the same trips as the textbook's.
+fn with_fewer_drivers(report: Str) -> Text {
+  edited(report, [("4,000", "2,400"), ("2,000", "1,200"), ("80 switches", "48 switches")])
+}
 
 test "the textbook map at sixty cars a minute has the blackboard's numbers" with scenarios {
-  expect output_of(sixty_a_minute).report == """
-    Sixty cars a minute
-    2,400 commuters, with up to 48 switches a morning. Times are in minutes.
-
-    With every road open, traffic settles on morning 51:
-      Journey      Drivers   Trip  Route
-      Home → Work    2,400  80.00  Mill Lane, The Shortcut, Farm Lane
-      Average               80.00
-
-    With each road closed in turn:
-      Road           Average         Change  Settled on
-      Mill Lane        85.00    5.00 longer  morning 1
-      North Highway    80.00           none  morning 51  unused when open
-      South Highway    80.00           none  morning 51  unused when open
-      Farm Lane        85.00    5.00 longer  morning 1
-      The Shortcut     65.00  15.00 shorter  morning 26
-
-    With The Shortcut closed:
-      Journey      Drivers   Trip  Route
-      Home → Work    1,200  65.00  Mill Lane, North Highway
-      Home → Work    1,200  65.00  South Highway, Farm Lane
-      Average               65.00
-
-    The Shortcut slows everyone: the average trip is 15.00 minutes longer while it's open.
-
-    """
+  expect output_of(sixty_a_minute()).report == with_fewer_drivers(textbook.study_report)
 }
 
 test "a road opens on a map with divisors" with scenarios {
-  expect output_of(sixty_a_minute, "--open 'The Shortcut'").report == """
-    Sixty cars a minute
-    2,400 commuters, with up to 48 switches a morning. Times are in minutes.
-
-    With The Shortcut closed, traffic settles on morning 26:
-      Journey      Drivers   Trip  Route
-      Home → Work    1,200  65.00  Mill Lane, North Highway
-      Home → Work    1,200  65.00  South Highway, Farm Lane
-      Average               65.00
-
-    The Shortcut opens on morning 27, and traffic settles on morning 77:
-      Journey      Drivers   Trip  Route
-      Home → Work    2,400  80.00  Mill Lane, The Shortcut, Farm Lane
-      Average               80.00
-
-    Each journey's average trip:
-      Journey      Before  After        Change
-      Home → Work   65.00  80.00  15.00 longer
-
-    The first driver to take it saves 24.98 minutes.
-    Opening The Shortcut makes the average trip 15.00 minutes longer. Everyone is slower.
-
-    """
+  expect output_of(sixty_a_minute(), "--open 'The Shortcut'").report
+    == with_fewer_drivers(edited(textbook.opening_report, [("saves 24.99", "saves 24.98")]))
 }
 
 test "each road can have its own divisor" with scenarios {
@@ -635,49 +551,16 @@ fn rows_of(panel: Element) -> List<Element> { panel.all("g")[2].all("g")[0].all(
 
 test "names in capitals stop short of their figures, and a title stays in the picture"
     with scenarios {
-  map = """
-    title WHY A NEW MOTORWAY MADE EVERY COMMUTER SLOWER: ECON 101, WEEK 4, WEDNESDAY GROUP
-    place HAMMERSMITH: 0, 0
-    place WESTMINSTER: 3, 1.6
-    place MONUMENT: 3, -1.6
-    place CANARY WHARF: 6, 0
-    road Mill Lane: HAMMERSMITH -> WESTMINSTER: n/100
-    road North Highway: WESTMINSTER -> CANARY WHARF: 45
-    road South Highway: HAMMERSMITH -> MONUMENT: 45
-    road Farm Lane: MONUMENT -> CANARY WHARF: n/100
-    road The Shortcut: WESTMINSTER -> MONUMENT: 0
-    commuters HAMMERSMITH -> CANARY WHARF: 4000
+  town = Renamed {
+    title: "WHY A NEW MOTORWAY MADE EVERY COMMUTER SLOWER: ECON 101, WEEK 4, WEDNESDAY GROUP",
+    home: "HAMMERSMITH",
+    mill: "WESTMINSTER",
+    farm: "MONUMENT",
+    work: "CANARY WHARF",
+  }
 
-    """
-  printed = """
-    WHY A NEW MOTORWAY MADE EVERY COMMUTER SLOWER: ECON 101, WEEK 4, WEDNESDAY GROUP
-    4,000 commuters, with up to 80 switches a morning. Times are in minutes.
-
-    With every road open, traffic settles on morning 51:
-      Journey                     Drivers   Trip  Route
-      HAMMERSMITH → CANARY WHARF    4,000  80.00  Mill Lane, The Shortcut, Farm Lane
-      Average                              80.00
-
-    With each road closed in turn:
-      Road           Average         Change  Settled on
-      Mill Lane        85.00    5.00 longer  morning 1
-      North Highway    80.00           none  morning 51  unused when open
-      South Highway    80.00           none  morning 51  unused when open
-      Farm Lane        85.00    5.00 longer  morning 1
-      The Shortcut     65.00  15.00 shorter  morning 26
-
-    With The Shortcut closed:
-      Journey                     Drivers   Trip  Route
-      HAMMERSMITH → CANARY WHARF    2,000  65.00  Mill Lane, North Highway
-      HAMMERSMITH → CANARY WHARF    2,000  65.00  South Highway, Farm Lane
-      Average                              65.00
-
-    The Shortcut slows everyone: the average trip is 15.00 minutes longer while it's open.
-
-    """
-
-  output = output_of(map)
-  expect output.report == printed
+  output = output_of(town.map())
+  expect output.report == town.study_report()
   film = viewer.read(output.picture)
   still = film.at(none)
   for panel in still.all("g")[..2] {
@@ -694,131 +577,46 @@ test "names in capitals stop short of their figures, and a title stays in the pi
     and title.words.ends_with("…")
 }
 
-// The first listed route's places, from left to right as they're seen, in each panel.
-fn check_first_route(film: Element, places: [Text]) {
-  for panel in film.at(none).all("g")[..2] {
-    expect reading.line(rows_of(panel)[0].texts()[0])
-      == places.map(place => reading.name(place)).join(" → ")
+// In each panel, the first listed route has all four places, from left to right as they're seen.
+fn check_first_route(town: Renamed) {
+  output = output_of(town.map())
+  expect output.report == town.study_report()
+  seen = [town.home, town.mill, town.farm, town.work].map(place => reading.name(place))
+  for panel in viewer.read(output.picture).at(none).all("g")[..2] {
+    expect reading.line(rows_of(panel)[0].texts()[0]) == seen.join(" → ")
   }
 }
 
 test "a route with Hebrew names leads from home to work" with scenarios {
-  map = """
-    title Hebrew names
-    place בית: 0, 0
-    place טחנה: 3, 1.6
-    place חווה: 3, -1.6
-    place עבודה: 6, 0
-    road Mill Lane: בית -> טחנה: n/100
-    road North Highway: טחנה -> עבודה: 45
-    road South Highway: בית -> חווה: 45
-    road Farm Lane: חווה -> עבודה: n/100
-    road The Shortcut: טחנה -> חווה: 0
-    commuters בית -> עבודה: 4000
-
-    """
-  printed = """
-    Hebrew names
-    4,000 commuters, with up to 80 switches a morning. Times are in minutes.
-
-    With every road open, traffic settles on morning 51:
-      Journey      Drivers   Trip  Route
-      בית → עבודה    4,000  80.00  Mill Lane, The Shortcut, Farm Lane
-      Average               80.00
-
-    With each road closed in turn:
-      Road           Average         Change  Settled on
-      Mill Lane        85.00    5.00 longer  morning 1
-      North Highway    80.00           none  morning 51  unused when open
-      South Highway    80.00           none  morning 51  unused when open
-      Farm Lane        85.00    5.00 longer  morning 1
-      The Shortcut     65.00  15.00 shorter  morning 26
-
-    With The Shortcut closed:
-      Journey      Drivers   Trip  Route
-      בית → עבודה    2,000  65.00  Mill Lane, North Highway
-      בית → עבודה    2,000  65.00  South Highway, Farm Lane
-      Average               65.00
-
-    The Shortcut slows everyone: the average trip is 15.00 minutes longer while it's open.
-
-    """
-
-  output = output_of(map)
-  expect output.report == printed
-  film = viewer.read(output.picture)
-  check_first_route(film, [
-    "בית",
-    "טחנה",
-    "חווה",
-    "עבודה",
-  ])
+  check_first_route(Renamed {
+    title: "Hebrew names",
+    home: "בית",
+    mill: "טחנה",
+    farm: "חווה",
+    work: "עבודה",
+  })
 }
 
 test "so does one that mixes Arabic and English" with scenarios {
-  map = """
-    title Mixed names
-    place Home: 0, 0
-    place طاحونة: 3, 1.6
-    place مزرعة: 3, -1.6
-    place Work: 6, 0
-    road Mill Lane: Home -> طاحونة: n/100
-    road North Highway: طاحونة -> Work: 45
-    road South Highway: Home -> مزرعة: 45
-    road Farm Lane: مزرعة -> Work: n/100
-    road The Shortcut: طاحونة -> مزرعة: 0
-    commuters Home -> Work: 4000
-
-    """
-  printed = """
-    Mixed names
-    4,000 commuters, with up to 80 switches a morning. Times are in minutes.
-
-    With every road open, traffic settles on morning 51:
-      Journey      Drivers   Trip  Route
-      Home → Work    4,000  80.00  Mill Lane, The Shortcut, Farm Lane
-      Average               80.00
-
-    With each road closed in turn:
-      Road           Average         Change  Settled on
-      Mill Lane        85.00    5.00 longer  morning 1
-      North Highway    80.00           none  morning 51  unused when open
-      South Highway    80.00           none  morning 51  unused when open
-      Farm Lane        85.00    5.00 longer  morning 1
-      The Shortcut     65.00  15.00 shorter  morning 26
-
-    With The Shortcut closed:
-      Journey      Drivers   Trip  Route
-      Home → Work    2,000  65.00  Mill Lane, North Highway
-      Home → Work    2,000  65.00  South Highway, Farm Lane
-      Average               65.00
-
-    The Shortcut slows everyone: the average trip is 15.00 minutes longer while it's open.
-
-    """
-
-  output = output_of(map)
-  expect output.report == printed
-  film = viewer.read(output.picture)
-  (mill, farm) = ("طاحونة", "مزرعة")
-  check_first_route(film, ["Home", mill, farm, "Work"])
+  check_first_route(Renamed {
+    title: "Mixed names",
+    home: "Home",
+    mill: "طاحونة",
+    farm: "مزرعة",
+    work: "Work",
+  })
 }
 
-const square_town = """
-  title A square town
-  place Home: 0, 4
-  place Mill: 4, 4
-  place Farm: 0, 0
-  place Work: 4, 0
-  road Mill Lane: Home -> Mill: n/100
-  road North Highway: Mill -> Work: 45
-  road South Highway: Home -> Farm: 45
-  road Farm Lane: Farm -> Work: n/100
-  road The Shortcut: Mill -> Farm: 0
-  road Old Road: Home -> Work: 90
-  commuters Home -> Work: 4000
-
-  """
+// The textbook town drawn as a square, with one more road, which crosses the shortcut.
+fn square_town() -> Text {
+  edited(shortcut_map, [
+    ("Home: 0, 0", "Home: 0, 4"),
+    ("Mill: 3, 1.6", "Mill: 4, 4"),
+    ("Farm: 3, -1.6", "Farm: 0, 0"),
+    ("Work: 6, 0", "Work: 4, 0"),
+    ("commuters ", "road Old Road: Home -> Work: 90\ncommuters "),
+  ])
+}
 
 // There's room in the square town, so no label needs a line.
 fn check_square_labels(film: Element) {
@@ -833,35 +631,12 @@ fn check_square_labels(film: Element) {
 
 test "roads that cross keep their own labels" with scenarios {
   set_time_limit(120s)
-  printed = """
-    A square town
-    4,000 commuters, with up to 80 switches a morning. Times are in minutes.
-
-    With every road open, traffic settles on morning 51:
-      Journey      Drivers   Trip  Route
-      Home → Work    4,000  80.00  Mill Lane, The Shortcut, Farm Lane
-      Average               80.00
-
-    With each road closed in turn:
-      Road           Average         Change  Settled on
-      Mill Lane        85.00    5.00 longer  morning 51
-      North Highway    80.00           none  morning 51  unused when open
-      South Highway    80.00           none  morning 51  unused when open
-      Farm Lane        85.00    5.00 longer  morning 51
-      The Shortcut     65.00  15.00 shorter  morning 51
-      Old Road         80.00           none  morning 51  unused when open
-
-    With The Shortcut closed:
-      Journey      Drivers   Trip  Route
-      Home → Work    2,000  65.00  Mill Lane, North Highway
-      Home → Work    2,000  65.00  South Highway, Farm Lane
-      Average               65.00
-
-    The Shortcut slows everyone: the average trip is 15.00 minutes longer while it's open.
-
-    """
-
-  output = output_of(square_town)
+  old_road = "  Old Road         80.00           none  morning 51  unused when open\n"
+  printed = edited(textbook.study_report, [
+    ("morning 1\n", "morning 51\n"),
+    ("morning 26\n", "morning 51\n{old_road}"),
+  ])
+  output = output_of(square_town())
   expect output.report == printed
   film = viewer.read(output.picture)
   check_square_labels(film)
@@ -869,31 +644,12 @@ test "roads that cross keep their own labels" with scenarios {
 
 test "so do they when one of them opens" with scenarios {
   set_time_limit(120s)
-  printed = """
-    A square town
-    4,000 commuters, with up to 80 switches a morning. Times are in minutes.
-
-    With The Shortcut closed, traffic settles on morning 51:
-      Journey      Drivers   Trip  Route
-      Home → Work    2,000  65.00  Mill Lane, North Highway
-      Home → Work    2,000  65.00  South Highway, Farm Lane
-      Average               65.00
-
-    The Shortcut opens on morning 52, and traffic settles on morning 102:
-      Journey      Drivers   Trip  Route
-      Home → Work    4,000  80.00  Mill Lane, The Shortcut, Farm Lane
-      Average               80.00
-
-    Each journey's average trip:
-      Journey      Before  After        Change
-      Home → Work   65.00  80.00  15.00 longer
-
-    The first driver to take it saves 24.99 minutes.
-    Opening The Shortcut makes the average trip 15.00 minutes longer. Everyone is slower.
-
-    """
-
-  output = output_of(square_town, "--open 'The Shortcut'")
+  printed = edited(textbook.opening_report, [
+    ("morning 26", "morning 51"),
+    ("morning 27", "morning 52"),
+    ("morning 77", "morning 102"),
+  ])
+  output = output_of(square_town(), "--open 'The Shortcut'")
   expect output.report == printed
   film = viewer.read(output.picture)
   check_square_labels(film)

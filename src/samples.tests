@@ -9,6 +9,17 @@ import ./town { Town }
 pub const shortcut_map: Str = embed "../maps/shortcut.map"
 pub const riverside_map: Str = embed "../maps/riverside.map"
 
+// Replaces the first text of each pair, wherever it appears, with the second. It has to appear.
+pub fn edited(text: Str, edits: [(Str, Str)]) -> Text {
+  var changed = Text(text)
+  for (from, to) in edits {
+    expect changed.contains(from)
+    changed = changed.replace(from, to)
+  }
+
+  changed
+}
+
 pub fn read(text: Str) -> Frozen<Town> { Frozen.of(map_file.parse(text)) }
 
 pub fn ticks(town: Town, time: Minutes) -> Ticks { time.units * town.scale }
