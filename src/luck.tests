@@ -2,7 +2,7 @@
 import ./mornings { Habits }
 import ./picture
 import ./report
-import ./samples
+import ./samples { edited, empty_road, two_drivers }
 import ./study { Study }
 import ./viewer { Element }
 
@@ -10,22 +10,6 @@ fn report_of(map: Str, seed: Int = 1) -> Text {
   habits = Habits { pace: 3, seed }
   report.text(Study.of(samples.read(map), habits), habits)
 }
-
-const two_drivers = """
-  title Two drivers
-  place Ash: 0, 0
-  place Bay: 3, 2
-  place Cove: 3, -2
-  place Dale: 6, 0
-  road Mill Lane: Bay <-> Ash: 1 + 4 n
-  road High Street: Dale <-> Bay: 10 n
-  road Low Road: Cove -> Dale: 9
-  road Park Way: Ash <-> Cove: 4 + 2 n
-  road Cross Street: Cove <-> Bay: 8 n
-  commuters Ash -> Dale: 1
-  commuters Bay -> Dale: 1
-
-  """
 
 test "a blamed road that nobody would go back to may be luck" {
   expect report_of(two_drivers) == """
@@ -261,21 +245,7 @@ test "there's no warning in a real paradox" {
 }
 
 test "an unused road whose closure reads shorter says that it's luck" {
-  map = """
-    title An empty road
-    place Ash: 0, 0
-    place Bay: 3, 2
-    place Cove: 3, -2
-    place Dale: 6, 0
-    road Mill Lane: Ash -> Dale: 3 n
-    road High Street: Cove <-> Bay: n
-    road Low Road: Dale -> Cove: 10 n
-    road Park Way: Bay <-> Ash: n
-    road Cross Street: Dale <-> Bay: 6
-    commuters Ash -> Cove: 2
-    commuters Dale -> Cove: 2
-    """
-  expect report_of(map) == """
+  expect report_of(empty_road) == """
     An empty road
     4 commuters, with up to 3 switches a morning. Times are in minutes.
 
@@ -347,20 +317,12 @@ test "so does one whose closure reads longer" {
 }
 
 test "so does one whose change is too small to show" {
-  map = """
-    title An empty road
-    place Ash: 0, 0
-    place Bay: 3, 2
-    place Cove: 3, -2
-    place Dale: 6, 0
-    road Mill Lane: Ash -> Dale: 0.003 n
-    road High Street: Cove <-> Bay: 0.001 n
-    road Low Road: Dale -> Cove: 0.01 n
-    road Park Way: Bay <-> Ash: 0.001 n
-    road Cross Street: Dale <-> Bay: 0.006
-    commuters Ash -> Cove: 2
-    commuters Dale -> Cove: 2
-    """
+  map = edited(empty_road, [
+    (": 3 n", ": 0.003 n"),
+    (": n", ": 0.001 n"),
+    (": 10 n", ": 0.01 n"),
+    ("Bay: 6", "Bay: 0.006"),
+  ])
   expect report_of(map)
     .contains("under 0.01 shorter  morning 2   unused when open, so the change is luck\n")
 }

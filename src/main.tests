@@ -196,21 +196,7 @@ test "a closure diverts both directions at once, whatever the pace" with scenari
 }
 
 test "if nobody can gain by the road, traffic settles on the morning when it opens" with scenarios {
-  map = """
-    title Two drivers
-    place Ash: 0, 0
-    place Bay: 3, 2
-    place Cove: 3, -2
-    place Dale: 6, 0
-    road Mill Lane: Bay <-> Ash: 1 + 4 n
-    road High Street: Dale <-> Bay: 10 n
-    road Low Road: Cove -> Dale: 9
-    road Park Way: Ash <-> Cove: 4 + 2 n
-    road Cross Street: Cove <-> Bay: 8 n
-    commuters Ash -> Dale: 1
-    commuters Bay -> Dale: 1
-    """
-  expect output_of(map, "--open 'Mill Lane'").report == """
+  expect output_of(samples.two_drivers, "--open 'Mill Lane'").report == """
     Two drivers
     2 commuters, with up to 3 switches a morning. Times are in minutes.
 
@@ -238,21 +224,7 @@ test "if nobody can gain by the road, traffic settles on the morning when it ope
 }
 
 test "nobody moves when an empty road closes" with scenarios {
-  map = """
-    title An empty road
-    place Ash: 0, 0
-    place Bay: 3, 2
-    place Cove: 3, -2
-    place Dale: 6, 0
-    road Mill Lane: Ash -> Dale: 3 n
-    road High Street: Cove <-> Bay: n
-    road Low Road: Dale -> Cove: 10 n
-    road Park Way: Bay <-> Ash: n
-    road Cross Street: Dale <-> Bay: 6
-    commuters Ash -> Cove: 2
-    commuters Dale -> Cove: 2
-    """
-  expect output_of(map, "--close 'Mill Lane'").report == """
+  expect output_of(samples.empty_road, "--close 'Mill Lane'").report == """
     An empty road
     4 commuters, with up to 3 switches a morning. Times are in minutes.
 

@@ -9,6 +9,39 @@ import ./town { Town }
 pub const shortcut_map: Str = embed "../maps/shortcut.map"
 pub const riverside_map: Str = embed "../maps/riverside.map"
 
+// Mill Lane is blamed, but only by luck.
+pub const two_drivers = """
+  title Two drivers
+  place Ash: 0, 0
+  place Bay: 3, 2
+  place Cove: 3, -2
+  place Dale: 6, 0
+  road Mill Lane: Bay <-> Ash: 1 + 4 n
+  road High Street: Dale <-> Bay: 10 n
+  road Low Road: Cove -> Dale: 9
+  road Park Way: Ash <-> Cove: 4 + 2 n
+  road Cross Street: Cove <-> Bay: 8 n
+  commuters Ash -> Dale: 1
+  commuters Bay -> Dale: 1
+
+  """
+
+// Nobody takes Mill Lane, and yet traffic settles differently without it.
+pub const empty_road = """
+  title An empty road
+  place Ash: 0, 0
+  place Bay: 3, 2
+  place Cove: 3, -2
+  place Dale: 6, 0
+  road Mill Lane: Ash -> Dale: 3 n
+  road High Street: Cove <-> Bay: n
+  road Low Road: Dale -> Cove: 10 n
+  road Park Way: Bay <-> Ash: n
+  road Cross Street: Dale <-> Bay: 6
+  commuters Ash -> Cove: 2
+  commuters Dale -> Cove: 2
+  """
+
 // Replaces the first text of each pair, wherever it appears, with the second. It has to appear.
 pub fn edited(text: Str, edits: [(Str, Str)]) -> Text {
   var changed = Text(text)
