@@ -1,0 +1,210 @@
+// The labels and the names in the picture that the whole command saves.
+import server/scenarios
+import ./command { output_of }
+import ./reading
+import ./ruler
+import ./samples { edited, shortcut_map }
+import ./textbook { Renamed }
+import ./tracing
+import ./viewer { Element }
+
+// What the left panel has below a road's name, at each moment of the film.
+fn figures_under(film: Element, road: Str, lines: Size) -> List<List<Text>> {
+  film.moments().map(moment => {
+    texts = film.at(moment).texts()
+    at = texts.find(road) else panic("every road has a label")
+    copy texts[at + 1..=at + lines]
+  })
+}
+
+test "an empty road shows what one driver would take" with scenarios {
+  map = """
+    title Four drivers
+    place Home: 0, 0
+    place Work: 6, 0
+    road Highway: Home -> Work: 10
+    road Lane: Home -> Work: 12 n
+    commuters Home -> Work: 4
+
+    """
+  printed = """
+    Four drivers
+    4 commuters, with up to 3 switches a morning. Times are in minutes.
+
+    With every road open, traffic settles on morning 1:
+      Journey      Drivers   Trip  Route
+      Home → Work        4  10.00  Highway
+      Average               10.00
+
+    With each road closed in turn:
+      Road     Average        Change  Settled on
+      Highway    48.00  38.00 longer  morning 1
+      Lane       10.00          none  morning 1   unused when open
+
+    With Highway closed:
+      Journey      Drivers   Trip  Route
+      Home → Work        4  48.00  Lane
+      Average               48.00
+
+    No road is to blame. Highway is missed least: closing it adds 38.00 minutes to the average trip.
+
+    """
+
+  output = output_of(map)
+  expect output.report == printed
+  film = viewer.read(output.picture)
+  expect figures_under(film, "Highway", 1) == [["4 cars · 10.00 min"]]
+  expect figures_under(film, "Lane", 1) == [["0 cars · 12.00 min"]]
+}
+
+test "so does each direction of a road that opens, until a driver takes it" with scenarios {
+  map = """
+    title Room for one
+    place Home: 0, 0
+    place Work: 6, 0
+    road Highway: Home -> Work: 10
+    road Lane: Home <-> Work: 3 + 4n
+    commuters Home -> Work: 4
+
+    """
+  printed = """
+    Room for one
+    4 commuters, with up to 3 switches a morning. Times are in minutes.
+
+    With Lane closed, traffic settles on morning 1:
+      Journey      Drivers   Trip  Route
+      Home → Work        4  10.00  Highway
+      Average               10.00
+
+    Lane opens on morning 2, and traffic settles on morning 3:
+      Journey      Drivers   Trip  Route
+      Home → Work        3  10.00  Highway
+      Home → Work        1   7.00  Lane
+      Average                9.25
+
+    Each journey's average trip:
+      Journey      Before  After        Change
+      Home → Work   10.00   9.25  0.75 shorter
+
+    The first driver to take it saves 3.00 minutes.
+    Opening Lane makes the average trip 0.75 minutes shorter.
+
+    """
+
+  output = output_of(map, "--open Lane")
+  expect output.report == printed
+  film = viewer.read(output.picture)
+  expect figures_under(film, "Lane", 2)[1..] == [
+    ["→ 0 cars · 7.00 min", "← 0 cars · 7.00 min"],
+    ["→ 1 car · 7.00 min", "← 0 cars · 7.00 min"],
+  ]
+}
+
+// The rows of a panel's list of routes.
+fn rows_of(panel: Element) -> List<Element> { panel.all("g")[2].all("g")[0].all("g") }
+
+test "names in capitals stop short of their figures, and a title stays in the picture"
+    with scenarios {
+  town = Renamed {
+    title: "WHY A NEW MOTORWAY MADE EVERY COMMUTER SLOWER: ECON 101, WEEK 4, WEDNESDAY GROUP",
+    home: "HAMMERSMITH",
+    mill: "WESTMINSTER",
+    farm: "MONUMENT",
+    work: "CANARY WHARF",
+  }
+
+  output = output_of(town.map())
+  expect output.report == town.study_report()
+  film = viewer.read(output.picture)
+  still = film.at(none)
+  for panel in still.all("g")[..2] {
+    cells = rows_of(panel)[0].all("text")
+    (lines, drivers) = (cells[..cells.size - 2], cells[cells.size - 2])
+    expect lines.all(line => ruler.right(line) < ruler.left(drivers))
+    expect lines.map(line => line.words).join(" ")
+      == "HAMMERSMITH → WESTMINSTER → MONUMENT → CANARY WHARF"
+  }
+
+  title = still.all("text")[0]
+  expect ruler.right(title) <= 1280.0
+  expect title.words.starts_with("WHY A NEW MOTORWAY MADE EVERY COMMUTER SLOWER: ECON 101, WEEK 4,")
+    and title.words.ends_with("…")
+}
+
+// In each panel, the first listed route has all four places, from left to right as they're seen.
+fn check_first_route(town: Renamed) {
+  output = output_of(town.map())
+  expect output.report == town.study_report()
+  seen = [town.home, town.mill, town.farm, town.work].map(place => reading.name(place))
+  for panel in viewer.read(output.picture).at(none).all("g")[..2] {
+    expect reading.line(rows_of(panel)[0].texts()[0]) == seen.join(" → ")
+  }
+}
+
+test "a route with Hebrew names leads from home to work" with scenarios {
+  check_first_route(Renamed {
+    title: "Hebrew names",
+    home: "בית",
+    mill: "טחנה",
+    farm: "חווה",
+    work: "עבודה",
+  })
+}
+
+test "so does one that mixes Arabic and English" with scenarios {
+  check_first_route(Renamed {
+    title: "Mixed names",
+    home: "Home",
+    mill: "طاحونة",
+    farm: "مزرعة",
+    work: "Work",
+  })
+}
+
+// The textbook town drawn as a square, with one more road, which crosses the shortcut.
+fn square_town() -> Text {
+  edited(shortcut_map, [
+    ("Home: 0, 0", "Home: 0, 4"),
+    ("Mill: 3, 1.6", "Mill: 4, 4"),
+    ("Farm: 3, -1.6", "Farm: 0, 0"),
+    ("Work: 6, 0", "Work: 4, 0"),
+    ("commuters ", "road Old Road: Home -> Work: 90\ncommuters "),
+  ])
+}
+
+// There's room in the square town, so no label needs a line.
+fn check_square_labels(film: Element) {
+  for moment in film.moments() {
+    maps = film.at(moment)
+      .all("g")
+      .filter(group => group.all("g").size == 3)
+      .map(panel => panel.all("g")[0])
+    expect maps.map(map => tracing.check_labels(map)) == [0, 0]
+  }
+}
+
+test "roads that cross keep their own labels" with scenarios {
+  set_time_limit(120s)
+  old_road = "  Old Road         80.00           none  morning 51  unused when open\n"
+  printed = edited(textbook.study_report, [
+    ("morning 1\n", "morning 51\n"),
+    ("morning 26\n", "morning 51\n{old_road}"),
+  ])
+  output = output_of(square_town())
+  expect output.report == printed
+  film = viewer.read(output.picture)
+  check_square_labels(film)
+}
+
+test "so do they when one of them opens" with scenarios {
+  set_time_limit(120s)
+  printed = edited(textbook.opening_report, [
+    ("morning 26", "morning 51"),
+    ("morning 27", "morning 52"),
+    ("morning 77", "morning 102"),
+  ])
+  output = output_of(square_town(), "--open 'The Shortcut'")
+  expect output.report == printed
+  film = viewer.read(output.picture)
+  check_square_labels(film)
+}
