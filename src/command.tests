@@ -1,5 +1,5 @@
 // Runs the real main on a simulated machine, for the tests of the whole command.
-import server/scenarios { CommandResult, read_file, run_command }
+import server/scenarios { CommandResult, main_host, read_file, run_command }
 import ./main
 
 // Runs a test's commands on a machine that has this map in town.map.
@@ -22,4 +22,14 @@ pub fn output_of(map: Str, options: Str = "") -> Output {
   is_change = options.contains("--open") or options.contains("--close")
   expect output.picture.contains(" stays ") == is_change
   output
+}
+
+// The command has to end with this code and this message. It prints no report, and no file is
+// written or changed.
+pub fn check_refusal(map: Str, arguments: Str, exit_code: u8, message: Str) {
+  with_map(map, () => {
+    before = main_host().edit_disk(disk => copy disk.files)
+    expect run_command(arguments) == CommandResult { exit_code, stderr: "slowroad: {message}\n" }
+    expect main_host().edit_disk(disk => copy disk.files) == before
+  })
 }

@@ -1,6 +1,6 @@
 // The whole command, on maps whose times have divisors.
-import server/scenarios { CommandResult, read_file, run_command }
-import ./command { output_of, with_map }
+import server/scenarios
+import ./command { check_refusal, output_of }
 import ./model { four_places }
 import ./samples { edited, shortcut_map }
 import ./textbook
@@ -137,9 +137,10 @@ test "a time that can't be divided so is a mistake in the map" with scenarios {
       "the travel times can't be kept exact with this mix of divisors, so use fewer different divisors, or smaller ones",
     ),
   )
-  with_map(four_places("road R: A -> B: {time}\ncommuters A -> B: {commuters}"), () => {
-    expect run_command("town.map out.svg")
-      == CommandResult { exit_code: 1, stderr: "slowroad: {message}\n" }
-    expect read_file("out.svg") is none
-  })
+  check_refusal(
+    four_places("road R: A -> B: {time}\ncommuters A -> B: {commuters}"),
+    "town.map out.svg",
+    exit_code: 1,
+    message,
+  )
 }

@@ -1,12 +1,12 @@
 // The whole command with --open or --close.
-import server/scenarios { CommandResult, read_file, run_command }
+import server/scenarios { CommandResult, read_file, run_command, write_file }
 import ./change { Action, Change }
 import ./change_report
-import ./command { Output, output_of, with_map }
+import ./command { Output, check_refusal, output_of, with_map }
 import ./model { four_places }
 import ./mornings { Habits }
 import ./picture
-import ./samples { edited, riverside_map, shortcut_map }
+import ./samples { bridge_or_ferry, edited, riverside_map, shortcut_map }
 import ./textbook
 
 const both_directions = """
@@ -212,11 +212,12 @@ test "a change that can't be made exits with 2, and has no report or picture" wi
     ("--open 'Park Way'", "Park Way is the only way for the commuters Cove → Dale"),
     ("--close 'Park Way'", "Park Way is the only way for the commuters Cove → Dale"),
   )
-  with_map(both_directions + "commuters Cove -> Ash: 1", () => {
-    expect run_command("town.map out.svg {options}")
-      == CommandResult { exit_code: 2, stderr: "slowroad: {message}\n" }
-    expect read_file("out.svg") is none
-  })
+  check_refusal(
+    both_directions + "commuters Cove -> Ash: 1",
+    "town.map out.svg {options}",
+    exit_code: 2,
+    message,
+  )
 }
 
 test "a map's own mistakes come before those refusals" with scenarios {
@@ -225,8 +226,52 @@ test "a map's own mistakes come before those refusals" with scenarios {
     ("commuters A -> C: 1", "there's no route for the commuters A → C"),
     ("road", `line 7: expected "road Name: From -> To: travel time"`),
   )
-  with_map(four_places("road R: A -> B: 1\ncommuters A -> B: 1\n{line}"), () => {
-    expect run_command("town.map out.svg {options}")
-      == CommandResult { exit_code: 1, stderr: "slowroad: {message}\n" }
+  check_refusal(
+    four_places("road R: A -> B: 1\ncommuters A -> B: 1\n{line}"),
+    "town.map out.svg {options}",
+    exit_code: 1,
+    message,
+  )
+}
+
+test "--open with --close is refused, unless the map has a mistake of its own" with scenarios {
+  (line, exit_code, message) = each(
+    ("", u8(2), "--open and --close can't be used together"),
+    ("commuters Work -> Home: 1\n", u8(1), "there's no route for the commuters Work → Home"),
+  )
+  arguments = "town.map town.svg --open Bridge --close Ferry"
+  check_refusal(bridge_or_ferry + line, arguments, exit_code, message)
+}
+
+test "of two --close options the last counts, and its picture replaces an earlier one"
+    with scenarios {
+  printed = """
+    Bridge or ferry
+    5 commuters, with up to 3 switches a morning. Times are in minutes.
+
+    With every road open, traffic settles on morning 2:
+      Journey      Drivers  Trip  Route
+      Home → Work        3  6.00  Bridge
+      Home → Work        2  7.00  Ferry
+      Average               6.40
+
+    Ferry closes on morning 3, and traffic settles on morning 3:
+      Journey      Drivers   Trip  Route
+      Home → Work        5  10.00  Bridge
+      Average               10.00
+
+    Each journey's average trip:
+      Journey      Before  After       Change
+      Home → Work    6.40  10.00  3.60 longer
+
+    It diverts 2 drivers, and that morning's average trip is 10.00 minutes.
+    Closing Ferry makes the average trip 3.60 minutes longer. Everyone is slower.
+
+    """
+  with_map(bridge_or_ferry, () => {
+    write_file("town.svg", "<svg>an earlier picture</svg>\n")
+    expect run_command("town.map town.svg --close Bridge --close Ferry")
+      == CommandResult { stdout: printed }
+    expect read_file("town.svg") is some(svg) and svg.contains(">Ferry closes<")
   })
 }

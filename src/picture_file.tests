@@ -3,23 +3,21 @@ import sim
 import server/scenarios {
   CommandResult, read_file, read_file_bytes, remove_file, run_command, write_file,
 }
-import ./command { with_map }
+import ./command { check_refusal, output_of, with_map }
 import ./model { four_places }
-import ./samples { riverside_map, shortcut_map }
+import ./samples { bridge_or_ferry, riverside_map, shortcut_map }
 
 const not_a_picture =
   "slowroad: PICTURE names a file that isn't an earlier picture, so it was left alone\n"
 
-test "the picture is saved, but never over the map" with scenarios {
-  with_map(shortcut_map, () => {
-    expect run_command("town.map out.svg").exit_code == 0
-    expect read_file("out.svg") is some(svg)
-      and svg.starts_with("<svg")
-      and svg.ends_with("</svg>\n")
-    expect run_command("town.map ./town.map")
-      == CommandResult { exit_code: 2, stderr: "slowroad: the picture would replace the map\n" }
-    expect read_file("town.map") == shortcut_map
-  })
+test "the saved picture is a whole SVG file" with scenarios {
+  svg = output_of(shortcut_map).picture
+  expect svg.starts_with("<svg") and svg.ends_with("</svg>\n")
+}
+
+test "the picture is never saved over the map" with scenarios {
+  map = each(shortcut_map, bridge_or_ferry)
+  check_refusal(map, "town.map ./town.map", exit_code: 2, "the picture would replace the map")
 }
 
 // This is what `slowroad *.map` does in a folder with two maps.
@@ -111,8 +109,8 @@ test "whenever a file arrives, it's treated as if it had been there from the sta
   })
 }
 
-test "a picture that can't be saved exits with 3" with scenarios {
-  with_map(shortcut_map, () => {
-    expect run_command("town.map nowhere/out.svg").exit_code == 3
-  })
+test "a picture that can't be saved exits with 3, and there's no report" with scenarios {
+  map = each(shortcut_map, bridge_or_ferry)
+  message = `"nowhere/town.svg": no such file or folder`
+  check_refusal(map, "town.map nowhere/town.svg", exit_code: 3, message)
 }

@@ -9,6 +9,16 @@ import ./town { Town }
 pub const shortcut_map: Str = embed "../maps/shortcut.map"
 pub const riverside_map: Str = embed "../maps/riverside.map"
 
+pub const bridge_or_ferry = """
+  title Bridge or ferry
+  place Home: 0, 0
+  place Work: 4, 0
+  road Bridge: Home -> Work: 2 n
+  road Ferry: Home -> Work: 7
+  commuters Home -> Work: 5
+
+  """
+
 // Mill Lane is blamed, but only by luck.
 pub const two_drivers = """
   title Two drivers
