@@ -70,12 +70,16 @@ test "every line of a change's report agrees with the model" (
   }
 }
 
-test "so does the report of a shortcut" (paradox: Paradox, action: Action, small: SmallHabits) {
+test "the report of a shortcut's change agrees with the model" (
+  paradox: Paradox,
+  action: Action,
+  small: SmallHabits,
+) {
   set_time_limit(120s)
   _ = checked_report(Trial { plain: paradox.model(), action, road: 4, habits: small.habits() })
 }
 
-test "so does the report of a road that's blamed, whether or not by luck" (
+test "the report of a blamed road's change agrees with the model, luck or not" (
   seed: u16,
   small: SmallHabits,
   is_luck: Bool,

@@ -119,7 +119,8 @@ test "each term can have its own divisor" with scenarios {
     """
 }
 
-test "a time that can't be divided so is a mistake in the map" with scenarios {
+test "a wrong divisor, or a divided time that's over a limit, is a mistake in the map"
+    with scenarios {
   looks = "line 5: a travel time looks like 45, n/100 or 5 + 0.1 n + 0.002 n^2"
   (time, commuters, message) = each(
     ("n/3 + n/0", 50, "line 5: a travel time can't divide by 0"),

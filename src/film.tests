@@ -541,12 +541,15 @@ test "every moment of a film agrees with the model" (sketch: Sketch, small: Smal
   _ = check_film(sketch.model(), small.habits())
 }
 
-test "so does the film of a town with a paradox" (paradox: Paradox, small: SmallHabits) {
+test "the film of a town with a paradox agrees with the model" (
+  paradox: Paradox,
+  small: SmallHabits,
+) {
   set_time_limit(120s)
   _ = check_film(paradox.model(), small.habits())
 }
 
-test "so does the film of a hamlet with a road to blame, whether or not by luck" (
+test "the film of a hamlet with a road to blame agrees with the model, luck or not" (
   seed: u16,
   small: SmallHabits,
   is_luck: Bool,
@@ -610,7 +613,11 @@ test "every moment of a change's film agrees with the model" (
   }
 }
 
-test "so does the film of a shortcut" (paradox: Paradox, action: Action, small: SmallHabits) {
+test "the film of a shortcut's change agrees with the model" (
+  paradox: Paradox,
+  action: Action,
+  small: SmallHabits,
+) {
   set_time_limit(120s)
   _ = check_change_film(Trial { plain: paradox.model(), action, road: 4, habits: small.habits() })
 }

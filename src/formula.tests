@@ -11,7 +11,7 @@ fn ticks_of(text: Str, cars: Size) -> (i128, Scale)? {
   (try (try written.curve(scale)).checked_time(cars), scale)
 }
 
-test "each way of writing a term" {
+test "each way of writing a term gives its time" {
   expect time_of("45", 7) == 45
   expect time_of("45", 0) == 45
   expect time_of("n", 7) == 7

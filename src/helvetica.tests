@@ -1,7 +1,7 @@
 import ./ruler
 import ./viewer
 
-test "the widths are the ruler's, and a guess is never less" {
+test "Helvetica's widths are the ruler's, and a guessed width is never less" {
   (weight, is_bold) = each((400, false), (700, true))
   ascii = List.filled_by(95, at => Char(u8(32 + at)))
   for c in ascii + "·→←↑↓…éíЖЩюд道😀".char_list() {

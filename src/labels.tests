@@ -57,7 +57,7 @@ test "an empty road shows what one driver would take" with scenarios {
   expect figures_under(film, "Lane", 1) == [["0 cars · 12.00 min"]]
 }
 
-test "so does each direction of a road that opens, until a driver takes it" with scenarios {
+test "each empty direction of a road that opens shows what one driver would take" with scenarios {
   map = """
     title Room for one
     place Home: 0, 0
@@ -151,7 +151,7 @@ test "a route with Hebrew names leads from home to work" with scenarios {
   })
 }
 
-test "so does one that mixes Arabic and English" with scenarios {
+test "a route that mixes Arabic and English names leads from home to work" with scenarios {
   check_first_route(Renamed {
     title: "Mixed names",
     home: "Home",
@@ -196,7 +196,7 @@ test "roads that cross keep their own labels" with scenarios {
   check_square_labels(film)
 }
 
-test "so do they when one of them opens" with scenarios {
+test "roads that cross keep their own labels when one of them opens" with scenarios {
   set_time_limit(120s)
   printed = edited(textbook.opening_report, [
     ("morning 26", "morning 51"),

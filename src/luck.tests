@@ -42,7 +42,7 @@ test "a blamed road that nobody would go back to may be luck" {
     """
 }
 
-test "another seed blames no road there, and has no warning" {
+test "with another seed, the two drivers' town has no road to blame and no warning" {
   expect report_of(two_drivers, seed: 2) == """
     Two drivers
     2 commuters, with up to 3 switches a morning. Times are in minutes.
@@ -117,7 +117,7 @@ test "a road that slows everyone may be luck too" {
     """
 }
 
-test "a tie on the reopened road is no gain" {
+test "a tie on the reopened road is no gain, so the blame may be luck" {
   map = """
     title A tie is no gain
     place Ash: 0, 0
@@ -161,7 +161,7 @@ test "a tie on the reopened road is no gain" {
     """
 }
 
-test "there's no warning if a driver would take the road in its other direction" {
+test "there's no warning of luck if a driver would take the blamed road in its other direction" {
   map = """
     title The other direction
     place Ash: 0, 0
@@ -200,7 +200,7 @@ test "there's no warning if a driver would take the road in its other direction"
     """
 }
 
-test "there's no warning in a real paradox" {
+test "there's no warning of luck in a real paradox" {
   map = """
     title Braess's six drivers
     place Ash: 0, 0
@@ -274,7 +274,7 @@ test "an unused road whose closure reads shorter says that it's luck" {
     """
 }
 
-test "so does one whose closure reads longer" {
+test "an unused road whose closure reads longer says that it's luck" {
   map = """
     title Another empty road
     place Ash: 0, 0
@@ -316,7 +316,7 @@ test "so does one whose closure reads longer" {
     """
 }
 
-test "so does one whose change is too small to show" {
+test "an unused road whose change is too small to show says that it's luck" {
   map = edited(empty_road, [
     (": 3 n", ": 0.003 n"),
     (": n", ": 0.001 n"),

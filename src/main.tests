@@ -6,7 +6,7 @@ import ./model { four_places }
 import ./samples { bridge_or_ferry, riverside_map, shortcut_map }
 import ./textbook
 
-test "the textbook map's whole report" with scenarios {
+test "the textbook map's report blames the shortcut, word for word" with scenarios {
   expect output_of(shortcut_map).report == textbook.study_report
 }
 
@@ -16,7 +16,7 @@ test "the pace changes how many mornings it takes" with scenarios {
 }
 
 // The report and the picture are compared with a model in their own tests, for given habits.
-test "both options reach the report and the picture" with scenarios {
+test "the seed and the pace reach a study's report and picture" with scenarios {
   (options, habits) = each(
     ("", Habits { pace: 8, seed: 1 }),
     ("--seed 2", Habits { pace: 8, seed: 2 }),

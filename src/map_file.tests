@@ -11,7 +11,7 @@ fn complaint(line: Str) -> Text {
   panic("the line was accepted")
 }
 
-test "the textbook map" {
+test "the textbook map is read as it's written" {
   map = parse(shortcut)
   expect map.title == "A new shortcut on the way to work"
   expect map.places[2] == Place { name: "Farm", x: 3.0, y: -1.6 }
@@ -30,7 +30,7 @@ test "a two-way road has a lane each way, and lines for one journey add up" {
   expect map.groups == [Group { home: 0, work: 1, size: 5 }, Group { home: 1, work: 0, size: 1 }]
 }
 
-test "a file from a Windows editor is read the same" {
+test "a map from a Windows editor is read like any other" {
   expect parse("\u{feff}" + shortcut.replace("\n", "\r\n").replace("road ", "road\t"))
     == parse(shortcut)
 }
@@ -118,7 +118,7 @@ test "a mix of divisors that overflows is refused" {
   expect refusal(times, 2) == awkward_divisors().message
 }
 
-test "a map that needs no more than nine places never meets that limit" {
+test "a map that needs no more than nine decimal places never meets the limit on divisors" {
   expect refusal(["4000000000"], 1 << 56) is none
 }
 

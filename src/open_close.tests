@@ -220,7 +220,7 @@ test "a change that can't be made exits with 2, and has no report or picture" wi
   )
 }
 
-test "a map's own mistakes come before those refusals" with scenarios {
+test "a map's own mistakes come before any refusal of --open or --close" with scenarios {
   options = each("--open R --close R", "--open Nowhere", "--open R", "--close R")
   (line, message) = each(
     ("commuters A -> C: 1", "there's no route for the commuters A → C"),

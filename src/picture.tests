@@ -125,7 +125,7 @@ test "routes that only differ at their end are told apart" {
   expect shown.routes == ["{start} by Tunnel", "{start} by Bridge"]
 }
 
-test "so are long names of places and roads" {
+test "long names of places and roads that only differ at their end are told apart" {
   shown = Wording.of(
     ladder(
       ["Riverside Business Park North", "Riverside Business Park South"],
@@ -254,7 +254,7 @@ test "whatever the letters and the figures, each name has room and routes stay d
   check_names(letters[letter], before, after, crowd, delay)
 }
 
-test "so do the widest names, beside the longest figures" {
+test "the widest names have room beside the longest figures, and routes stay distinct" {
   set_time_limit(120s)
   check_names(each("@", "W", "Щ", "道"), each(9, 19), 10, crowd: 16, delay: 16)
 }
@@ -330,7 +330,7 @@ test "a road that bends around a place doesn't cover a short one beside it" {
     """)
 }
 
-test "nor do two roads cover half of a third each" {
+test "two roads don't cover half of a third each" {
   _ = check_tracing("""
     place A: 1, 0
     place B: 0, 3

@@ -82,7 +82,8 @@ fn save_meanwhile(command: Str, operation: Int, arriving: Str) -> (CommandResult
 }
 
 // Rule 12 in NOTES.md.
-test "whenever a file arrives, it's treated as if it had been there from the start" with scenarios {
+test "a file that arrives under the picture's name is treated as if it had always been there"
+    with scenarios {
   set_time_limit(120s)
   command = "town.map out.svg{each("", " --open S")}"
   earlier: Str? = each(none, "", "<svg>earlier</svg>")

@@ -17,7 +17,7 @@ test "a harmful road is only said to slow everyone if it does" {
     == "The Shortcut does more harm than good: the average trip is 14.99 minutes longer while it's open."
 }
 
-test "each way for no road to be to blame" {
+test "the finding has its own words for each way that no road is to blame" {
   expect finding_for(two_roads("5", "7"))
     == "No road is to blame. R is missed least: closing it adds 2.00 minutes to the average trip."
   expect finding_for(two_roads("5", "5.001")).contains("adds under 0.01 minutes")
@@ -90,11 +90,14 @@ test "every line of a report agrees with the model" (sketch: Sketch, small: Smal
   _ = checked_report(sketch.model(), small.habits())
 }
 
-test "so does the report of a town with a paradox" (paradox: Paradox, small: SmallHabits) {
+test "the report of a town with a paradox agrees with the model" (
+  paradox: Paradox,
+  small: SmallHabits,
+) {
   _ = checked_report(paradox.model(), small.habits())
 }
 
-test "so does the report of a hamlet with a road to blame, whether or not by luck" (
+test "the report of a hamlet with a road to blame agrees with the model, luck or not" (
   seed: u16,
   small: SmallHabits,
   is_luck: Bool,
@@ -103,7 +106,7 @@ test "so does the report of a hamlet with a road to blame, whether or not by luc
   _ = checked_report(figures.blaming_hamlet(seed, small.habits(), is_luck), small.habits())
 }
 
-test "so does the report of a hamlet whose average changes without an unused road" (
+test "the report agrees with the model where closing an unused road changes the average" (
   seed: u16,
   small: SmallHabits,
   is_shorter: Bool,
@@ -154,7 +157,7 @@ test "a change is rounded once, and not after each average has lost its last pla
   expect finding_for(two_roads("2/3", "2/3 + 1/200")).contains("adds 0.01 minutes")
 }
 
-test "the smallest of those towns fall on both sides of slowing everyone" {
+test "the smallest towns with a paradox fall on both sides of slowing everyone" {
   var findings = List<Text>()
   for commuters in 3..=6 {
     for highway in 0..=3 {

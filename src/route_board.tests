@@ -57,11 +57,11 @@ test "a long route goes on to another line, and the rows below make room" {
   expect rows[1].attribute("transform").starts_with("translate(0 44)") and board.height() == 66.0
 }
 
-test "the marks around a name take no room" {
+test "the direction marks around a right-to-left name take no room" {
   expect row_font.width(isolated("\u{5d0}")) == row_font.width("\u{5d0}")
 }
 
-test "a map can't undo them with marks of its own" {
+test "a map can't have direction marks of its own" {
   mark = each("\u{2066}", "\u{2067}", "\u{2068}", "\u{2069}", "\u{202e}", "\u{200f}", "\u{61c}")
   expect map_file.parse(
     samples.shortcut_map.replace("Farm", "Fa{mark}rm")

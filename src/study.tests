@@ -21,7 +21,7 @@ test "the shortcut is blamed, and it slows everyone" {
   expect found.is_everyone_slowed_by(4)
 }
 
-test "in light traffic the same shortcut helps" {
+test "in light traffic the textbook's shortcut helps" {
   found = study_of(samples.shortcut_map.replace("4000", "1000"))
   expect found.verdict == :least_missed(4)
   expect found.open.settled().average() == 20 and found.without(4)?.average() == 50
@@ -61,7 +61,7 @@ test "everyone is slowed if the luckiest with the road loses to the unluckiest w
   expect found.verdict == :harmful(4) and found.is_everyone_slowed_by(4)
 }
 
-test "not everyone is slowed if those two tie" {
+test "not everyone is slowed if the luckiest with the road ties with the unluckiest without it" {
   found = study_of(village(5, highway: 5, shortcut: 0))
   expect trips(found.open.settled()) == [8, 8, 8, 9, 9]
   expect found.without(4).map(closed => trips(closed)) == [7, 7, 8, 8, 8]
