@@ -9,6 +9,7 @@ import ./mornings { Habits }
 import ./picture
 import ./routing { Route }
 import ./samples { Paradox, Sketch, SmallHabits }
+import ./screen { Panel, Row, Screen, dots_of }
 import ./study { Study }
 import ./tracing
 import ./viewer { Element }
@@ -31,19 +32,9 @@ fn stories(plain: Model, habits: Habits) -> List<Story> {
 
 fn Story.day(self, morning: Size) -> read Day { @days[min(morning, @days.size - 1)] }
 
-// The parts of a panel that are on screen.
-data Panel { heading: Element, map: Element, roads: Element, readout: Element, rows: List<Element> }
-
-fn Panel.of(panel: Element) -> Panel {
-  [map, readout, board] = panel.all("g") else panic("a panel should show one readout")
-  [roads, _dots] = map.all("g") else panic("a map should show one morning")
-  [page] = board.all("g") else panic("a list of routes should show one morning")
-  Panel { heading: panel.all("text")[0], map, roads, readout, rows: page.all("g") }
-}
-
 // The morning that the caption names, counted from the one that's called `first`.
 fn Panel.morning(self, first: Size) -> Size {
-  (_, some(rest)) = @readout.texts()[0].cut_text("orning ") else panic("it names no morning")
+  (_, some(rest)) = @caption().cut_text("orning ") else panic("it names no morning")
   Size((rest.cut(':').0.replace(",", "").to_int() else panic("it's not a number")) - first)
 }
 
@@ -52,42 +43,36 @@ fn check_film(plain: Model, habits: Habits) -> List<Size> {
   film = viewer.read(picture.draw(Study.of(samples.read(plain.text()), habits), habits))
   told = stories(plain, habits)
   conclusion = figures.conclusion(plain, habits)
-  check_conclusion(film.at(none), conclusion)
-  for moment in film.moments() { check_conclusion(film.at(moment), conclusion) }
-  check_positions(panels_of(film.at(none)), told)
+  still = Screen.at(film, none)
+  check_conclusion(still, conclusion)
+  for moment in film.moments() { check_conclusion(Screen.at(film, moment), conclusion) }
+  check_positions(still.panels, told)
   mornings = check_frames(film, told)
   longest = told.map(story => story.days.size).max() else panic("there's a panel")
   expect min(longest, 61) <= mornings.size <= min(longest, 62)
   mornings
 }
 
-// The last group is the chart.
-fn panels_of(screen: Element) -> List<Panel> {
-  groups = screen.all("g")
-  groups[..groups.size - 1].map(panel => Panel.of(panel))
-}
-
 // Checks the panels and the chart at every moment, and returns the mornings that they show.
 fn check_frames(film: Element, told: [Story]) -> List<Size> {
   // A viewer that can't animate shows the settled traffic.
-  expect film.at(none).all("g").last() == film.at(0.99999).all("g").last()
-  still = panels_of(film.at(none))
-  listed = listed_routes(still[0], told[0].days[0].plain)
+  still = Screen.at(film, none)
+  expect still.chart == Screen.at(film, 0.99999).chart
+  listed = listed_routes(still.panels[0], told[0].days[0].plain)
   check_busiest(listed, told)
   for index, story in told {
-    check_panel(still[index], story, story.days.size - 1, listed)
-    check_looks_settled(still[index].rows)
-    check_map_looks_settled(still[index].roads.all("g"), story.day(story.days.size))
+    check_panel(still.panels[index], story, story.days.size - 1, listed)
+    check_looks_settled(still.panels[index].rows)
+    check_map_looks_settled(still.panels[index].map.labels, story.day(story.days.size))
   }
 
   moments = film.moments()
-  dots = film.all("g")[..told.size].map(panel => dots_of(panel))
+  dots = List.filled_by(told.size, panel => dots_of(film, panel))
   var mornings = List<Size>(), strokes = List<Stroke>()
   for page, moment in moments {
-    now = film.at(moment)
-    screen = now.all("g")
-    expect screen.size == told.size + 1
-    panels = panels_of(now)
+    now = Screen.at(film, moment)
+    panels = now.panels
+    expect panels.size == told.size
     today = panels.map(panel => panel.morning(told[0].first)).max() else panic("there's a panel")
     expect mornings.all(earlier => earlier < today)
     mornings.push(today)
@@ -103,7 +88,7 @@ fn check_frames(film: Element, told: [Story]) -> List<Size> {
       }
     }
 
-    check_chart(screen[told.size], panels, told, mornings)
+    check_chart(now.chart, panels, told, mornings)
   }
 
   check_key(strokes)
@@ -140,21 +125,17 @@ fn change_stories(trial: Trial) -> List<Story> {
 
 // Returns the mornings that the film shows, counted from the last before the change.
 fn check_change_film(trial: Trial) -> List<Size> {
-  whole = viewer.read(picture.draw_change(trial.run()))
+  var film = viewer.read(picture.draw_change(trial.run()))
   told = change_stories(trial)
 
-  // Without the group that has its last lines, and the chart's mark, it's like any other film.
-  var film = copy whole
-  _ = film.children.remove(
-    film.children.find_where(child => child.tag == "g") else panic("it has groups")
-  )
+  // Without the chart's mark, its panels and its chart are like any other film's.
   edit chart = film.children[film.children.size - 1]
   check_mark(edit chart, "{told[0].heading} on morning {(told[0].first + 1).with_commas()}")
   mornings = check_frames(film, told)
   expect mornings[..2] == [0, 1]
   expect min(told[0].days.size, 61) <= mornings.size <= min(told[0].days.size, 62)
 
-  still = panels_of(film.at(none))
+  still = Screen.at(film, none).panels
   if trial.action == :open {
     check_positions(still, told)
   } else {
@@ -163,22 +144,14 @@ fn check_change_film(trial: Trial) -> List<Size> {
   }
 
   // Nothing stands under the title until the last morning.
-  moments = whole.moments()
+  moments = film.moments()
+  for moment in moments[..moments.size - 1] { expect Screen.at(film, moment).conclusion.is_empty() }
   conclusion = trial.conclusion()
-  expect moments == film.moments()
-  for moment in moments[..moments.size - 1] {
-    expect whole.at(moment).all("text").size == 1 and whole.at(moment).all("g").size == 3
-  }
-
-  for screen in [whole.at(none), whole.at(moments[moments.size - 1]), whole.at(0.99999)] {
-    expect screen.all("g")[0].texts().map(line => line.replace("&#39;", "'")) == conclusion
-  }
-
-  expect whole.all("desc")[0].words.replace("&#39;", "'") == conclusion.join(" ")
+  endings: List<F64?> = [none, moments[moments.size - 1], 0.99999]
+  for moment in endings { check_conclusion(Screen.at(film, moment), conclusion) }
 
   // It lingers before the change, on it and at the end.
-  duration =
-    viewer.number(dots_of(film.all("g")[0])[0].children[0].attribute("dur").trim_suffix("s"))
+  duration = viewer.number(dots_of(film, 0)[0].children[0].attribute("dur").trim_suffix("s"))
   ends = moments + [1.0]
   expect [0, 1, moments.size - 1].all(page => (ends[page + 1] - ends[page]) * duration > 3.4)
   expect duration <= 32.5
@@ -199,27 +172,27 @@ fn check_mark(edit chart: Element, words: Str) {
 // Once a road has closed, every dot that's seen in the left panel is on a route that's still open.
 fn check_dots_keep_off(film: Element, day: Day) {
   closing = film.moments()[1]
-  lanes = drawn_lanes(panels_of(film.at(closing))[0], day)
+  lanes = drawn_lanes(Screen.at(film, closing).panels[0], day)
   ways = day.plain.groups()
     .flat_map(group => day.plain.routes(group.home, group.work, day.closed))
     .map(route => route.flat_map(lane => copy lanes[lane].points))
 
-  dots = dots_of(film.all("g")[0])
+  dots = dots_of(film, 0)
   for dot in dots.filter(dot => dot.changes[2].0 > closing) { expect ways.has(path_of(dot)) }
   expect dots.any(dot => dot.changes[1].0 < closing)
 }
 
 // The conclusion is all that stands under the title. It's also what a screen reader says.
-fn check_conclusion(screen: Element, conclusion: [Text]) {
-  expect screen.all("text")[1..].map(line => line.words.replace("&#39;", "'")) == conclusion
-  expect screen.all("desc")[0].words.replace("&#39;", "'") == conclusion.join(" ")
+fn check_conclusion(shown: Screen, conclusion: [Text]) {
+  expect shown.conclusion_words() == conclusion
+  expect shown.description == conclusion.join(" ")
 }
 
 fn check_panel(panel: Panel, story: Story, today: Size, listed: [Route]) {
   day = story.day(today)
   expect panel.heading.words == story.heading
   expect panel.readout.texts() == [caption(story, today), "{day.average()} min", "average trip"]
-  check_labels(panel.roads.all("g"), day)
+  check_labels(panel.map.labels, day)
   check_rows(panel.rows, day, listed)
 }
 
@@ -290,8 +263,8 @@ data Stroke { points: List<Point>, width: F64, blue: F64, cars: Int, delay: Part
 
 // Finds each open lane's line, and checks that it and its arrowhead go the lane's way.
 fn drawn_lanes(panel: Panel, day: Day) -> Map<Size, Stroke> {
-  places = panel.map.all("rect").map(place => place.position())
-  paths = panel.roads.all("path")
+  places = panel.map.boxes.map(place => place.position())
+  paths = panel.map.paths
   var lanes = Map<Size, Stroke>()
   for lane, link in day.plain.links() {
     if day.closed is some(road) and road == link.road { continue }
@@ -324,13 +297,13 @@ fn check_positions(panels: [Panel], told: [Story]) {
 
   lanes = drawn_lanes(panels[0], open)
   for index, panel in panels {
-    expect panel.map.all("text").map(name => name.words) == Spot.all.map(spot => Text(spot.letter))
-    for spot, name in panel.map.all("text") {
-      expect (name.position() - panel.map.all("rect")[spot].position()).length() < 5.0
+    expect panel.map.names.map(name => name.words) == Spot.all.map(spot => Text(spot.letter))
+    for spot, name in panel.map.names {
+      expect (name.position() - panel.map.boxes[spot].position()).length() < 5.0
     }
 
     // A label is 126 pixels wide and up to 42 high, with a gap of 18 between it and its road.
-    labels = panel.roads.all("g")
+    labels = panel.map.labels
     for lane, link in open.plain.links() {
       expect tracing.distance(labels[link.road].all("text")[1].position(), lanes[lane].points)
         < 100.0
@@ -339,8 +312,8 @@ fn check_positions(panels: [Panel], told: [Story]) {
     _ = tracing.check_labels(panel.map)
 
     // The chosen road glows in both panels, and is the dashed line in the second.
-    var marks = panel.map.all("path")
-    if index == 1 { marks.extend(panel.roads.all("path").last_items(1)) }
+    var marks = copy panel.map.glows
+    if index == 1 { marks.extend(panel.map.paths.last_items(1)) }
     expect marks.size == told.size - 1 + index
     for mark in marks {
       lane = open.plain.links().find_where(link => closed.closed == Size(link.road))
@@ -366,12 +339,6 @@ fn check_key(strokes: [Stroke]) {
   expect (reds[0].delay < reds[last].delay) == (reds[0].blue > reds[last].blue)
 }
 
-fn dots_of(panel: Element) -> List<Element> {
-  map = panel.children.first_where(child => child.tag == "g") else panic("a panel has a map")
-  dots = map.children.last_where(child => child.tag == "g") else panic("a map has dots")
-  dots.all("circle")
-}
-
 fn path_of(dot: Element) -> List<Point> {
   stops = dot.children[0].attribute("values").split(';').map(stop => viewer.point(stop, ','))
   stops[1..stops.size - 1]
@@ -385,7 +352,7 @@ fn check_dot(dot: Element, lanes: Map<Size, Stroke>, panel: Panel, day: Day, lis
   }) else panic("nobody takes the dot's route")
 
   row = panel.rows[listed.find(flow.route) else listed.size]
-  expect dot.attribute("fill") == row.all("rect")[0].attribute("fill")
+  expect dot.attribute("fill") == row.swatch.attribute("fill")
 }
 
 fn route_name(plain: Model, route: Route) -> Text {
@@ -403,7 +370,7 @@ fn route_name(plain: Model, route: Route) -> Text {
 // The routes that a panel's rows name.
 fn listed_routes(panel: Panel, plain: Model) -> List<Route> {
   routes = plain.groups().flat_map(group => plain.routes(group.home, group.work, none))
-  panel.rows.map(row => row.texts()[0]).filter(name => name != "Other routes").map(name => {
+  panel.rows.map(row => row.name()).filter(name => name != "Other routes").map(name => {
     [route] =
       routes.filter(one => route_name(plain, one) == name) else panic("a row should name one route")
     route
@@ -422,7 +389,7 @@ fn check_busiest(listed: [Route], told: [Story]) {
 }
 
 // Every morning lists the same routes in the same order, and its rows account for every commuter.
-fn check_rows(rows: [Element], day: Day, listed: [Route]) {
+fn check_rows(rows: [Row], day: Day, listed: [Route]) {
   links = day.plain.links()
   var expected: List<(Text, Int, Text)> = listed.map(route => {
     is_closed = day.closed is some(road) and route.any(lane => links[lane].road == road)
@@ -442,14 +409,14 @@ fn check_rows(rows: [Element], day: Day, listed: [Route]) {
     expect rows[index].texts() == [name, drivers.with_noun("driver", "drivers"), trip]
 
     // The bar is the row's share of the panel's 568 pixels, to a tenth of one.
-    bar = viewer.number(rows[index].all("g")[0].all("rect")[0].attribute("width"))
+    bar = viewer.number(rows[index].bar.attribute("width"))
     expect (bar - 568.0 * F64(drivers) / F64(day.commuters())).abs() <= 0.051
   }
 }
 
 // Where no driver can gain, no empty route looks quicker than one that's taken for the same
 // journey.
-fn check_looks_settled(rows: [Element]) {
+fn check_looks_settled(rows: [Row]) {
   timed = rows.map(row => row.texts()).filter(cells => cells[2].ends_with(" min"))
   for empty in timed.filter(cells => cells[1] == "0 drivers") {
     for taken in timed.filter(cells => cells[1] != "0 drivers") {

@@ -4,6 +4,7 @@ import ./command { output_of }
 import ./reading
 import ./ruler
 import ./samples { edited, shortcut_map }
+import ./screen { Screen }
 import ./textbook { Renamed }
 import ./tracing
 import ./viewer { Element }
@@ -173,13 +174,10 @@ fn square_town() -> Text {
 }
 
 // There's room in the square town, so no label needs a line.
-fn check_square_labels(film: Element) {
+fn check_square_labels(svg: Str) {
+  film = viewer.read(svg)
   for moment in film.moments() {
-    maps = film.at(moment)
-      .all("g")
-      .filter(group => group.all("g").size == 3)
-      .map(panel => panel.all("g")[0])
-    expect maps.map(map => tracing.check_labels(map)) == [0, 0]
+    expect Screen.at(film, moment).panels.map(panel => tracing.check_labels(panel.map)) == [0, 0]
   }
 }
 
@@ -192,8 +190,7 @@ test "roads that cross keep their own labels" with scenarios {
   ])
   output = output_of(square_town())
   expect output.report == printed
-  film = viewer.read(output.picture)
-  check_square_labels(film)
+  check_square_labels(output.picture)
 }
 
 test "roads that cross keep their own labels when one of them opens" with scenarios {
@@ -205,6 +202,5 @@ test "roads that cross keep their own labels when one of them opens" with scenar
   ])
   output = output_of(square_town(), "--open 'The Shortcut'")
   expect output.report == printed
-  film = viewer.read(output.picture)
-  check_square_labels(film)
+  check_square_labels(output.picture)
 }

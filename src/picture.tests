@@ -4,6 +4,7 @@ import ./model { four_places }
 import ./samples { Sketch, Small, SmallHabits, shortcut_map }
 import ./reading
 import ./ruler
+import ./screen { Screen }
 import ./tracing
 import ./viewer { Element }
 
@@ -290,8 +291,9 @@ fn tangled_town(seed: Int, places: Size, roads: Size) -> Text {
 // Checks the labels with the last road closed and open, and returns how many have a line.
 fn check_tracing(map: Str) -> Int {
   town = samples.read(map)
-  still = viewer.read(draw_change(Change.of(town, :close, town.roads.size - 1, habits))).at(none)
-  still.all("g")[1..3].sum(panel => tracing.check_labels(panel.all("g")[0]))
+  still = screen.still(draw_change(Change.of(town, :close, town.roads.size - 1, habits)))
+  expect still.panels.size == 2
+  still.panels.sum(panel => tracing.check_labels(panel.map))
 }
 
 type Places = Int where 2 <= it <= 8

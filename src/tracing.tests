@@ -2,6 +2,7 @@
 import vectors { vec2 }
 import ./geometry { Point, Rect }
 import ./ruler
+import ./screen { StreetMap }
 import ./viewer { Element }
 
 // How far a point is from a line with these corners.
@@ -18,10 +19,10 @@ pub fn distance(point: Point, corners: [Point]) -> F64 {
 
 // The lines of each road on one morning's map. Each open lane is a line and an arrowhead, and has a
 // line in its road's label. A closed road is drawn last.
-fn lines_by_road(page: Element) -> List<List<List<Point>>> {
-  paths = page.all("path").map(path => path.points())
+fn lines_by_road(map: StreetMap) -> List<List<List<Point>>> {
+  paths = map.paths.map(path => path.points())
   var roads = List<List<List<Point>>>(), drawn = 0
-  for label in page.all("g") {
+  for label in map.labels {
     figures = label.texts()[1..]
     if figures == ["closed"] {
       roads.push([paths[paths.size - 1]])
@@ -46,10 +47,9 @@ fn box_of(text: Element) -> Rect {
 
 // Each label's middle is nearest to its own road, or else a thin line leads from its words to a
 // point that can be seen on that road. Returns how many have such a line.
-pub fn check_labels(map: Element) -> Int {
-  page = map.all("g")[0]
-  roads = lines_by_road(page)
-  for road, label in page.all("g") {
+pub fn check_labels(map: StreetMap) -> Int {
+  roads = lines_by_road(map)
+  for road, label in map.labels {
     boxes = label.all("text").map(text => box_of(text))
     leader = label.all("path").first() else {
       expect is_nearest(roads, road, boxes[0].center.mix(boxes[boxes.size - 1].center, 0.5))
@@ -60,11 +60,11 @@ pub fn check_labels(map: Element) -> Int {
     expect viewer.number(leader.attribute("stroke-width")) <= 1.0
     expect boxes.any(box => box.distance_to(start) < 5.0) and (end - start).length() > 3.0
     expect roads[road].any(line => distance(end, line) < 6.5) and is_nearest(roads, road, end)
-    for place in map.all("rect") {
+    for place in map.boxes {
       size = vec2(viewer.number(place.attribute("width")), viewer.number(place.attribute("height")))
       expect Rect { center: place.position(), size }.distance_to(end) > 0.0
     }
   }
 
-  page.all("g").count(label => not label.all("path").is_empty())
+  map.labels.count(label => not label.all("path").is_empty())
 }
