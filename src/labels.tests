@@ -10,11 +10,11 @@ import ./tracing
 import ./viewer { Element }
 
 // What the left panel has below a road's name, at each moment of the film.
-fn figures_under(film: Element, road: Str, lines: Size) -> List<List<Text>> {
+fn figures_under(film: Element, road: Str) -> List<List<Text>> {
   film.moments().map(moment => {
-    texts = film.at(moment).texts()
-    at = texts.find(road) else panic("every road has a label")
-    copy texts[at + 1..=at + lines]
+    labels = Screen.at(film, moment).panels[0].map.labels.map(label => label.texts())
+    lines = labels.first_where(label => label[0] == road) else panic("every road has a label")
+    copy lines[1..]
   })
 }
 
@@ -54,8 +54,8 @@ test "an empty road shows what one driver would take" with scenarios {
   output = output_of(map)
   expect output.report == printed
   film = viewer.read(output.picture)
-  expect figures_under(film, "Highway", 1) == [["4 cars · 10.00 min"]]
-  expect figures_under(film, "Lane", 1) == [["0 cars · 12.00 min"]]
+  expect figures_under(film, "Highway") == [["4 cars · 10.00 min"]]
+  expect figures_under(film, "Lane") == [["0 cars · 12.00 min"]]
 }
 
 test "each empty direction of a road that opens shows what one driver would take" with scenarios {
@@ -95,14 +95,12 @@ test "each empty direction of a road that opens shows what one driver would take
   output = output_of(map, "--open Lane")
   expect output.report == printed
   film = viewer.read(output.picture)
-  expect figures_under(film, "Lane", 2)[1..] == [
+  expect figures_under(film, "Lane") == [
+    ["closed"],
     ["→ 0 cars · 7.00 min", "← 0 cars · 7.00 min"],
     ["→ 1 car · 7.00 min", "← 0 cars · 7.00 min"],
   ]
 }
-
-// The rows of a panel's list of routes.
-fn rows_of(panel: Element) -> List<Element> { panel.all("g")[2].all("g")[0].all("g") }
 
 test "names in capitals stop short of their figures, and a title stays in the picture"
     with scenarios {
@@ -116,17 +114,15 @@ test "names in capitals stop short of their figures, and a title stays in the pi
 
   output = output_of(town.map())
   expect output.report == town.study_report()
-  film = viewer.read(output.picture)
-  still = film.at(none)
-  for panel in still.all("g")[..2] {
-    cells = rows_of(panel)[0].all("text")
-    (lines, drivers) = (cells[..cells.size - 2], cells[cells.size - 2])
-    expect lines.all(line => ruler.right(line) < ruler.left(drivers))
-    expect lines.map(line => line.words).join(" ")
-      == "HAMMERSMITH → WESTMINSTER → MONUMENT → CANARY WHARF"
+  still = screen.still(output.picture)
+  expect still.panels.size == 2
+  for panel in still.panels {
+    row = panel.rows[0]
+    expect row.lines.all(line => ruler.right(line) < ruler.left(row.drivers))
+    expect row.name() == "HAMMERSMITH → WESTMINSTER → MONUMENT → CANARY WHARF"
   }
 
-  title = still.all("text")[0]
+  title = still.title
   expect ruler.right(title) <= 1280.0
   expect title.words.starts_with("WHY A NEW MOTORWAY MADE EVERY COMMUTER SLOWER: ECON 101, WEEK 4,")
     and title.words.ends_with("…")
@@ -136,10 +132,9 @@ test "names in capitals stop short of their figures, and a title stays in the pi
 fn check_first_route(town: Renamed) {
   output = output_of(town.map())
   expect output.report == town.study_report()
-  seen = [town.home, town.mill, town.farm, town.work].map(place => reading.name(place))
-  for panel in viewer.read(output.picture).at(none).all("g")[..2] {
-    expect reading.line(rows_of(panel)[0].texts()[0]) == seen.join(" → ")
-  }
+  route = [town.home, town.mill, town.farm, town.work].map(place => reading.name(place)).join(" → ")
+  panels = screen.still(output.picture).panels
+  expect panels.map(panel => reading.line(panel.rows[0].lines[0].words)) == [route, route]
 }
 
 test "a route with Hebrew names leads from home to work" with scenarios {

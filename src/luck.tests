@@ -2,9 +2,11 @@
 import ./mornings { Habits }
 import ./picture
 import ./report
+import ./ruler
 import ./samples { edited, empty_road, two_drivers }
+import ./screen { Screen }
 import ./study { Study }
-import ./viewer { Element }
+import ./viewer
 
 fn report_of(map: Str, seed: Int = 1) -> Text {
   habits = Habits { pace: 3, seed }
@@ -327,43 +329,31 @@ test "an unused road whose change is too small to show says that it's luck" {
     .contains("under 0.01 shorter  morning 2   unused when open, so the change is luck\n")
 }
 
-// The two drivers' picture in a viewer that can't animate, with this name for the blamed road.
-fn still_with(name: Str) -> Element {
+// The two drivers' picture, with this name for the blamed road.
+fn picture_with(name: Str) -> Text {
   habits = Habits { pace: 3, seed: 1 }
-  found = Study.of(samples.read(two_drivers.replace("Mill Lane", name)), habits)
-  viewer.read(picture.draw(found, habits)).at(none)
+  picture.draw(Study.of(samples.read(two_drivers.replace("Mill Lane", name)), habits), habits)
 }
 
 fn conclusion_with(name: Str) -> List<Text> {
   [
-    "{name} does more harm than good: the average trip is 3.50 minutes longer while it&#39;s open.",
+    "{name} does more harm than good: the average trip is 3.50 minutes longer while it's open.",
     "That may be luck: if {name} opened again, no driver could gain by taking it.",
   ]
 }
 
 test "the picture's warning takes one line, with the road's whole name" {
   name = each("Mill Lane", "Martin Luther King Boulevard East")
-  expect still_with(name).all("text").last()?.words == conclusion_with(name)[1]
+  expect screen.still(picture_with(name)).conclusion_words().last() == conclusion_with(name)[1]
 }
 
 test "a finding that's sure to fit takes one line" {
-  expect still_with("Mill Lane").texts()[1..3] == conclusion_with("Mill Lane")
+  expect screen.still(picture_with("Mill Lane")).conclusion_words() == conclusion_with("Mill Lane")
 }
 
 test "a name can't add markup to the warning" {
-  expect still_with("<b>&").texts()[2].contains(" if &lt;b&gt;&amp; opened ")
-}
-
-// Widths in Helvetica, as shares of the font's size. The rest of the words are no wider than an o.
-table helvetica_width(c: Char) -> F64 {
-  '😀' => 1.25
-  '@'  => 1.015
-  '道' => 1.0
-  'W'  => 0.944
-  'Ж'  => 0.923
-  'm'  => 0.833
-  'T'  => 0.611
-  else => 0.556
+  expect screen.still(picture_with("<b>&")).conclusion[1].words
+    .contains(" if &lt;b&gt;&amp; opened ")
 }
 
 type Length = Int where 1 <= it <= 120
@@ -374,27 +364,26 @@ test "however long the name, the finding and warning are whole, inside the pictu
 ) {
   set_time_limit(120s)
   name = List.filled(1 + words, each("o", "m", "W", "@", "Ж", "道", "😀").repeat(letters)).join(" ")
-  still = still_with(name)
-  lines = still.all("text")[1..]
-  expect lines.map(line => line.words).join("").replace(" ", "")
-    == conclusion_with(name).join("").replace(" ", "")
-  expect lines.any(line => line.words.starts_with("That may be luck"))
+  film = viewer.read(picture_with(name))
+  still = Screen.at(film, none)
+  shown = still.conclusion_words()
+  expect shown.join("").replace(" ", "") == conclusion_with(name).join("").replace(" ", "")
+  expect shown.any(line => line.starts_with("That may be luck"))
 
-  [_, _, width, height] = still.attribute("viewBox").words().map(part => viewer.number(part))
+  [_, _, width, height] = film.attribute("viewBox").words().map(part => viewer.number(part))
     else panic("a view box has four numbers")
 
-  for at, line in lines {
+  var above = still.title.position()
+  for line in still.conclusion {
     (start, size) = (line.position(), viewer.number(line.attribute("font-size")))
-    above = still.all("text")[at].position()
-    letters_shown = line.words.replace("&#39;", "'").char_list()
-    expect start.x + size * letters_shown.sum(c => helvetica_width(c)) <= width
+
+    // These lines leave room for a wider font, so they'd fit if no letter were narrower than an o.
+    expect start.x + ruler.width(line, narrowest: 'o') <= width
     expect start.x == above.x and start.y >= above.y + 1.25 * size
+    above = start
   }
 
-  // The panels and the chart each begin with their frame.
-  for part in still.all("g") {
-    top = viewer.point(part.attribute("transform").trim_prefix("translate(").cut(')').0, ' ').y
-    expect top >= lines[lines.size - 1].position().y + 10.0
-    expect top + viewer.number(part.all("rect")[0].attribute("height")) <= height
+  for frame in still.frames() {
+    expect frame.corner.y >= above.y + 10.0 and frame.corner.y + frame.height <= height
   }
 }

@@ -6,7 +6,7 @@ import ./reading
 import ./ruler
 import ./screen { Screen }
 import ./tracing
-import ./viewer { Element }
+import ./viewer
 
 const habits = Habits { pace: 80, seed: 1 }
 
@@ -95,16 +95,11 @@ fn ladder(places: [Text], roads: [Text]) -> Text {
 data Wording { places: List<Text>, roads: List<Text>, routes: List<Text> }
 
 fn Wording.of(map: Str) -> Wording {
-  [streets, _, board] = viewer.read(picture_of(map)).at(none).all("g")[0].all("g")
-    else panic("a panel has three groups")
-
+  panel = screen.still(picture_of(map)).panels[0]
   Wording {
-    places: streets.all("text").map(name => name.words),
-    roads: streets.all("g")[0].all("g").map(label => label.texts()[0]),
-    routes: board.all("g")[0].all("g").map(row => {
-      cells = row.texts()
-      cells[..cells.size - 2].join(" ")
-    }),
+    places: panel.map.names.map(name => name.words),
+    roads: panel.map.labels.map(label => label.texts()[0]),
+    routes: panel.rows.map(row => row.name()),
   }
 }
 
@@ -191,33 +186,28 @@ test "whatever the alphabets, a route is seen home first, with each name in its 
     "{seen[0]} → {seen[1]} by {seen[first]} → {seen[2]} by {seen[second]}"
   })
 
-  board =
-    viewer.read(picture_of(ladder(names[..3], roads: names[3..]))).at(none).all("g")[0].all("g")[2]
-  rows = board.all("g")[0].all("g").map(row => row.texts())
+  rows = screen.still(picture_of(ladder(names[..3], roads: names[3..]))).panels[0].rows
   expect rows.size >= 2
-  for cells in rows {
-    expect routes.has(cells[..cells.size - 2].map(line => reading.line(line)).join(" "))
+  for row in rows {
+    expect routes.has(row.lines.map(line => reading.line(line.words)).join(" "))
   }
 }
 
 // No name runs into a figure, out of its place's box or off the picture.
-fn check_room(still: Element) {
-  expect ruler.right(still.all("text")[0]) <= width - margin
-  for panel in still.all("g").filter(group => group.all("g").size == 3) {
-    [streets, readout, board] = panel.all("g") else panic("a panel has three groups")
-    expect ruler.right(panel.all("text")[0]) + 4.0 < ruler.left(readout.all("text")[1])
-    for index, name in streets.all("text") {
-      expect ruler.width(name) + 4.0 < viewer.number(streets.all("rect")[index].attribute("width"))
+fn check_room(still: Screen) {
+  expect ruler.right(still.title) <= width - margin
+  for panel in still.panels {
+    expect ruler.right(panel.heading) + 4.0 < ruler.left(panel.average())
+    for index, name in panel.map.names {
+      expect ruler.width(name) + 4.0 < viewer.number(panel.map.boxes[index].attribute("width"))
     }
 
-    var routes = List<Text>()
-    for row in board.all("g")[0].all("g") {
-      cells = row.all("text")
-      (lines, figures) = (cells[..cells.size - 2], cells[cells.size - 2..])
-      expect lines.all(line => figures.all(cell => ruler.right(line) + 4.0 < ruler.left(cell)))
-      routes.push(lines.map(line => line.words).join(" "))
+    for row in panel.rows {
+      figures_start = min(ruler.left(row.drivers), ruler.left(row.trip))
+      expect row.lines.all(line => ruler.right(line) + 4.0 < figures_start)
     }
 
+    routes = panel.rows.map(row => row.name())
     expect routes.size >= 2 and Set.of(routes).size == routes.size
   }
 }
@@ -240,8 +230,8 @@ fn check_names(letter: Str, before: Int, after: Int, crowd: Digits, delay: Digit
     map.add("commuters {names[0]} -> {work}: {Int(10).pow(crowd)}\n")
   }
 
-  check_room(viewer.read(picture_of(map)).at(none))
-  check_room(viewer.read(draw_change(Change.of(samples.read(map), :open, 1, habits))).at(none))
+  check_room(screen.still(picture_of(map)))
+  check_room(screen.still(draw_change(Change.of(samples.read(map), :open, 1, habits))))
 }
 
 test "whatever the letters and the figures, each name has room and routes stay distinct" (
@@ -265,7 +255,7 @@ test "a title is only shortened if it doesn't fit, and then by no more than it h
   (letter, most) = each(("W", 50), ("E", 71), ("e", 85))
   titles = [most, most + 1].map(count => {
     map = four_places("title {letter.repeat(count)}\nroad R: A -> B: 0\ncommuters A -> B: 1")
-    viewer.read(picture_of(map)).all("text")[0]
+    screen.still(picture_of(map)).title
   })
 
   expect titles[0].words == letter.repeat(most) and titles[1].words.ends_with("{letter}…")
@@ -393,14 +383,14 @@ test "any town can be drawn, with no number out of range" (sketch: Sketch) {
   expect not drawing.contains("NaN") and not drawing.lower_ascii().contains("infinity")
 }
 
-test "a change's last lines wrap too, with the road's whole name, and the panels make room" {
+test "a change's last lines wrap, with the road's whole name, and the panels make room" {
   name = "<b>{"W".repeat(150)}"
   town = samples.read(shortcut_map.replace("The Shortcut", name))
-  still = viewer.read(draw_change(Change.of(town, :open, 4, habits))).at(none)
-  [finale, panel, ..] = still.all("g") else panic("it has lines and panels")
-  expect finale.texts().join("").contains("Opening&lt;b&gt;{"W".repeat(150)}")
-  expect finale.texts().all(line => line.count("W") <= 76)
+  still = screen.still(draw_change(Change.of(town, :open, 4, habits)))
+  lines = still.conclusion.map(line => line.words)
+  expect lines.join("").contains("Opening&lt;b&gt;{"W".repeat(150)}")
+  expect lines.all(line => line.count("W") <= 76)
 
-  lowest = finale.all("text").last() else panic("it has lines")
-  expect panel.attribute("transform").starts_with("translate(24 {lowest.position().y + 22.0})")
+  lowest = still.conclusion.last() else panic("it has lines")
+  expect still.panels[0].frame.corner == vec2(24.0, lowest.position().y + 22.0)
 }

@@ -46,18 +46,16 @@ pub fn unescaped(words: Str) -> Text {
     .replace("&amp;", "&")
 }
 
-pub fn width(text: Element) -> F64 {
+fn thousandths_of(c: Char, is_bold: Bool) -> Int {
+  widths = if c is ' '..='~' { (regular[Int(c) - 32], bold[Int(c) - 32]) } else { beyond_ascii(c) }
+  if is_bold { widths.1 } else { widths.0 }
+}
+
+// With `narrowest`, every character counts as at least as wide as that one.
+pub fn width(text: Element, narrowest: Char? = none) -> F64 {
   is_bold = text.attribute("font-weight") == "700"
-  thousandths = unescaped(text.words).char_list().sum(c => {
-    widths = if c is ' '..='~' {
-      (regular[Int(c) - 32], bold[Int(c) - 32])
-    } else {
-      beyond_ascii(c)
-    }
-
-    if is_bold { widths.1 } else { widths.0 }
-  })
-
+  least = if narrowest is some(c) { thousandths_of(c, is_bold) } else { 0 }
+  thousandths = unescaped(text.words).char_list().sum(c => max(thousandths_of(c, is_bold), least))
   viewer.number(text.attribute("font-size")) * F64(thousandths) / 1000.0
 }
 
