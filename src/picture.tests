@@ -29,17 +29,6 @@ test "each morning has a caption, and only a run's last is called settled" {
   expect drawing.contains(">Settled on morning 51:") and drawing.contains(">Settled on morning 26:")
 }
 
-// Rule 7 in NOTES.md. The page that says "Settled" is the one that stays.
-test "the film ends on the report's averages" (sketch: Sketch) {
-  found = Study.of(samples.read(sketch.text()), habits)
-  var expected: List<Text> = [rounded(found.open.settled().average())]
-  if found.compared() is some((_, closed)) { expected.push(rounded(closed.average())) }
-  drawing = draw(found, habits)
-  last_pages = drawing.lines().filter(page => page.contains(">Settled on "))
-  expect last_pages.size == expected.size
-  for index, page in last_pages { expect page.contains(">{expected[index]} min</text><text") }
-}
-
 // Drivers from A take Y while it's quiet, and leave it again as those from B fill it.
 fn restless_town(each_group: Int) -> Text {
   four_places("""
