@@ -9,7 +9,7 @@ import ./mornings { Habits }
 import ./picture
 import ./routing { Route }
 import ./samples { Paradox, Sketch, SmallHabits }
-import ./screen { Panel, Row, Screen, dots_of }
+import ./screen { Panel, Row, Screen, dots_of, plots_of }
 import ./study { Study }
 import ./tracing
 import ./viewer { Element }
@@ -163,7 +163,7 @@ fn check_mark(edit chart: Element, words: Str) {
   at = chart.children.find_where(child => child.words == words) else panic("the chart has no mark")
   label = chart.children.remove(at)
   [top, bottom] = chart.children.remove(at - 1).points() else panic("a mark is straight")
-  point = chart.at(none).all("g")[0].children[0].points()[1]
+  point = plots_of(chart.at(none))[0].line.points()[1]
   expect top.x == point.x and bottom.x == point.x and top.y < point.y <= bottom.y
   expect (label.position() - top).length() < 12.0
   expect label.attribute("text-anchor") == if point.x < 616.0 { "start" } else { "end" }
@@ -483,14 +483,13 @@ fn check_chart(chart: Element, panels: [Panel], told: [Story], mornings: [Size])
   expect up.ticks.size >= 2 and up.ticks[0].0 < up.ticks[1].0 and up.ticks[0].1 > up.ticks[1].1
   expect [up, across].all(axis => axis.ticks.all(tick => axis.has(tick.0, tick.1)))
 
-  pages = chart.all("g")
-  expect pages.size == told.size
-  for index, page in pages {
-    [line, tip] = page.children else panic("a page of the chart has a line and its tip")
-    expect line.attribute("stroke") == panels[index].heading.attribute("fill")
-    points = line.points()
+  plots = plots_of(chart)
+  expect plots.size == told.size
+  for index, plot in plots {
+    expect plot.line.attribute("stroke") == panels[index].heading.attribute("fill")
+    points = plot.line.points()
     expect points.size == mornings.size
-    expect (tip.position() - points[points.size - 1]).length() <= 0.15
+    expect (plot.tip.position() - points[points.size - 1]).length() <= 0.15
     for at, morning in mornings {
       day = told[index].day(morning)
       expect across.has(F64(told[index].first + morning), points[at].x)

@@ -110,6 +110,16 @@ pub fn Row.name(self) -> Text { @lines.map(line => line.words).join(" ") }
 
 pub fn Row.texts(self) -> List<Text> { (@lines + [@drivers, @trip]).map(cell => cell.words) }
 
+// One panel's averages so far, in the chart.
+pub data Plot { line: Element, tip: Element }
+
+pub fn plots_of(chart: Element) -> List<Plot> {
+  chart.all("g").map(page => {
+    [line, tip] = page.children else panic("a page of the chart has a line and its tip")
+    Plot { line, tip }
+  })
+}
+
 // All the dots that one panel shows in the whole film, each with its times.
 pub fn dots_of(film: Element, panel: Size) -> List<Element> {
   group = film.children.filter(child => is_placed(child))[panel]
