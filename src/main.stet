@@ -4,7 +4,6 @@
 // saves a picture of the town with and without that road. With --open or --close, it shows instead
 // what that one change does to settled traffic.
 import cli
-import file_changes
 import io
 import system
 import ./change { Action, Change }
@@ -12,6 +11,7 @@ import ./change_report
 import ./map_file
 import ./mornings { Habits, Pace }
 import ./picture
+import ./picture_file { PictureFile, Refusal }
 import ./report
 import ./routing { Network }
 import ./study { Study }
@@ -42,12 +42,9 @@ type Failure = bad_map(Text) | cannot_start(Text) | write_failed(Text)
 
 fn run(options: Options) {
   text = io.read_text(options.map.path()) catch e { fail Failure.cannot_start("{e}") }
-  out = options.picture.path()
-  refuse_to_replace_map(options.map.path(), out)
-
-  // Printing replaces nothing, even where the stream leads to a file.
-  is_printed = options.picture.text() is "/dev/stdout" | "/dev/fd/1" | "/dev/stderr"
-  if not is_printed { refuse_to_lose_work(out) }
+  out = PictureFile.checked(options.picture, options.map) catch refusal {
+    fail Failure.cannot_start(refusal.message)
+  }
 
   town = Frozen.of(map_file.parse(text)) catch e {
     fail Failure.bad_map(if e.line is some(line) { "line {line}: {e.message}" } else { e.message })
@@ -61,10 +58,11 @@ fn run(options: Options) {
     change_road(town, options, habits)
   }
 
-  {
-    if is_printed or not save_as_file(out, drawing) { io.save_or_print(out, add => add(drawing)) }
-  } catch io.Error(e) {
-    fail Failure.write_failed("{e}")
+  out.save(drawing) catch e {
+    fail match e {
+      Refusal(refusal) => Failure.cannot_start(refusal.message)
+      io.Error(error) => Failure.write_failed("{error}")
+    }
   }
 
   io.with_stdout(printer => printer(findings)) catch e {
@@ -103,66 +101,6 @@ fn change_road(town: Frozen<Town>, options: Options, habits: Habits) -> (Text, T
 
 fn no_route(town: Town, cut_off: CutOff) -> Failure {
   :bad_map("there's no route for the commuters {town.journey(cut_off.group)}")
-}
-
-fn refuse_to_replace_map(map: Path, out: Path) {
-  is_same = io.is_same_file(map, out) catch e { fail Failure.cannot_start("{e}") }
-  if is_same {
-    fail Failure.cannot_start("the picture would replace the map")
-  }
-}
-
-fn refuse_to_lose_work(out: Path) {
-  is_precious = holds_other_work(out) catch e { fail Failure.cannot_start("{e}") }
-  if is_precious { fail left_alone() }
-}
-
-fn left_alone() -> Failure {
-  :cannot_start("PICTURE names a file that isn't an earlier picture, so it was left alone")
-}
-
-// Whether saving here would lose something other than a picture. A pipe or a device holds nothing.
-fn holds_other_work(out: Path) -> Bool {
-  found = io.stat(out) else return false
-  if found.kind != :file or found.size == 0 { return false }
-  start = io.open(out).read_exact(0, picture.opening.size) else return true
-  start != picture.opening.bytes
-}
-
-// A run can be long, so this judges whatever has the name by now, and again if that changes during
-// the save. It returns false, and saves nothing, for a stream such as a pipe.
-fn save_as_file(out: Path, drawing: Str) -> Bool {
-  loop {
-    refuse_to_lose_work(out)
-    found = io.stat(out)
-    if found is some(other) and other.kind != :file { return false }
-    {
-      if found is not none or not save_if_free(out, drawing) { replace_picture(out, drawing) }
-      return true
-    } catch io.Error(e) {
-      // A stream that leads to a file, as /dev/fd/3 can, gives one of these. If it's a file that
-      // really can't be written, writing it as a stream fails in the same way.
-      if e.reason is :invalid | :denied { return false }
-      if e.reason is not :changed { fail e }
-    }
-  }
-}
-
-fn save_if_free(out: Path, drawing: Str) -> Bool {
-  io.save_new(out, drawing) catch io.Error { reason: :exists, .. } { return false }
-  true
-}
-
-// This looks at the file once more when the new picture is on the disk, just before the rename.
-fn replace_picture(out: Path, drawing: Str) {
-  earlier = file_changes.snapshot(out)
-  if earlier.bytes is some(bytes)
-      and not bytes.is_empty()
-      and not bytes.starts_with(picture.opening) {
-    fail left_alone()
-  }
-
-  earlier.replace_if_unchanged(out, drawing)
 }
 
 // Prints the message on standard error, with any control characters escaped, and returns the code.

@@ -1,4 +1,4 @@
-// Which files the command's picture may replace.
+// These tests run the whole command, to see which files its picture replaces.
 import sim
 import server/scenarios {
   CommandResult, read_file, read_file_bytes, remove_file, run_command, write_file,
