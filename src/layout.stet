@@ -1,6 +1,6 @@
 // Where a town's places, roads and labels go in its picture.
-import unicode
 import vectors { vec2 }
+import ./fitting { helvetica_width, place_box_width }
 import ./geometry { Arc, Point, Rect, distance_to_line }
 import ./names { Names }
 import ./svg { Font }
@@ -84,7 +84,7 @@ pub fn Layout.of(town: Town, space: Point) -> Layout {
 
   for road, name in names.roads {
     lines = 1 + town.lanes_of(road).size
-    label_size = vec2(max(road_font.width(name), 126.0), F64(lines) * line_height)
+    label_size = vec2(max(helvetica_width(name, road_font), 126.0), F64(lines) * line_height)
     layout.labels.push(layout.clearest_label(road, label_size, courses))
   }
 
@@ -92,15 +92,10 @@ pub fn Layout.of(town: Town, space: Point) -> Layout {
   layout
 }
 
-// A place's box goes by its number of letters, and grows if they're wide ones.
-fn box_width(name: Str) -> F64 {
-  max(7.2 * F64(unicode.display_width(name)) + 20.0, place_font.width(name) + 12.0)
-}
-
 // Scales the teacher's positions to fill the box, keeping their proportions.
 fn fit_places(town: Town, names: Names, size: Point) -> List<Rect> {
   spots = town.places.map(place => vec2(place.x, -place.y))
-  sizes = names.places.map(name => vec2(box_width(name), 26.0))
+  sizes = names.places.map(name => vec2(place_box_width(name, place_font), 26.0))
   var low = spots[0], high = spots[0], border = margin
   for index, spot in spots {
     low = low.min(spot)

@@ -1,42 +1,38 @@
-// What the picture calls a town's places and roads.
-import unicode
+// What the picture calls a town's places and roads. No two read the same, even if they're cut.
+import ./fitting { cut_middle, cut_middle_to_columns, helvetica_width, most_name_columns }
 import ./svg { Font }
 import ./town { Town }
-
-const most_columns = 20
 
 pub data Names { places: List<Text>, roads: List<Text> }
 
 pub fn Names.of(town: Town) -> Names {
   Names {
-    places: shortened(town.places.map(place => place.name)),
-    roads: shortened(town.roads.map(road => road.name)),
+    places: distinct_in_columns(town.places.map(place => place.name)),
+    roads: distinct_in_columns(town.roads.map(road => road.name)),
   }
 }
 
-// The same names, apart from any that's wider than this.
-pub fn Names.within(self, font: Font, width: F64) -> Names {
-  Names { places: narrowed(@places, font, width), roads: narrowed(@roads, font, width) }
+// The same names, apart from any that's wider than `room`.
+pub fn Names.cut_to_width(self, font: Font, room: F64) -> Names {
+  Names {
+    places: distinct_in_width(@places, font, room),
+    roads: distinct_in_width(@roads, font, room),
+  }
 }
 
-// Takes as much from the middle of one of the picture's names as will make it fit.
-pub fn fitted(name: Str, font: Font, width: F64) -> Text {
-  var columns = most_columns
-  while columns > 1 and font.width(cut(name, columns)) > width { columns -= 1 }
-  cut(name, columns)
+fn distinct_in_columns(names: [Text]) -> List<Text> {
+  kept_distinct(names, (name, number) => cut_middle_to_columns(name + number, most_name_columns))
 }
 
-fn shortened(names: [Text]) -> List<Text> {
-  kept_apart(names, (name, number) => cut(name + number, most_columns))
-}
-
-fn narrowed(names: [Text], font: Font, width: F64) -> List<Text> {
-  kept_apart(names, (name, number) => fitted(name, font, width - font.width(number)) + number)
+fn distinct_in_width(names: [Text], font: Font, room: F64) -> List<Text> {
+  kept_distinct(names, (name, number) => {
+    cut_middle(name, font, room - helvetica_width(number, font)) + number
+  })
 }
 
 // A name that's shortened gets a number if it would otherwise read the same as another. `shorten`
 // is given the name, and the words to end it with.
-fn kept_apart(names: [Text], shorten: fn(Str, Str) -> Text) -> List<Text> {
+fn kept_distinct(names: [Text], shorten: fn(Str, Str) -> Text) -> List<Text> {
   var shown = List<Text>()
   for name in names {
     var short = shorten(name, ""), number = 1
@@ -51,18 +47,11 @@ fn kept_apart(names: [Text], shorten: fn(Str, Str) -> Text) -> List<Text> {
   shown
 }
 
-// A long name loses its middle, since its end often tells it from its neighbors.
-fn cut(name: Str, columns: Int) -> Text {
-  if unicode.display_width(name) <= columns { return name }
-  end_columns = columns * 2 / 5
-  unicode.truncate(name, columns - end_columns, "…") + unicode.truncate_start(name, end_columns, "")
-}
-
 test "a long name keeps both its ends, and never takes another's words" {
-  expect shortened(["Exactly twenty chars", "Riverside Business Park North"])
+  expect distinct_in_columns(["Exactly twenty chars", "Riverside Business Park North"])
     == ["Exactly twenty chars", "Riverside B…rk North"]
-  expect shortened(["Interstate 95 Northbound Ramp", "Interstate 95 Southbound Ramp"])
+  expect distinct_in_columns(["Interstate 95 Northbound Ramp", "Interstate 95 Southbound Ramp"])
     == ["Interstate …und Ramp", "Interstate …Ramp (2)"]
-  expect shortened(["Interstate 95 Northbound Ramp", "Interstate …und Ramp"])
+  expect distinct_in_columns(["Interstate 95 Northbound Ramp", "Interstate …und Ramp"])
     == ["Interstate …Ramp (2)", "Interstate …und Ramp"]
 }

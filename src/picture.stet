@@ -6,6 +6,7 @@ import ./cars
 import ./change { Change }
 import ./change_report
 import ./chart { Mark, Series }
+import ./fitting { helvetica_width }
 import ./layout { Layout }
 import ./minutes { Minutes, rounded }
 import ./mornings { Habits, Run }
@@ -85,13 +86,13 @@ fn draw_panels(panels: [Panel], chosen: Size?, conclusion: [Text], mark: Mark? =
     svg.text(
       vec2(margin, 44.0),
       title_font,
-      svg.shortened(town.title, title_font, width - 2.0 * margin),
+      fitting.cut_end(town.title, title_font, width - 2.0 * margin),
     ),
   ]
 
   var lines = List<Html>(), baseline = finding_baseline - line_height
   for sentence in conclusion {
-    for line in svg.wrapped(sentence, finding_font, width - 2.0 * margin) {
+    for line in fitting.wrap_sentence(sentence, finding_font, width - 2.0 * margin) {
       baseline += line_height
       lines.push(svg.text(vec2(margin, baseline), finding_font, line))
     }
@@ -193,12 +194,12 @@ fn Panel.draw(self, stage: Stage) -> List<Html> {
 // The heading stops short of the average trip, on every morning that's shown.
 fn Panel.heading(self, film: Reel) -> Text {
   figures = film.mornings_through(@story.last_morning())
-      .map(morning => average_font.width(@average(morning)))
+      .map(morning => helvetica_width(@average(morning), average_font))
       .max()
     else panic("a film has a morning")
 
-  room = panel_width - 3.0 * padding - figures - heading_font.width(" {@state}")
-  "{names.fitted(@subject, heading_font, room)} {@state}"
+  room = panel_width - 3.0 * padding - figures - helvetica_width(" {@state}", heading_font)
+  "{fitting.cut_middle(@subject, heading_font, room)} {@state}"
 }
 
 fn Panel.average(self, morning: Size) -> Text {

@@ -1,6 +1,7 @@
 // The list below each map: the main routes, each with a color, its drivers and its trip time.
 import markup
 import vectors { vec2 }
+import ./fitting { helvetica_width, join_into_lines }
 import ./minutes { rounded }
 import ./names { Names }
 import ./routing { Route }
@@ -45,12 +46,13 @@ pub fn Board.of(settled: [Traffic], shown: [Traffic], width: F64) -> Board {
   room = width
     - name_indent
     - name_gap
-    - row_font.width("{town.commuters().with_commas()} drivers")
+    - helvetica_width("{town.commuters().with_commas()} drivers", row_font)
     - drivers_indent
-  short = Names.of(town).within(row_font, room - max(row_font.width("→ "), row_font.width("by ")))
+  prefix_width = max(helvetica_width("→ ", row_font), helvetica_width("by ", row_font))
+  short = Names.of(town).cut_to_width(row_font, room - prefix_width)
   Board {
     routes,
-    names: routes.map(route => wrapped(steps(town, short, route, room), room)),
+    names: routes.map(route => join_into_lines(steps(town, short, route, room), row_font, room)),
     has_others: ranked.size > colors.size,
     width,
   }
@@ -128,8 +130,8 @@ fn Row.draw(self, width: F64, commuters: Int) -> List<Html> {
   ]
 }
 
-// Names a route by its places, and by a road only where there's a choice of them. Each part fits
-// in `room`.
+// Names a route by its places, and by a road only where there's a choice of them. No step is
+// left out, since any may be the one that tells it from another route. Each part fits in `room`.
 fn steps(town: Town, short: Names, route: Route, room: F64) -> List<Text> {
   var found: List<Text> = [isolated(short.places[town.lanes[route[0]].from])]
   for id in route {
@@ -139,7 +141,7 @@ fn steps(town: Town, short: Names, route: Route, room: F64) -> List<Text> {
       step.push("by {isolated(short.roads[lane.road])}")
     }
 
-    found.append(wrapped(step, room))
+    found.append(join_into_lines(step, row_font, room))
   }
 
   found
@@ -156,15 +158,4 @@ fn isolated(name: Str) -> Text {
 fn is_right_to_left(c: Char) -> Bool {
   c is '\u{590}'..='\u{8ff}' | '\u{fb1d}'..='\u{fdff}' | '\u{fe70}'..='\u{fefc}'
     | '\u{10800}'..='\u{10fff}' | '\u{1e800}'..='\u{1efff}'
-}
-
-// No step of a route is left out, since any may be the one that tells it from another.
-fn wrapped(parts: [Text], room: F64) -> List<Text> {
-  var lines: List<Text> = [parts[0]]
-  for part in parts[1..] {
-    longer = "{lines[lines.size - 1]} {part}"
-    if row_font.width(longer) <= room { lines[lines.size - 1] = longer } else { lines.push(part) }
-  }
-
-  lines
 }

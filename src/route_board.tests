@@ -58,7 +58,7 @@ test "a long route goes on to another line, and the rows below make room" {
 }
 
 test "the direction marks around a right-to-left name take no room" {
-  expect row_font.width(isolated("\u{5d0}")) == row_font.width("\u{5d0}")
+  expect helvetica_width(isolated("\u{5d0}"), row_font) == helvetica_width("\u{5d0}", row_font)
 }
 
 test "a map can't have direction marks of its own" {

@@ -1,6 +1,7 @@
 // Draws a town's roads as they are on one morning, and its places.
 import markup
 import vectors { vec2, vec3 }
+import ./fitting { helvetica_width }
 import ./geometry { Arc, Point, Rect }
 import ./layout { Layout, line_height, place_font, road_font }
 import ./minutes { Minutes, rounded }
@@ -95,7 +96,7 @@ fn label(traffic: Traffic, plan: Layout, road: Size) -> Html {
     parts.push(svg.text(center + vec2(0.0, 4.0), font, line))
 
     // A name's width may be a generous guess, which would leave a leader short of it.
-    width = min(font.width(line), figure_font.width(lines[0]))
+    width = min(helvetica_width(line, font), helvetica_width(lines[0], figure_font))
     boxes.push(Rect { center, size: vec2(width + 4.0, line_height) })
   }
 
