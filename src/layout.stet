@@ -1,8 +1,10 @@
 // Where a town's places, roads and labels go in its picture.
 import vectors { vec2 }
-import ./fitting { helvetica_width, place_box_width }
+import ./fitting { helvetica_width }
 import ./geometry { Arc, Point, Rect, distance_to_line }
 import ./names { Names }
+import ./place_layout { fit_places, is_under_a_place }
+import ./road_layout { bend_roads, lane_offset, lanes_along }
 import ./svg { Font }
 import ./town { Town }
 
@@ -21,13 +23,7 @@ pub data Layout {
 }
 
 pub const line_height = 14.0
-pub const place_font = Font { size: 13, is_bold: true, anchor: :middle }
 pub const road_font = Font { size: 12, is_bold: true, anchor: :middle }
-
-const margin = vec2(52.0, 36.0)
-const clearance = 26.0
-const lane_offset = 6.0
-const touching_lanes = 2.0 * lane_offset
 
 // How much nearer a label or an anchor has to be to its own road than to any other.
 const clearly_nearer = 8.0
@@ -45,32 +41,10 @@ pub fn Layout.of(town: Town, space: Point) -> Layout {
   zoom = max((F64(town.lanes.size) / 10.0).sqrt(), 1.0)
   size = space * zoom
   names = Names.of(town)
-  var layout = Layout {
-    size,
-    zoom,
-    names,
-    places: fit_places(town, names, size),
-    roads: [],
-    lanes: [],
-    labels: [],
-    anchors: [],
-  }
-
-  for road in 0..town.roads.size {
-    lanes = town.lanes_of(road)
-    ends = town.lanes[lanes[0]]
-    arc = layout.clearest_arc(ends.from, ends.to)
-    layout.roads.push(arc)
-    if lanes.size == 1 {
-      layout.lanes.push(arc)
-    } else {
-      layout.lanes.extend([
-        arc.shifted_right(lane_offset),
-        arc.reversed().shifted_right(lane_offset),
-      ])
-    }
-  }
-
+  places = fit_places(town, names, size)
+  roads = bend_roads(town, places, Rect { center: size * 0.5, size })
+  lanes = lanes_along(town, roads)
+  var layout = Layout { size, zoom, names, places, roads, lanes, labels: [], anchors: [] }
   courses = List.filled_by(town.roads.size, road => {
     arc = layout.roads[road]
     spread = if town.lanes_of(road).size == 1 { 0.0 } else { lane_offset }
@@ -90,101 +64,6 @@ pub fn Layout.of(town: Town, space: Point) -> Layout {
 
   layout.anchors = List.filled_by(courses.size, road => layout.anchor(road, courses))
   layout
-}
-
-// Scales the teacher's positions to fill the box, keeping their proportions.
-fn fit_places(town: Town, names: Names, size: Point) -> List<Rect> {
-  spots = town.places.map(place => vec2(place.x, -place.y))
-  sizes = names.places.map(name => vec2(place_box_width(name, place_font), 26.0))
-  var low = spots[0], high = spots[0], border = margin
-  for index, spot in spots {
-    low = low.min(spot)
-    high = high.max(spot)
-    border = border.max(sizes[index] * 0.5 + vec2(8.0, 8.0))
-  }
-
-  // No two places share a spot, so at most one of these ratios is infinite.
-  ratios = (size - border * 2.0).over(high - low)
-  scale = min(ratios.x, ratios.y)
-  List.filled_by(spots.size, index => {
-    Rect { center: size * 0.5 + (spots[index] - low.mix(high, 0.5)) * scale, size: sizes[index] }
-  })
-}
-
-// Bends a road as little as will keep it off other places, and off roads with the same ends.
-fn Layout.clearest_arc(self, from: Size, to: Size) -> Arc {
-  straight = Arc { from: @places[from].center, to: @places[to].center }
-  if @crowding(straight) == 0.0 and not @merges(straight) { return straight }
-  usual = [0.0, -1.0, 1.0, -2.0, 2.0, -3.0, 3.0, -0.5, 0.5, -1.5, 1.5, -2.5, 2.5]
-  best = @least_crowded(usual.map(steps => Arc { ..straight, bend: steps * 56.0 }))
-    else panic("there are arcs to choose from")
-
-  // No label could be traced to a road that lies on another, so it tries more bends.
-  if not @merges(best) { return best }
-  finer = List.filled_by(25, step => Arc { ..straight, bend: F64(step - 12) * 14.0 })
-  @least_crowded(finer.filter(arc => not @merges(arc))) else best
-}
-
-fn Layout.least_crowded(self, arcs: [Arc]) -> Arc? {
-  arcs.min_by(arc => 10.0 * @crowding(arc) + @brushing(arc) + arc.bend.abs() / 4.0)
-}
-
-// Whether adding this arc would leave it, or a road so far, with no stretch of its own.
-fn Layout.merges(self, arc: Arc) -> Bool {
-  if @is_covered(arc, @roads) { return true }
-  for road, other in @roads {
-    if not are_close(arc, other) { continue }
-    rest = @roads[..road] + @roads[road + 1..]
-    if @is_covered(other, rest + [arc]) and not @is_covered(other, rest) { return true }
-  }
-
-  false
-}
-
-// Whether all that can be seen of a road is on these others, or between their lanes.
-fn Layout.is_covered(self, arc: Arc, others: [Arc]) -> Bool {
-  outlines = others.filter(other => are_close(arc, other)).map(other => other.outline())
-  points = arc.samples(24)
-  points.all(point => {
-    outlines.any(outline => distance_to_line(point, outline) <= touching_lanes)
-      or @is_at_place(point)
-  }) and not points.all(point => @is_at_place(point))
-}
-
-// A quick test, which rules out most pairs of roads in a large town.
-fn are_close(arc: Arc, other: Arc) -> Bool {
-  (arc.at(0.5) - other.at(0.5)).length() <= arc.radius() + other.radius() + touching_lanes
-}
-
-fn Layout.is_at_place(self, point: Point) -> Bool {
-  @places.any(place => place.distance_to(point) < 4.0)
-}
-
-fn Layout.crowding(self, arc: Arc) -> F64 {
-  points = arc.samples(24)
-  var crowding = points.sum(point => @bounds().distance_to(point))
-  for place in @places {
-    if place.center == arc.from or place.center == arc.to { continue }
-    crowding += points.sum(point => max(clearance - place.distance_to(point), 0.0))
-  }
-
-  for other in @roads {
-    if (other.from == arc.from and other.to == arc.to)
-        or (other.from == arc.to and other.to == arc.from) {
-      crowding += 10.0 * max(clearance - (other.at(0.5) - arc.at(0.5)).length(), 0.0)
-    }
-  }
-
-  crowding
-}
-
-// How closely an arc's middle part runs by the roads so far. Roads may cross, but a bend shouldn't
-// add a crossing if the other side is free.
-fn Layout.brushing(self, arc: Arc) -> F64 {
-  others = @roads.flat_map(other => other.samples(24))
-  arc.samples(24)[5..20].sum(point => {
-    others.sum(other => max(clearance - (other - point).length(), 0.0))
-  })
 }
 
 // Finds the spot that hides least, and is clearly nearest to its own road if there's room. It
@@ -263,7 +142,7 @@ fn Layout.anchor(self, road: Size, courses: [Course]) -> Point? {
   if doubt(label.center, road, courses) == 0.0 { return none }
   @roads[road].samples(48).min_by(
     point => (
-      @is_at_place(point),
+      is_under_a_place(point, @places),
       doubt(point, road, courses) >= clearly_nearer,
       label.distance_to(point) < 8.0,
       doubt(point, road, courses).ceil(),

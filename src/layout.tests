@@ -1,5 +1,7 @@
 import ./samples { Sketch }
 
+// How far a road should stay from other places and roads.
+const clearance = 26.0
 const space = vec2(600.0, 360.0)
 
 fn layout_of(map: Str) -> Layout { Layout.of(samples.read(map), space) }

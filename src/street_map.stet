@@ -3,8 +3,9 @@ import markup
 import vectors { vec2, vec3 }
 import ./fitting { helvetica_width }
 import ./geometry { Arc, Point, Rect }
-import ./layout { Layout, line_height, place_font, road_font }
+import ./layout { Layout, line_height, road_font }
 import ./minutes { Minutes, rounded }
+import ./place_layout { place_font }
 import ./svg { Font }
 import ./town { Town }
 import ./traffic { Traffic }
