@@ -1,3 +1,4 @@
+import vectors { vec2 }
 import ./samples { Sketch }
 
 // How far a road should stay from other places and roads.
@@ -10,8 +11,9 @@ test "the textbook map has north at the top, straight roads and labels that hide
   layout = layout_of(samples.shortcut_map)
   expect layout.places[1].center.y < layout.places[2].center.y
   expect layout.roads.all(arc => arc.bend == 0.0)
-  for index, label in layout.labels {
-    expect (layout.places + layout.labels[..index]).all(other => label.shared_area(other) == 0.0)
+  labels = layout.labels.map(label => label.box)
+  for index, label in labels {
+    expect (layout.places + labels[..index]).all(other => label.shared_area(other) == 0.0)
   }
 }
 
@@ -33,7 +35,7 @@ test "roads along one line bend around each other, and around the place between"
 test "each lane joins its own two places, inside the picture" (sketch: Sketch) {
   map = samples.read(sketch.text())
   layout = Layout.of(map, space)
-  expect layout.places.all(place => layout.bounds().distance_to(place.center) == 0.0)
+  expect layout.places.all(place => layout.bounds.distance_to(place.center) == 0.0)
   for index, lane in map.lanes {
     expect layout.places[lane.from].distance_to(layout.lanes[index].from) == 0.0
     expect layout.places[lane.to].distance_to(layout.lanes[index].to) == 0.0

@@ -3,7 +3,8 @@ import markup
 import vectors { vec2, vec3 }
 import ./fitting { helvetica_width }
 import ./geometry { Arc, Point, Rect }
-import ./layout { Layout, line_height, road_font }
+import ./label_layout { line_height, road_font }
+import ./layout { Layout }
 import ./minutes { Minutes, rounded }
 import ./place_layout { place_font }
 import ./svg { Font }
@@ -93,7 +94,7 @@ fn label(traffic: Traffic, plan: Layout, road: Size) -> Html {
   for index, line in [plan.names.roads[road]] + lines {
     font = if index == 0 { road_font } else { figure_font }
     center =
-      plan.labels[road].center + vec2(0.0, line_height * (F64(index) - F64(lines.size) / 2.0))
+      plan.labels[road].box.center + vec2(0.0, line_height * (F64(index) - F64(lines.size) / 2.0))
     parts.push(svg.text(center + vec2(0.0, 4.0), font, line))
 
     // A name's width may be a generous guess, which would leave a leader short of it.
@@ -101,17 +102,17 @@ fn label(traffic: Traffic, plan: Layout, road: Size) -> Html {
     boxes.push(Rect { center, size: vec2(width + 4.0, line_height) })
   }
 
-  if plan.anchors[road] is some(anchor) { parts.insert(0, leader(boxes, anchor)) }
+  if plan.labels[road].leader_end is some(end) { parts.insert(0, leader(boxes, end)) }
   "<g stroke=\"white\" stroke-width=\"3\" paint-order=\"stroke\">{parts}</g>"
 }
 
 // A thin line from the nearest of a label's words to its road. It may cross others, so it ends in a
 // dot.
-fn leader(words: [Rect], anchor: Point) -> Html {
-  nearest = words.min_by(box => box.distance_to(anchor)) else panic("a label has words")
+fn leader(words: [Rect], end: Point) -> Html {
+  nearest = words.min_by(box => box.distance_to(end)) else panic("a label has words")
   Html.join([
-    svg.line([nearest.nearest_to(anchor), anchor], svg.ink, 0.8),
-    svg.rect(anchor - vec2(2.0, 2.0), vec2(4.0, 4.0), 2, svg.ink),
+    svg.line([nearest.nearest_to(end), end], svg.ink, 0.8),
+    svg.rect(end - vec2(2.0, 2.0), vec2(4.0, 4.0), 2, svg.ink),
   ])
 }
 
