@@ -75,7 +75,7 @@ fn route_at(traffic: Traffic, share: F64) -> Route {
 
 fn seconds_on_lanes(traffic: Traffic, route: Route, typical_trip: Minutes) -> List<F64> {
   per_minute = if typical_trip == 0 { 0.0 } else { typical_seconds / F64(typical_trip) }
-  seconds = route.map(lane => lane_seconds + F64(traffic.lane_minutes(lane)) * per_minute)
+  seconds = route.map(lane => lane_seconds + F64(traffic.driven_minutes(lane)) * per_minute)
   haste = min(most_seconds / seconds.sum(), 1.0)
   seconds.map(time => time * haste)
 }

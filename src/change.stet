@@ -67,7 +67,7 @@ pub fn Change.of(town: Frozen<Town>, action: Action, road: Size, habits: Habits)
   Change { action, road, before, after: Run.starting_with(start, habits) }
 }
 
-// The number of the morning of the change, counting from 1.
-pub fn Change.morning(self) -> Size { @before.mornings.size + 1 }
+// What the report calls the morning of the change. Numbers count from 1, and indexes from 0.
+pub fn Change.morning_number(self) -> Size { @before.mornings.size + 1 }
 
 pub fn Change.diverted_drivers(self) -> Int { @before.settled().drivers_using(@road) }

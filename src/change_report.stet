@@ -15,11 +15,11 @@ pub fn text(changed: Change) -> Text {
     :close => "every road open"
   }
 
-  last = changed.morning() + changed.after.last_morning()
+  last = changed.morning_number() + changed.after.last_morning()
   sections: List<Text> = [
     heading(before.network.town, changed.before.pace),
     "With {start}, traffic settles on morning {changed.before.mornings.size.with_commas()}:\n{routes_table(before)}",
-    "{name} {changed.action.verb} on morning {changed.morning().with_commas()}, and traffic settles on morning {last.with_commas()}:\n{routes_table(after)}",
+    "{name} {changed.action.verb} on morning {changed.morning_number().with_commas()}, and traffic settles on morning {last.with_commas()}:\n{routes_table(after)}",
     "Each journey's average trip:\n{journeys_table(before, after)}",
     "{conclusion(changed).join("\n")}\n",
   ]

@@ -8,8 +8,8 @@ import ./svg { Font }
 
 pub data Series { story: read Story, color: Str }
 
-// A morning to point out, counted from the film's first.
-pub data Mark { morning: Size, words: Text }
+// A morning to point out. The film's first has the index 0, whatever its number in the report.
+pub data Mark { morning_index: Size, words: Text }
 
 pub const height = 190.0
 
@@ -119,7 +119,7 @@ fn Axes.days(self) -> List<Int> {
 
 // A dashed line, with its words above the plot on the side that has more room.
 fn Axes.draw_mark(self, mark: Mark) -> Html {
-  bottom = @point(mark.morning, @low)
+  bottom = @point(mark.morning_index, @low)
   top = vec2(bottom.x, plot_top - 11.0)
   (anchor, gap) = if top.x < @width / 2.0 {
     (svg.Anchor.start, 6.0)

@@ -109,7 +109,7 @@ pub fn Run.settled(self) -> read Traffic {
 
 pub fn Run.last_morning(self) -> Size { @mornings.size - 1 }
 
-// Once traffic has settled, every later morning is the same.
-pub fn Run.traffic_on(self, morning: Size) -> read Traffic {
-  @mornings[min(morning, @last_morning())].traffic
+// A morning's index counts from 0, up to `last_morning`.
+pub fn Run.traffic_on(self, morning_index: Size) -> read Traffic {
+  @mornings[morning_index].traffic
 }

@@ -73,15 +73,15 @@ pub fn draw_change(changed: Change) -> Text {
     },
   ]
 
-  words = "{name} {changed.action.verb} on morning {changed.morning().with_commas()}"
-  mark = Mark { morning: story.change_morning, words }
+  words = "{name} {changed.action.verb} on morning {changed.morning_number().with_commas()}"
+  mark = Mark { morning_index: story.change_morning_index, words }
   draw_panels(panels, changed.road, change_report.conclusion(changed), mark)
 }
 
 // `mark` is for the morning on which the chosen road changes, if it does.
 fn draw_panels(panels: [Panel], chosen: Size?, conclusion: [Text], mark: Mark? = none) -> Text {
   town = panels[0].story.settled().network.town
-  stage = Stage.of(panels, chosen, pause: mark?.morning)
+  stage = Stage.of(panels, chosen, pause: mark?.morning_index)
   var parts: List<Html> = [
     svg.text(
       vec2(margin, 44.0),

@@ -21,13 +21,13 @@ pub fn Story.without(changed: Change) -> Story {
   Story { first_number: number, scenes: [scene] }
 }
 
-// The story of a change has one morning before it.
-pub const change_morning = 1
+// Where the change comes in its story, which has one morning before it.
+pub const change_morning_index = 1
 
 pub fn Story.through(changed: Change) -> Story {
   var story = Story.without(changed)
-  story.scenes.append(scenes_of(changed.after, first_number: changed.morning()))
-  story.scenes[change_morning].caption = change_caption(changed)
+  story.scenes.append(scenes_of(changed.after, first_number: changed.morning_number()))
+  story.scenes[change_morning_index].caption = change_caption(changed)
   story
 }
 
@@ -57,7 +57,7 @@ fn change_caption(changed: Change) -> Text {
   }
 
   lead = if is_settled { "Settled on morning" } else { "Morning" }
-  "{lead} {changed.morning().with_commas()}: the road {changed.action.verb}, and {effect}."
+  "{lead} {changed.morning_number().with_commas()}: the road {changed.action.verb}, and {effect}."
 }
 
 // `number` is what the report calls this morning.

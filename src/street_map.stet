@@ -84,7 +84,7 @@ fn label(traffic: Traffic, plan: Layout, road: Size) -> Html {
   } else {
     lanes.map(lane => {
       way = if lanes.size > 1 { "{arrow_toward(plan.lanes[lane])} " } else { "" }
-      "{way}{traffic.cars[lane].with_noun("car", "cars")} · {rounded(traffic.lane_minutes(lane))} min"
+      "{way}{traffic.cars[lane].with_noun("car", "cars")} · {rounded(traffic.driven_minutes(lane))} min"
     })
   }
 

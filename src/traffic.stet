@@ -140,7 +140,7 @@ pub fn Traffic.driven_time(self, lane: Size) -> Ticks {
   @network.town.lane_time(lane, max(@cars[lane], 1))
 }
 
-pub fn Traffic.lane_minutes(self, lane: Size) -> Minutes { @in_minutes(@driven_time(lane)) }
+pub fn Traffic.driven_minutes(self, lane: Size) -> Minutes { @in_minutes(@driven_time(lane)) }
 
 pub fn Traffic.trip(self, route: [Size]) -> Ticks {
   claim result == @exact_trip(route)
