@@ -40,6 +40,16 @@ const board_top = map_top + map_height + 4.0
 // A heading is a subject and what is said of it, as in "The Shortcut" and "closed".
 data Panel { subject: Text, state: Text, color: Text, story: Story }
 
+// What the picture shows, and how it's told.
+data Script {
+  panels: [Panel],
+  chosen: Size?,  // the road that glows
+  conclusion: List<Text>,
+  holds_back_conclusion: Bool = false,  // until the film's last morning
+  pause_index: Size? = none,            // a morning that the film lingers on
+  mark: Mark? = none,                   // on the chart
+}
+
 // What both panels share.
 data Stage {
   reel: Reel,
@@ -53,7 +63,8 @@ data Stage {
 pub fn draw(found: Study, habits: Habits) -> Text {
   var conclusion: List<Text> = [report.finding(found)]
   if report.warning(found) is some(sentence) { conclusion.push(sentence) }
-  draw_panels(panels_for(found, habits), found.compared().map(pair => pair.0), conclusion)
+  chosen = found.compared().map(pair => pair.0)
+  Script { panels: panels_for(found, habits), chosen, conclusion }.draw()
 }
 
 pub fn draw_change(changed: Change) -> Text {
@@ -74,14 +85,19 @@ pub fn draw_change(changed: Change) -> Text {
   ]
 
   words = "{name} {changed.action.verb} on morning {changed.morning_number().with_commas()}"
-  mark = Mark { morning_index: story.change_morning_index, words }
-  draw_panels(panels, changed.road, change_report.conclusion(changed), mark)
+  Script {
+    panels,
+    chosen: changed.road,
+    conclusion: change_report.conclusion(changed),
+    holds_back_conclusion: true,  // A class can guess first.
+    pause_index: story.change_morning_index,
+    mark: Mark { morning_index: story.change_morning_index, words },
+  }.draw()
 }
 
-// `mark` is for the morning on which the chosen road changes, if it does.
-fn draw_panels(panels: [Panel], chosen: Size?, conclusion: [Text], mark: Mark? = none) -> Text {
-  town = panels[0].story.settled().network.town
-  stage = Stage.of(panels, chosen, pause: mark?.morning_index)
+fn Script.draw(self) -> Text {
+  town = @panels[0].story.settled().network.town
+  stage = Stage.of(@panels, @chosen, pause: @pause_index)
   var parts: List<Html> = [
     svg.text(
       vec2(margin, 44.0),
@@ -91,35 +107,34 @@ fn draw_panels(panels: [Panel], chosen: Size?, conclusion: [Text], mark: Mark? =
   ]
 
   var lines = List<Html>(), baseline = finding_baseline - line_height
-  for sentence in conclusion {
+  for sentence in @conclusion {
     for line in fitting.wrap_sentence(sentence, finding_font, width - 2.0 * margin) {
       baseline += line_height
       lines.push(svg.text(vec2(margin, baseline), finding_font, line))
     }
   }
 
-  // What a change leads to is held back, so that a class can guess first.
-  parts.push(if mark is none { Html.join(lines) } else { stage.reel.finale(lines) })
+  parts.push(if @holds_back_conclusion { stage.reel.finale(lines) } else { Html.join(lines) })
 
   // A panel that has no partner goes in the middle.
   panels_top = baseline + 22.0
-  left = if panels.size == 1 { (width - panel_width) / 2.0 } else { margin }
-  for index, panel in panels {
+  left = if @panels.size == 1 { (width - panel_width) / 2.0 } else { margin }
+  for index, panel in @panels {
     parts.push(
       svg.placed(vec2(left + F64(index) * (panel_width + margin), panels_top), panel.draw(stage))
     )
   }
 
   chart_top = panels_top + stage.panel_height() + 16.0
-  series = panels.map(panel => Series { story: panel.story, color: panel.color })
+  series = @panels.map(panel => Series { story: panel.story, color: panel.color })
   parts.push(
-    svg.placed(vec2(margin, chart_top), chart.draw(series, stage.reel, width - 2.0 * margin, mark))
+    svg.placed(vec2(margin, chart_top), chart.draw(series, stage.reel, width - 2.0 * margin, @mark))
   )
 
   height = chart_top + chart.height + margin
   document: Html = """
     <svg xmlns="http://www.w3.org/2000/svg" viewBox="0 0 {width} {height}" font-family="Helvetica, Arial, sans-serif" stroke-linejoin="round" stroke-linecap="round" role="img">
-    <title>{town.title}</title><desc>{conclusion.join(" ")}</desc>
+    <title>{town.title}</title><desc>{@conclusion.join(" ")}</desc>
     {svg.rect(vec2(0.0, 0.0), vec2(width, height), 0, "#f5f4f0")}{parts}
     </svg>
 
