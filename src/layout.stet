@@ -7,10 +7,9 @@ import ./place_layout { fit_places }
 import ./road_layout { bend_roads, lanes_along }
 import ./town { Town }
 
-// Everything lies in `bounds`. A town with many roads gets larger ones, and is drawn at 1 / `zoom`
-// of its size, so that its labels have room.
+// A town with many roads is laid out `zoom` times as large as its space, so that its labels have
+// room, and is scaled down when it's drawn.
 pub data Layout {
-  bounds: Rect,
   zoom: F64,
   names: Names,
   places: List<Rect>,
@@ -28,5 +27,5 @@ pub fn Layout.of(town: Town, space: Point) -> Layout {
   roads = bend_roads(town, places, bounds)
   lanes = lanes_along(town, roads)
   labels = place_labels(town, names, places, roads, bounds)
-  Layout { bounds, zoom, names, places, roads, lanes, labels }
+  Layout { zoom, names, places, roads, lanes, labels }
 }

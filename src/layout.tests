@@ -35,7 +35,8 @@ test "roads along one line bend around each other, and around the place between"
 test "each lane joins its own two places, inside the picture" (sketch: Sketch) {
   map = samples.read(sketch.text())
   layout = Layout.of(map, space)
-  expect layout.places.all(place => layout.bounds.distance_to(place.center) == 0.0)
+  bounds = Rect { center: space * layout.zoom * 0.5, size: space * layout.zoom }
+  expect layout.places.all(place => bounds.distance_to(place.center) == 0.0)
   for index, lane in map.lanes {
     expect layout.places[lane.from].distance_to(layout.lanes[index].from) == 0.0
     expect layout.places[lane.to].distance_to(layout.lanes[index].to) == 0.0
